@@ -1,0 +1,3 @@
+# splitcheck
+
+Finds purchase orders that together exceed their approvers' authority. See SPEC.md.

@@ -1,0 +1,31 @@
+// Turns the auditor's CSV files into records. Any row that can't be read fails the whole file.
+import unicode
+import ./records { Money, Name, Order }
+import ./sheet
+
+pub fn read_orders(text: Str) -> List<Order> {
+  var orders = List<Order>(), ids = Set<Text>(), grand_total: Money = 0
+  columns = ["id", "date", "supplier", "project", "description", "amount", "approver"]
+  sheet.each_row(text, columns, row => {
+    order = Order {
+      id: row.text("id"),
+      date: row.date("date"),
+      supplier: row.text("supplier"),
+      project: Name(row.text_or_blank("project")),
+      description: row.text_or_blank("description"),
+      amount: row.money("amount"),
+      approver: Name(row.text("approver")),
+    }
+
+    if not ids.add(unicode.name_key(order.id)) {
+      fail row.refusal("order {order.id} is listed twice")
+    }
+
+    // No amount is negative, so if this total fits, then so does any group's.
+    grand_total = grand_total.checked_add(order.amount)
+      else fail row.refusal("the orders add up to more than can be counted exactly")
+    orders.push(order)
+  })
+
+  orders
+}

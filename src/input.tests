@@ -1,0 +1,44 @@
+import ./sheet { BadRow }
+
+const order_header = "id,date,supplier,project,description,amount,approver\n"
+
+fn orders_problem(rows: Str) -> Text {
+  _ = read_orders(order_header + rows) catch e { return "{e.line}: {e.problem}" }
+  "accepted"
+}
+
+test "columns are found by name, in a spreadsheet's export" {
+  orders = read_orders(
+    "\u{feff}Approver, Amount,Note,ID,Date,Supplier,Project,Description\r\n"
+      + "Ann, 4999.99 ,x,PO-1,2026-03-02,\"Acme, Inc\",,Chairs\r\n,,,,,,,\r\n"
+  )
+  expect orders.size == 1
+  expect orders[0].amount == 4999.99 and orders[0].supplier == "Acme, Inc"
+  expect orders[0].approver.key == "ann" and orders[0].project.key == ""
+}
+
+test "a missing column is refused, even with no rows" {
+  expect read_orders("") fails BadRow { line: 1, problem: "there's no column named id" }
+  expect read_orders("id,date\n") fails BadRow {
+    line: 1,
+    problem: "there's no column named supplier",
+  }
+}
+
+test "a bad order is refused with its line" {
+  expect orders_problem("1,2026-02-30,S,P,D,1,Ann")
+    == `2: date should be a date like 2026-03-31, not "2026-02-30"`
+  expect orders_problem("1,2026-02-03,S,P,D,1.005,Ann")
+    == `2: amount should be an amount like 1234.50, not "1.005"`
+  expect orders_problem("1,2026-02-03,S,P,D,1, ") == "2: approver is blank"
+  expect orders_problem("a,2026-02-03,S,P,D,1,Ann\nA,2026-02-04,S,P,D,2,Ann")
+    == "3: order A is listed twice"
+  expect orders_problem("1,2026-02-03,S,P,D,1,000.00,Ann").starts_with("2: ")
+}
+
+test "orders whose total couldn't be exact are refused" {
+  largest = "1,2026-02-03,S,P,D,92233720368547758.07,Ann\n"
+  expect orders_problem(largest) == "accepted"
+  expect orders_problem(largest + "2,2026-02-03,S,P,D,0.01,Ann")
+    == "3: the orders add up to more than can be counted exactly"
+}

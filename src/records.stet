@@ -1,0 +1,25 @@
+// The facts that the auditor supplies, once they've been read and checked.
+import time { Date }
+import unicode
+
+pub type Money = Decimal(2)
+
+// The name of a person or a project. Names are compared by `key`, and shown as `written`.
+pub type Name { pub readonly written: Text, pub readonly key: Text }
+
+pub fn Name.new(written: Str) -> Name {
+  Name { written, key: unicode.words(unicode.name_key(written)).join(" ") }
+}
+
+pub data Order {
+  id: Text,
+  date: Date,
+  supplier: Text,
+  project: Name,
+  description: Text,
+  amount: Money,
+  approver: Name,
+}
+
+expect Name(" Ann  LEE").key == Name("ann lee").key
+expect Name("Ann Lee").key != Name("Ann Leek").key

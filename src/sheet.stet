@@ -1,0 +1,68 @@
+// Reads a CSV file by its column names, and says which line and cell is at fault.
+import csv
+import time { Date }
+import unicode
+import ./records { Money }
+
+pub data BadRow { line: Int, problem: Text }
+
+pub type Row { reader: read csv.Reader }
+
+// Fails unless the header has all of `columns`, even those whose cells may be blank. Otherwise a
+// misspelled "until" would quietly make every limit permanent.
+pub fn each_row(text: Str, columns: [Str], handle: fn(Row) fails BadRow) {
+  {
+    var reader = csv.named_reader(text, ',')
+    reader.rename_columns(name => unicode.name_key(name))
+    for column in columns {
+      if not reader.names.any(name => name == column) {
+        fail BadRow { line: 1, problem: "there's no column named {column}" }
+      }
+    }
+
+    while reader.next() {
+      // Spreadsheets export an empty row as a line of commas.
+      if not reader.row.all(cell => cell.is_blank()) { handle(Row { reader }) }
+    }
+  } catch csv.ParseError(e) {
+    fail BadRow { line: e.line, problem: "{e.kind.message()}" }
+  }
+}
+
+pub fn Row.refusal(self, problem: Str) -> BadRow { BadRow { line: @reader.line, problem } }
+
+pub fn Row.text_or_blank(self, column: Str) -> Text {
+  unicode.trim(@reader.get(column) else panic("the header was checked for this column"))
+}
+
+pub fn Row.text(self, column: Str) -> Text {
+  cell = @text_or_blank(column)
+  if cell.is_empty() { fail @refusal("{column} is blank") }
+  cell
+}
+
+pub fn Row.date(self, column: Str) -> Date {
+  cell = @text(column)
+  Date.parse(cell) else fail @refusal("{column} should be a date like 2026-03-31, not \"{cell}\"")
+}
+
+pub fn Row.money(self, column: Str) -> Money {
+  cell = @text(column)
+  parse_money(cell) else fail @refusal("{column} should be an amount like 1234.50, not \"{cell}\"")
+}
+
+// Money.read alone would take a sign, an exponent such as 1.2E+07, which a spreadsheet has already
+// rounded, and 5.000, which is five thousand in much of the world.
+fn parse_money(cell: Str) -> Money? {
+  (whole, fraction) = cell.cut('.')
+  cents = fraction else ""
+  if cents.size > 2 or not concat([whole, cents]).all(byte => byte.is_digit()) { return none }
+  Money.read(cell)
+}
+
+expect parse_money("4999.99") == 4999.99
+expect parse_money("0.1") == 0.10
+expect parse_money("5000") == 5000
+
+expect parse_money(each("-1", "1e3", "5.000", "1,000", "$5", ".", "1.2.", "92233720368547758.08"))
+  is none
