@@ -1,6 +1,7 @@
 // Turns the auditor's CSV files into records. Any row that can't be read fails the whole file.
+import time { Date }
 import unicode
-import ./records { Money, Name, Order }
+import ./records { Limit, Money, Name, Order }
 import ./sheet
 
 pub fn read_orders(text: Str) -> List<Order> {
@@ -28,4 +29,28 @@ pub fn read_orders(text: Str) -> List<Order> {
   })
 
   orders
+}
+
+pub fn read_limits(text: Str) -> List<Limit> {
+  var limits = List<Limit>(), starts = Set<(Text, Date)>()
+  sheet.each_row(text, ["approver", "limit", "from", "until"], row => {
+    limit = Limit {
+      holder: Name(row.text("approver")),
+      amount: row.money("limit"),
+      from: row.date("from"),
+      until: if row.is_blank("until") { none } else { row.date("until") },
+    }
+
+    if limit.until is some(until) and until < limit.from {
+      fail row.refusal("until is before from")
+    }
+
+    if not starts.add((limit.holder.key, limit.from)) {
+      fail row.refusal("{limit.holder.written} has two limits that start on {limit.from}")
+    }
+
+    limits.push(limit)
+  })
+
+  limits
 }

@@ -42,3 +42,18 @@ test "orders whose total couldn't be exact are refused" {
   expect orders_problem(largest + "2,2026-02-03,S,P,D,0.01,Ann")
     == "3: the orders add up to more than can be counted exactly"
 }
+
+test "a limit may be open-ended, but not backward or ambiguous" {
+  header = "approver,limit,from,until\n"
+  limits = read_limits(header + "Ann,5000,2026-01-01,\nAnn,10,2026-02-01,2026-02-01")
+  expect limits[0].until is none and limits[1].until == limits[1].from
+  expect read_limits(header + "Ann,5000,2026-01-02,2026-01-01") fails BadRow {
+    line: 2,
+    problem: "until is before from",
+  }
+
+  expect read_limits(header + "Ann,5000,2026-01-01,\nANN,10,2026-01-01,") fails BadRow {
+    line: 3,
+    problem: "ANN has two limits that start on 2026-01-01",
+  }
+}

@@ -21,5 +21,8 @@ pub data Order {
   approver: Name,
 }
 
+// The most that a person may approve in their own right. Both dates are included.
+pub data Limit { holder: Name, amount: Money, from: Date, until: Date? }
+
 expect Name(" Ann  LEE").key == Name("ann lee").key
 expect Name("Ann Lee").key != Name("Ann Leek").key

@@ -35,6 +35,8 @@ pub fn Row.text_or_blank(self, column: Str) -> Text {
   unicode.trim(@reader.get(column) else panic("the header was checked for this column"))
 }
 
+pub fn Row.is_blank(self, column: Str) -> Bool { @text_or_blank(column).is_empty() }
+
 pub fn Row.text(self, column: Str) -> Text {
   cell = @text_or_blank(column)
   if cell.is_empty() { fail @refusal("{column} is blank") }
