@@ -1,7 +1,7 @@
 // Turns the auditor's CSV files into records. Any row that can't be read fails the whole file.
 import time { Date }
 import unicode
-import ./records { Limit, Money, Name, Order }
+import ./records { Delegation, Limit, Money, Name, Order }
 import ./sheet
 
 pub fn read_orders(text: Str) -> List<Order> {
@@ -53,4 +53,22 @@ pub fn read_limits(text: Str) -> List<Limit> {
   })
 
   limits
+}
+
+pub fn read_delegations(text: Str) -> List<Delegation> {
+  var delegations = List<Delegation>()
+  sheet.each_row(text, ["giver", "receiver", "limit", "from", "until"], row => {
+    delegation = Delegation {
+      giver: Name(row.text("giver")),
+      receiver: Name(row.text("receiver")),
+      cap: if row.is_blank("limit") { none } else { row.money("limit") },
+      from: row.date("from"),
+      until: row.date("until"),
+    }
+
+    if delegation.until < delegation.from { fail row.refusal("until is before from") }
+    delegations.push(delegation)
+  })
+
+  delegations
 }

@@ -57,3 +57,18 @@ test "a limit may be open-ended, but not backward or ambiguous" {
     problem: "ANN has two limits that start on 2026-01-01",
   }
 }
+
+test "a delegation needs an end, but no cap" {
+  header = "giver,receiver,limit,from,until\n"
+  expect read_delegations(header + "Bea,Ann,,2026-01-01,2026-01-01")[0].cap is none
+  expect read_delegations(header + "Bea,Ann,0,2026-01-01,2026-01-01")[0].cap == 0
+  expect read_delegations(header + "Bea,Ann,10,2026-01-01,") fails BadRow {
+    line: 2,
+    problem: "until is blank",
+  }
+
+  expect read_delegations(header + "Bea,Ann,10,2026-01-02,2026-01-01") fails BadRow {
+    line: 2,
+    problem: "until is before from",
+  }
+}

@@ -24,5 +24,8 @@ pub data Order {
 // The most that a person may approve in their own right. Both dates are included.
 pub data Limit { holder: Name, amount: Money, from: Date, until: Date? }
 
+// Both dates are included. With no cap, the giver lends all the authority that they have.
+pub data Delegation { giver: Name, receiver: Name, cap: Money?, from: Date, until: Date }
+
 expect Name(" Ann  LEE").key == Name("ann lee").key
 expect Name("Ann Lee").key != Name("Ann Leek").key

@@ -1,6 +1,6 @@
 // Short ways to write records in tests. Days are counted from 2026-01-01, which is day 0.
 import time { Date }
-import ./records { Limit, Money, Name }
+import ./records { Delegation, Limit, Money, Name }
 
 pub fn day(number: Int) -> Date {
   Date { year: 2026, month: 1, day: 1 }.plus_days(number) else panic("the day is in range")
@@ -8,4 +8,20 @@ pub fn day(number: Int) -> Date {
 
 pub fn limit(holder: Str, amount: Money, from: Int = 0, until: Int? = none) -> Limit {
   Limit { holder: Name(holder), amount, from: day(from), until: until.map(last => day(last)) }
+}
+
+pub fn delegation(
+  giver: Str,
+  receiver: Str,
+  cap: Money?,
+  from: Int = 0,
+  until: Int = 999,
+) -> Delegation {
+  Delegation {
+    giver: Name(giver),
+    receiver: Name(receiver),
+    cap,
+    from: day(from),
+    until: day(until),
+  }
 }
