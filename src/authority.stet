@@ -17,14 +17,68 @@ pub fn Powers.held(self, raised: Raised, person: Str, day: Date) -> Authority {
   raised.get(person) else Authority { amount: @limits.amount(person, day), chain: [] }
 }
 
+spec fn is_active(delegation: Delegation, day: Date) -> Bool {
+  delegation.from <= day and day <= delegation.until
+}
+
+spec fn is_within_cap(amount: Money, delegation: Delegation) -> Bool {
+  not (delegation.cap is some(cap) and cap < amount)
+}
+
+// The chain is unbroken, in force and within its caps, and starts at someone whose own limit covers
+// the amount.
+spec fn Powers.backs(self, authority: Authority, person: Str, day: Date) -> Bool {
+  chain = authority.chain
+  if chain.size == 0 { return authority.amount == @limits.amount(person, day) }
+  authority.amount <= @limits.amount(chain[0].giver.key, day)
+    and chain[chain.size - 1].receiver.key == person
+    and (every i in 1..chain.size { chain[i - 1].receiver.key == chain[i].giver.key })
+    and every link in chain {
+      @delegations.has(link) and is_active(link, day) and is_within_cap(authority.amount, link)
+    }
+}
+
+spec fn Powers.amount_held(self, raised: Raised, person: Str, day: Date) -> Money {
+  if raised.get(person) is some(authority) { authority.amount } else { @limits.amount(person, day) }
+}
+
+// The receiver has all that the giver has, or all that the cap allows.
+spec fn Powers.honors(self, raised: Raised, delegation: Delegation, day: Date) -> Bool {
+  received = @amount_held(raised, delegation.receiver.key, day)
+  received >= @amount_held(raised, delegation.giver.key, day)
+    or (delegation.cap is some(cap) and received >= cap)
+}
+
+spec fn Powers.is_sound(self, raised: Raised, day: Date) -> Bool {
+  every person, authority in raised {
+    @backs(authority, person, day)
+      and authority.amount > @limits.amount(person, day)
+      and every link in authority.chain {
+        authority.amount <= @amount_held(raised, link.giver.key, day)
+      }
+  }
+}
+
 // Passes authority along the day's delegations until nobody gains any more. Everyone starts from
 // their own limit, so a circle of delegations can't make authority out of nothing.
 pub fn Powers.raised_on(self, day: Date) -> Raised {
+  claim @is_sound(result, day)
+  claim every delegation in @delegations {
+    if is_active(delegation, day) { @honors(result, delegation, day) }
+  }
+
   active = @delegations.filter(delegation => delegation.from <= day <= delegation.until)
   var raised = Raised()
   loop {
+    invariant @is_sound(raised, day)
+
     var is_settled = true
-    for delegation in active {
+    for at, delegation in active {
+      invariant @is_sound(raised, day)
+      invariant if is_settled {
+        every done in active[..at] { @honors(raised, done, day) }
+      }
+
       offer = passed_on(@held(raised, delegation.giver.key, day), delegation)
       if offer.amount > @held(raised, delegation.receiver.key, day).amount {
         raised[delegation.receiver.key] = offer
@@ -45,5 +99,22 @@ fn passed_on(giver: Authority, delegation: Delegation) -> Authority {
 
 // `person` is the key of a name. To ask about many people on one day, keep `raised_on`'s result.
 pub fn Powers.authority(self, person: Str, day: Date) -> Authority {
+  claim @backs(result, person, day)
+  claim result.amount >= @limits.amount(person, day)
+
   @held(@raised_on(day), person, day)
+}
+
+pub proof fn nobody_gets_more_than_the_giver_had(powers: Powers, person: Str, day: Date) {
+  claim every link in powers.authority(person, day).chain {
+    powers.authority(person, day).amount <= powers.authority(link.giver.key, day).amount
+  }
+}
+
+pub proof fn every_delegation_counts(powers: Powers, delegation: Delegation, day: Date) {
+  require powers.delegations.has(delegation), is_active(delegation, day)
+
+  spec given = powers.authority(delegation.giver.key, day).amount
+  claim powers.authority(delegation.receiver.key, day).amount
+    >= min(given, delegation.cap else given)
 }
