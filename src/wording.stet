@@ -1,0 +1,60 @@
+// Measures how alike two descriptions are, by the words that they share.
+import text_search
+import unicode
+
+pub type Percent = Int where 0 <= it <= 100
+
+// Words that say which piece or which period an order is for, and not what was bought.
+const filler: Set<Text> = Set.of(
+  """
+    an and at by for from in no of on or the to with
+    additional balance batch final first installment instalment lot order part phase remainder second
+    stage third week month q1 q2 q3 q4 1st 2nd 3rd 4th
+    january february march april may june july august september october november december
+    jan feb mar apr jun jul aug sep sept oct nov dec
+    """.words()
+    .map(word => stem(word))
+)
+
+// The stems of a description's telling words, in order and without repeats.
+pub data Wording { stems: List<Text> }
+
+pub fn Wording.new(description: Str) -> Wording {
+  folded = text_search.fold(unicode.nfkc(description))
+  var stems = unicode
+    .split_where(folded, c => c.is_space() or unicode.is_punctuation_or_symbol(c))
+    .filter(word => word.size > 1 and not word.bytes.all(byte => byte.is_digit()))
+    .map(word => stem(word))
+  stems.retain(word => not filler.has(word))
+  stems.sort()
+  stems.dedup()
+  Wording { stems }
+}
+
+// Gives a singular and its plural the same ending, as in batteri for battery and batteries.
+fn stem(word: Str) -> Text {
+  singular = if word.size > 2 and not word.ends_with("ss") { word.trim_suffix("s") } else { word }
+  if singular.strip_suffix("y") is some(root) { return "{root}i" }
+  if singular.size > 3 { singular.trim_suffix("e") } else { singular }
+}
+
+// The share of both descriptions' words that the other has too, rounded down. Two descriptions
+// that say nothing are alike, so that leaving them blank doesn't hide a split.
+pub fn Wording.similarity(self, other: Wording) -> Percent {
+  word_count = @stems.size + other.stems.size
+  if word_count == 0 { return 100 }
+  var mine = 0, theirs = 0, matched = 0
+  while mine < @stems.size and theirs < other.stems.size {
+    if @stems[mine] == other.stems[theirs] {
+      matched += 2
+      mine += 1
+      theirs += 1
+    } else if @stems[mine] < other.stems[theirs] {
+      mine += 1
+    } else {
+      theirs += 1
+    }
+  }
+
+  100 * matched / word_count
+}
