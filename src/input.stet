@@ -1,7 +1,7 @@
 // Turns the auditor's CSV files into records. Any row that can't be read fails the whole file.
 import time { Date }
 import unicode
-import ./records { Delegation, Limit, Money, Name, Order }
+import ./records { Delegation, Limit, Money, Name, Order, Relation }
 import ./sheet
 
 pub fn read_orders(text: Str) -> List<Order> {
@@ -71,4 +71,17 @@ pub fn read_delegations(text: Str) -> List<Delegation> {
   })
 
   delegations
+}
+
+pub fn read_relations(text: Str) -> List<Relation> {
+  var relations = List<Relation>()
+  sheet.each_row(text, ["supplier", "related_to", "reason"], row => {
+    relations.push(Relation {
+      supplier: row.text("supplier"),
+      related_to: row.text("related_to"),
+      reason: row.text_or_blank("reason"),
+    })
+  })
+
+  relations
 }

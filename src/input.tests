@@ -72,3 +72,13 @@ test "a delegation needs an end, but no cap" {
     problem: "until is before from",
   }
 }
+
+test "a relation needs two suppliers, but no reason" {
+  header = "supplier,related_to,reason\n"
+  expect read_relations(header + "Acme,Apex,")
+    == [Relation { supplier: "Acme", related_to: "Apex", reason: "" }]
+  expect read_relations(header + "Acme,,same owner") fails BadRow {
+    line: 2,
+    problem: "related_to is blank",
+  }
+}

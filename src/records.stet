@@ -27,5 +27,8 @@ pub data Limit { holder: Name, amount: Money, from: Date, until: Date? }
 // Both dates are included. With no cap, the giver lends all the authority that they have.
 pub data Delegation { giver: Name, receiver: Name, cap: Money?, from: Date, until: Date }
 
+// A tie between two suppliers, such as a shared owner. It holds both ways.
+pub data Relation { supplier: Text, related_to: Text, reason: Text }
+
 expect Name(" Ann  LEE").key == Name("ann lee").key
 expect Name("Ann Lee").key != Name("Ann Leek").key

@@ -1,6 +1,6 @@
 // Short ways to write records in tests. Days are counted from 2026-01-01, which is day 0.
 import time { Date }
-import ./records { Delegation, Limit, Money, Name }
+import ./records { Delegation, Limit, Money, Name, Relation }
 
 pub fn day(number: Int) -> Date {
   Date { year: 2026, month: 1, day: 1 }.plus_days(number) else panic("the day is in range")
@@ -24,4 +24,8 @@ pub fn delegation(
     from: day(from),
     until: day(until),
   }
+}
+
+pub fn relation(supplier: Str, related_to: Str) -> Relation {
+  Relation { supplier, related_to, reason: "same owner" }
 }
