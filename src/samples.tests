@@ -1,6 +1,6 @@
 // Short ways to write records in tests. Days are counted from 2026-01-01, which is day 0.
 import time { Date }
-import ./records { Delegation, Limit, Money, Name, Relation }
+import ./records { Delegation, Limit, Money, Name, Order, Relation }
 
 pub fn day(number: Int) -> Date {
   Date { year: 2026, month: 1, day: 1 }.plus_days(number) else panic("the day is in range")
@@ -28,4 +28,24 @@ pub fn delegation(
 
 pub fn relation(supplier: Str, related_to: Str) -> Relation {
   Relation { supplier, related_to, reason: "same owner" }
+}
+
+pub fn order(
+  id: Str,
+  on: Int,
+  amount: Money,
+  approver: Str = "Ann",
+  description: Str = "Laptops",
+  supplier: Str = "Acme",
+  project: Str = "Refit",
+) -> Order {
+  Order {
+    id,
+    date: day(on),
+    supplier,
+    project: Name(project),
+    description,
+    amount,
+    approver: Name(approver),
+  }
 }
