@@ -1,0 +1,77 @@
+import ./limits { Limits }
+import ./records { Delegation }
+import ./samples { delegation, limit, order, relation }
+
+// Audits an office where Ann and Cy may approve 5,000 and Bea 20,000, and returns a line for each
+// group.
+fn found(orders: [Order], take delegations: List<Delegation> = []) -> List<Text> {
+  limits = Limits([limit("Ann", 5000), limit("Cy", 5000), limit("Bea", 20_000)])
+  findings = run(
+    orders,
+    Powers { limits, delegations },
+    Suppliers([relation("Acme", "Apex")]),
+    Closeness { window_days: 14, min_similarity: 50 },
+  )
+  findings.groups.map(group => {
+    ids = group.members.map(member => findings.entries[member].order.id).join(" ")
+    verdict = match group.verdict {
+      :flagged => "flagged"
+    }
+
+    "{verdict} {ids} = {group.total}"
+  })
+}
+
+test "one cent over the limit is flagged, and the limit itself isn't" {
+  expect found([order("a", 0, 2500.10), order("b", 1, 2499.90)]) == []
+  expect found([order("a", 0, 2500.10), order("b", 1, 2499.91)]) == ["flagged a b = 5000.01"]
+}
+
+test "no orders, or one order above the limit, is no split" {
+  expect found([]) == []
+  expect found([order("a", 0, 9000)]) == []
+}
+
+test "a split across related suppliers and across approvers is flagged" {
+  expect found([order("b", 3, 4900, "Cy", supplier: "Apex"), order("a", 0, 4900)])
+    == ["flagged a b = 9800.00"]
+}
+
+test "an approver with no limit has no authority" {
+  expect found([order("a", 0, 1, "Zed"), order("b", 0, 1, "Zed")]) == ["flagged a b = 2.00"]
+}
+
+test "an early small order doesn't cut a split in two" {
+  expect found([order("a", 0, 50), order("b", 14, 4900), order("c", 15, 4900)])
+    == ["flagged b c = 9800.00"]
+}
+
+test "an order that could join two groups goes to the earlier" {
+  expect found([
+    order("a", 0, 4000),
+    order("b", 10, 4000),
+    order("c", 20, 4000),
+    order("d", 30, 4000),
+  ]) == ["flagged a b = 8000.00", "flagged c d = 8000.00"]
+}
+
+test "a group with a signature for its full total isn't flagged, whoever signed first" {
+  expect found([order("a", 1, 4900), order("b", 3, 4900), order("s", each(0..5), 4900, "Bea")])
+    == []
+}
+
+test "a senior's signature doesn't clear a total above their own authority" {
+  expect found([order("s", 0, 19_000, "Bea"), order("a", 1, 4900)]) == ["flagged s a = 23900.00"]
+}
+
+test "a senior's signature doesn't clear orders beyond its group" {
+  expect found([order("s", 0, 50, "Bea"), order("a", 14, 4900), order("b", 15, 4900)])
+    == ["flagged a b = 9800.00"]
+}
+
+test "a delegation clears a group only while it's in force, and if its giver had enough" {
+  orders = [order("a", 10, 4900), order("b", 11, 4900)]
+  expect found(orders, [delegation("Bea", "Ann", 9800)]) == []
+  expect found(orders, [delegation("Bea", "Ann", 9800, until: 9)]) == ["flagged a b = 9800.00"]
+  expect found(orders, [delegation("Cy", "Ann", 9800)]) == ["flagged a b = 9800.00"]
+}
