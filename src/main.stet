@@ -2,31 +2,64 @@
 import cli
 import io
 import system
+import ./audit
+import ./authority { Powers }
+import ./entries { Closeness, Days }
 import ./input
+import ./limits { Limits }
+import ./report
 import ./sheet { BadRow }
+import ./suppliers { Suppliers }
+import ./wording { Percent }
 
 // Finds purchase orders that together exceed their approvers' authority.
+// Exits with 0 if nothing is flagged, 1 if something is, and 2 if the input can't be read.
 data Options {
-  orders: cli.File,  // CSV: id, date, supplier, project, description, amount, approver
+  orders: cli.File,          // CSV: id, date, supplier, project, description, amount, approver
+  limits: cli.File,          // CSV: approver, limit, from, until
+  delegations: cli.File?,    // CSV: giver, receiver, limit, from, until
+  related: cli.File?,        // CSV: supplier, related_to, reason
+  window: Days = 14,         // the most days from a group's first order to its last
+  similarity: Percent = 50,  // the share of words that descriptions must have in common
 }
 
-Options is cli.Cli { orders as "ORDERS" }
+Options is cli.Cli {
+  orders as "ORDERS", window as "--window DAYS", similarity as "--similarity PERCENT"
+}
 
 data BadInput { message: Text }
 
-fn load<T: Owned>(file: cli.File, parse: fn(Str) -> T fails BadRow) -> T {
-  text = io.read_text(file.path()) catch e { fail BadInput { message: "{e.unquoted()}" } }
+fn load<T: Owned>(file: cli.File?, parse: fn(Str) -> List<T> fails BadRow) -> List<T> {
+  path = file?.path() else return []
+  text = io.read_text(path) catch e { fail BadInput { message: "{e.unquoted()}" } }
   parse(text) catch e {
-    fail BadInput { message: "{file.path()}, line {e.line}: {e.problem}" }
+    fail BadInput { message: "{path}, line {e.line}: {e.problem}" }
   }
+}
+
+fn check(options: Options) -> u8 {
+  orders = load(options.orders, input.read_orders)
+  powers = Powers {
+    limits: Limits(load(options.limits, input.read_limits)),
+    delegations: load(options.delegations, input.read_delegations),
+  }
+
+  related = Suppliers(load(options.related, input.read_relations))
+  closeness = Closeness { window_days: options.window, min_similarity: options.similarity }
+
+  findings = audit.run(orders, powers, related, closeness)
+  text =
+    report.write(findings, report.Context { limits: powers.limits, suppliers: related, closeness })
+  io.write_stdout(text) catch e {
+    return io.report(3, "splitcheck: the report is incomplete: {e}")
+  }
+
+  if findings.groups.is_empty() { 0 } else { 1 }
 }
 
 fn main() -> u8 {
   options = cli.read<Options>("splitcheck") catch e { return cli.report(e) }
-  orders = load(options.orders, input.read_orders) catch e {
-    return io.report(2, "splitcheck: {system.unquoted_line(e.message)}")
+  check(options) catch e {
+    io.report(2, "splitcheck: {system.unquoted_line(e.message)}")
   }
-
-  Console.print("Read {orders.size.with_noun("order", "orders")}.")
-  0
 }

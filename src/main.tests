@@ -1,18 +1,90 @@
 // These tests run the real main on a simulated machine.
-import server/scenarios { CommandResult, run_command, write_file }
+import server/scenarios { CommandResult, run_command, start_command, write_file }
 
 const order_header = "id,date,supplier,project,description,amount,approver\n"
+const all_files = "orders.csv --limits limits.csv --delegations lent.csv --related related.csv"
 
-fn with_tool(scene: fn()) { scenarios.run(main, autostart: false, scene) }
+const split =
+  "1,2026-03-02,Acme,Refit,Laptops,4900,Ann\n2,2026-03-05,Apex,Refit,Laptop docks,4900.01,Cy\n"
+
+fn with_orders(rows: Str, scene: fn()) {
+  scenarios.run(main, autostart: false, () => {
+    write_file("orders.csv", order_header + rows)
+    write_file(
+      "limits.csv",
+      "approver,limit,from,until\nAnn,5000,2026-01-01,\nBea,8000,2025-06-01,\n",
+    )
+    write_file("lent.csv", "giver,receiver,limit,from,until\nBea,Cy,50000,2026-03-01,2026-03-31\n")
+    write_file("related.csv", "supplier,related_to,reason\nAcme,Apex,same owner\n")
+    scene()
+  })
+}
 
 fn refusal(message: Str) -> CommandResult {
   CommandResult { exit_code: 2, stderr: "splitcheck: {message}\n" }
 }
 
+test "a flagged group shows its orders, the authority held and the reasons" with scenarios {
+  expected = """
+    Checked 2 orders.
+    Groups flagged: 1
+
+    FLAGGED 1: 2 orders totaling 9,800.01
+      That is 1,800.01 more than any of its approvers could approve.
+        Order  Date          Amount  Approver  Authority  Supplier  Description
+        1      2026-03-02  4,900.00  Ann        5,000.00  Acme      Laptops
+        2      2026-03-05  4,900.01  Cy         8,000.00  Apex      Laptop docks
+      Authority held that day:
+        1: Ann's own limit of 5,000.00 (from 2026-01-01)
+        2: Bea's own limit of 8,000.00 (from 2025-06-01), delegated to Cy up to 50,000.00 (2026-03-01 to 2026-03-31)
+      Grouped because:
+        Time: 3 days from first to last (the window is 14 days)
+        Project: Refit, for every order
+        Description: each is at least 66% like that of 1 (50% is needed)
+        Supplier: Acme is related to Apex (same owner)
+
+    """
+  with_orders(split, () => {
+    expect run_command(all_files) == CommandResult { exit_code: 1, stdout: expected }
+  })
+}
+
+test "the options decide what's close enough" with scenarios {
+  with_orders(split, () => {
+    expect run_command("{all_files} --window 3 --similarity 66").exit_code == 1
+    expect run_command("{all_files} --window 2").exit_code == 0
+    expect run_command("{all_files} --similarity 67").exit_code == 0
+    expect run_command("orders.csv --limits limits.csv").exit_code == 0
+    expect run_command("{all_files} --similarity 101").exit_code == 2
+    expect run_command("{all_files} --window -1").exit_code == 2
+  })
+}
+
+test "blanks and unknown approvers are explained, and no cell can forge a line" with scenarios {
+  rows = "1,2026-03-02,Acme,,,1,\"Z\nFLAGGED 9\u{1b}\"\n2,2026-03-02,Acme,,,1,Zed\n"
+  with_orders(rows, () => {
+    text = run_command(all_files).stdout
+    expect text.contains("2: Zed had no limit in force\n")
+    expect text.contains("Time: the same day") and text.contains("Project: none given")
+    expect text.contains("Description: none says what was bought")
+    expect not text.contains("\nFLAGGED 9") and not text.contains("\u{1b}")
+  })
+}
+
 test "bad input stops the audit, and names the file and the line" with scenarios {
-  with_tool(() => {
-    expect run_command("orders.csv") == refusal("orders.csv: no such file or folder")
-    write_file("orders.csv", order_header + "1,2026-03-02,Acme,P,Chairs,,Ann\n")
-    expect run_command("orders.csv") == refusal("orders.csv, line 2: amount is blank")
+  with_orders("1,2026-03-02,Acme,P,Chairs,,Ann\n", () => {
+    expect run_command(all_files) == refusal("orders.csv, line 2: amount is blank")
+    write_file("orders.csv", order_header)
+    expect run_command("orders.csv --limits x") == refusal("x: no such file or folder")
+    expect run_command("orders.csv --limits lent.csv")
+      == refusal("lent.csv, line 1: there's no column named approver")
+  })
+}
+
+test "a report that can't be written exits with 3" with scenarios {
+  with_orders(split, () => {
+    process = start_command(all_files)
+    process.close_output()
+    expect process.wait_for_exit(1m) == 3
   })
 }

@@ -1,0 +1,132 @@
+// Writes the findings for the auditor to read.
+import printf
+import unicode
+import ./entries { Closeness, Entry }
+import ./findings { Findings, Group }
+import ./limits { Limits }
+import ./records { Delegation, Money, Relation }
+import ./suppliers { Suppliers }
+
+// What the report needs to explain a group.
+pub data Context { limits: read Limits, suppliers: read Suppliers, closeness: Closeness }
+
+pub fn write(findings: Findings, context: Context) -> Text {
+  // The largest sums come first.
+  flagged = findings.groups.sorted_by(group => -group.total)
+  var lines: List<Text> = [
+    "Checked {findings.entries.size.with_noun("order", "orders")}.",
+    "Groups flagged: {flagged.size.with_commas()}",
+  ]
+  for index, group in flagged {
+    members = group.members.map(member => findings.entries[member])
+    highest = members.map(entry => entry.authority.amount).max() else panic("a group has orders")
+    lines.push("")
+    lines.push("FLAGGED {index + 1}: {size_and_total(group)}")
+    lines.push(
+      "  That is {money(group.total - highest)} more than any of its approvers could approve."
+    )
+    lines.append(evidence(members, context))
+  }
+
+  // Names and descriptions come from the people being audited, who mustn't be able to forge a line.
+  lines.map(line => printf.replace_control_chars(line) + "\n").join("")
+}
+
+fn money(amount: Money) -> Text { amount.text().with_commas() }
+
+fn size_and_total(group: Group) -> Text {
+  "{group.members.size.with_noun("order", "orders")} totaling {money(group.total)}"
+}
+
+fn evidence(members: [Entry], context: Context) -> List<Text> {
+  var lines = order_table(members)
+  lines.push("  Authority held that day:")
+  for source, holders in members.group_by(entry => authority_source(entry, context.limits)) {
+    lines.push("    {holders.map(entry => entry.order.id).join(", ")}: {source}")
+  }
+
+  lines.push("  Grouped because:")
+  for reason in reasons(members, context) { lines.push("    {reason}") }
+  lines
+}
+
+fn order_table(members: [Entry]) -> List<Text> {
+  var rows: List<List<Text>> = [
+    ["Order", "Date", "Amount", "Approver", "Authority", "Supplier", "Description"],
+  ]
+  for entry in members {
+    order = entry.order
+    rows.push([
+      order.id,
+      "{order.date}",
+      money(order.amount),
+      order.approver.written,
+      money(entry.authority.amount),
+      order.supplier,
+      order.description,
+    ])
+  }
+
+  unicode.format_table(rows, [:left, :left, :right, :left, :right])
+    .lines()
+    .map(line => "    {line}")
+}
+
+fn authority_source(entry: Entry, limits: Limits) -> Text {
+  chain = entry.authority.chain
+  origin = if chain.first() is some(link) { link.giver } else { entry.order.approver }
+  limit = limits.in_force(origin.key, entry.order.date)
+    else return "{origin.written} had no limit in force"
+  var source = "{limit.holder.written}'s own limit of {money(limit.amount)} (from {limit.from})"
+  for link in chain { source.add(", {describe_delegation(link)}") }
+  source
+}
+
+fn describe_delegation(link: Delegation) -> Text {
+  extent = if link.cap is some(cap) { "up to {money(cap)}" } else { "in full" }
+  "delegated to {link.receiver.written} {extent} ({link.from} to {link.until})"
+}
+
+fn reasons(members: [Entry], context: Context) -> List<Text> {
+  first = members[0]
+  span = first.days_until(members[members.size - 1])
+  timing = if span == 0 {
+    "the same day"
+  } else {
+    "{span.with_noun("day", "days")} from first to last"
+  }
+
+  project = if first.order.project.key.is_empty() {
+    "none given"
+  } else {
+    first.order.project.written
+  }
+
+  similarity = members[1..].map(entry => first.wording.similarity(entry.wording)).min()
+    else panic("a group has two orders or more")
+  [
+    "Time: {timing} (the window is {context.closeness.window_days.with_noun("day", "days")})",
+    "Project: {project}, for every order",
+    if first.wording.stems.is_empty() and similarity == 100 {
+      "Description: none says what was bought"
+    } else {
+      "Description: each is at least {similarity}% like that of {first.order.id} ({context.closeness.min_similarity}% is needed)"
+    },
+    "Supplier: {supplier_reason(members, context.suppliers)}",
+  ]
+}
+
+fn supplier_reason(members: [Entry], related: Suppliers) -> Text {
+  first = members[0].order.supplier
+  var ties = Set<Text>()
+  for entry in members {
+    ties.extend(related.path(first, entry.order.supplier).map(tie => describe_relation(tie)))
+  }
+
+  if ties.is_empty() { "{first}, for every order" } else { ties.keys().join("; ") }
+}
+
+fn describe_relation(tie: Relation) -> Text {
+  reason = if tie.reason.is_empty() { "" } else { " ({tie.reason})" }
+  "{tie.supplier} is related to {tie.related_to}{reason}"
+}
