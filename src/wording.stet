@@ -9,7 +9,7 @@ const filler: Set<Text> = Set.of(
   """
     an and at by for from in no of on or the to with
     additional balance batch final first installment instalment lot order part phase remainder second
-    stage third week month q1 q2 q3 q4 1st 2nd 3rd 4th
+    stage third one two three ref week month q1 q2 q3 q4 1st 2nd 3rd 4th
     january february march april may june july august september october november december
     jan feb mar apr jun jul aug sep sept oct nov dec
     """.words()

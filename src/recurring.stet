@@ -1,0 +1,104 @@
+// Recognizes established repeat orders: the same thing, for about the same amount, at a steady
+// pace.
+import ./entries { Entry }
+
+const min_orders = 4
+const min_span_days = 56
+
+// A pattern may have one irregularity, which is a pause or an extra order, for each this many of
+// its orders. So a purchase that's split in two every month isn't taken for two monthly patterns.
+const orders_per_irregularity = 3
+
+// A run is given up once it has this many more irregularities than it may.
+const hopeless_irregularities = 10
+
+// `members` are positions in the entries, in rising order.
+pub data Pattern { members: List<Size>, gap_days: Int }
+
+// `all` has to be in the order that `entries.prepare` gives.
+pub fn patterns(all: [Entry]) -> List<Pattern> {
+  var series_by_kind = Map<(Text, Text, List<Text>), List<Size>>()
+  for position, entry in all {
+    // A word with a digit in it is often a reference that changes each time.
+    words = entry.wording.stems.filter(stem => not stem.bytes.any(byte => byte.is_digit()))
+    series_by_kind.get_or_insert((entry.order.project.key, entry.family, words), []).push(position)
+  }
+
+  var found = List<Pattern>()
+  for _, series in series_by_kind {
+    var start = 0
+    while start < series.size {
+      if pattern_from(all, series[start..]) is some(pattern) {
+        last = pattern.members[pattern.members.size - 1]
+        start = series.partition_point(position => position <= last)
+        found.push(pattern)
+      } else {
+        start += 1
+      }
+    }
+  }
+
+  found
+}
+
+// The longest established pattern that begins with the first order of `series`. It begins and ends
+// with an interval that's on time, so that it can't swallow a stray order before or after it.
+fn pattern_from(all: [Entry], series: [Size]) -> Pattern? {
+  pace = try pace_of(all, series)
+  var members: List<Size> = [series[0]]
+  var at = 0, irregularities = 0, sound_size = 1
+  while irregularities <= members.size / orders_per_irregularity + hopeless_irregularities {
+    step = next_beat(all, series[at..], pace) else break
+    is_on_time = all[series[at]].days_until(all[series[at + step]]) <= pace.days + pace.slack()
+    if at == 0 and not is_on_time { return none }
+    irregularities += step - 1 + if is_on_time { 0 } else { 1 }
+    at += step
+    members.push(series[at])
+    if is_on_time and irregularities <= members.size / orders_per_irregularity {
+      sound_size = members.size
+    }
+  }
+
+  members.truncate(sound_size)
+  span = all[members[0]].days_until(all[members[sound_size - 1]])
+  if sound_size < min_orders or span < min_span_days { return none }
+  Pattern { members, gap_days: pace.days }
+}
+
+type Pace { days: Int }
+
+fn Pace.slack(self) -> Int { max(2, @days / 5) }
+
+// The median of the first few intervals, unless most of those orders share a day.
+fn pace_of(all: [Entry], series: [Size]) -> Pace? {
+  sample = series.first_items(10)
+  if sample.size < min_orders { return none }
+  gaps =
+    List.filled_by(sample.size - 1, i => all[sample[i]].days_until(all[sample[i + 1]])).sorted()
+  days = gaps[gaps.size / 2]
+  if days == 0 { none } else { Pace { days } }
+}
+
+// The index of the order that best continues from the first of `series`. Its amount is within a
+// fifth of that one's, and at most two beats are missed.
+fn next_beat(all: [Entry], series: [Size], pace: Pace) -> Size? {
+  previous = all[series[0]]
+  var best: Size? = none, best_miss = (0, 0)
+  for index in 1..series.size {
+    entry = all[series[index]]
+    gap = previous.days_until(entry)
+    if gap > 3 * pace.days + pace.slack() { break }
+    change = (entry.order.amount - previous.order.amount).abs().units
+    if gap < max(1, pace.days - pace.slack()) or change > previous.order.amount.units / 5 {
+      continue
+    }
+
+    miss = ((gap - pace.days).abs(), change)
+    if best is none or miss < best_miss {
+      best = index
+      best_miss = miss
+    }
+  }
+
+  best
+}

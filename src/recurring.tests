@@ -1,0 +1,77 @@
+import time
+import ./authority { Powers }
+import ./limits { Limits }
+import ./records { Order }
+import ./samples { day, order, relation }
+import ./suppliers { Suppliers }
+
+fn orders_on(days: [Int]) -> List<Order> { days.map(number => order("{number}", number, 4000)) }
+
+fn beats(count: Size, gap: Int, from: Int = 0) -> List<Int> {
+  List.filled_by(count, index => from + index * gap)
+}
+
+// The days of each pattern's orders.
+fn found(orders: [Order]) -> List<List<Int>> {
+  powers = Powers { limits: Limits([]), delegations: [] }
+  all = entries.prepare(orders, powers, Suppliers([relation("Acme", "Apex")]))
+  patterns(all)
+    .map(pattern => pattern.members.map(at => time.days_between(day(0), all[at].order.date)))
+}
+
+test "steady orders are a pattern at any pace" {
+  days = beats(60, each(1, 2, 3, 7, 10, 14, 30, 91))
+  expect found(orders_on(days)) == [days]
+}
+
+test "working days, calendar months and a little lateness are steady enough" {
+  working_days = beats(70, 1).filter(number => number % 7 < 5)
+  expect found(orders_on(working_days)) == [working_days]
+  expect found(orders_on([0, 31, 59, 90])) == [[0, 31, 59, 90]]
+  wobbly = [0, 7, 16, 21, 28, 36, 42, 49, 56]
+  expect found(orders_on(wobbly)) == [wobbly]
+}
+
+test "a pattern takes four orders and eight weeks to establish" {
+  expect found(orders_on(beats(3, 30))) == []
+  expect found(orders_on(beats(56, 1))) == []
+  expect found(orders_on(beats(57, 1))) == [beats(57, 1)]
+}
+
+test "a pattern survives a holiday, but not a long stop" {
+  holiday = beats(5, 7) + beats(5, 7, from: 49)
+  expect found(orders_on(holiday)) == [holiday]
+  expect found(orders_on(beats(5, 7) + beats(5, 7, from: 56))) == []
+}
+
+test "extra orders stay out of the pattern, wherever they fall" {
+  first = each(2, 30, 79, 90)
+  expect found(orders_on(beats(12, 7) + [first, first + 1])) == [beats(12, 7)]
+}
+
+test "an amount may change by a fifth from one order to the next" {
+  start = orders_on([0, 30, 60])
+  expect found(start + [order("x", 90, each(3200.00, 4800.00))]).size == 1
+  expect found(start + [order("x", 90, each(3199.99, 4800.01))]) == []
+}
+
+test "a pattern is for one thing, on one project, from one family" {
+  start = orders_on([0, 30, 60])
+  expect found(start + [order("x", 90, 4000, "Cy", "Laptops ref AB12", "Apex")]).size == 1
+  expect found(start + [order("x", 90, 4000, description: "Laptop docks")]) == []
+  expect found(start + [order("x", 90, 4000, project: "Zoo")]) == []
+  expect found(start + [order("x", 90, 4000, supplier: "Bolt")]) == []
+}
+
+test "a split that's repeated every month is no pattern" {
+  lag = each(0..4)
+  supplier = each("Acme", "Apex")
+  twins =
+    beats(12, 30, from: lag).map(number => order("twin {number}", number, 4000, supplier: supplier))
+  expect found(orders_on(beats(12, 30)) + twins) == []
+}
+
+test "a change of pace starts a new pattern" {
+  expect found(orders_on(beats(12, 7) + beats(6, 30, from: 107)))
+    == [beats(12, 7), beats(6, 30, from: 107)]
+}
