@@ -3,6 +3,7 @@ import ./authority { Powers }
 import ./entries { Closeness, Entry }
 import ./findings { Findings }
 import ./records { Order }
+import ./recurring
 import ./suppliers { Suppliers }
 
 pub fn run(
@@ -12,6 +13,10 @@ pub fn run(
   closeness: Closeness,
 ) -> Findings {
   var findings = Findings(entries.prepare(orders, powers, suppliers))
+  for pattern in recurring.patterns(findings.entries) {
+    findings.add(pattern.members, :recurring(pattern.gap_days))
+  }
+
   flag_splits(edit findings, closeness)
   findings
 }

@@ -16,6 +16,7 @@ fn found(orders: [Order], take delegations: List<Delegation> = []) -> List<Text>
     ids = group.members.map(member => findings.entries[member].order.id).join(" ")
     verdict = match group.verdict {
       :flagged => "flagged"
+      :recurring(gap_days) => "every {gap_days} days"
     }
 
     "{verdict} {ids} = {group.total}"
@@ -74,4 +75,17 @@ test "a delegation clears a group only while it's in force, and if its giver had
   expect found(orders, [delegation("Bea", "Ann", 9800)]) == []
   expect found(orders, [delegation("Bea", "Ann", 9800, until: 9)]) == ["flagged a b = 9800.00"]
   expect found(orders, [delegation("Cy", "Ann", 9800)]) == ["flagged a b = 9800.00"]
+}
+
+test "regular orders are set aside, and a split among them is still flagged" {
+  weekly = List.filled_by(9, week => order("w{week}", 7 * week, 4000))
+  pattern = "every 7 days w0 w1 w2 w3 w4 w5 w6 w7 w8 = 36000.00"
+  expect found(weekly) == [pattern]
+  expect found(weekly + [order("a", 22, 4100), order("b", 23, 4100)])
+    == [pattern, "flagged a b = 8200.00"]
+}
+
+test "a few weekly installments aren't an established pattern" {
+  expect found(List.filled_by(4, week => order("w{week}", 7 * week, 4900)))
+    == ["flagged w0 w1 w2 = 14700.00"]
 }

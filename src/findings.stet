@@ -2,7 +2,7 @@
 import ./entries { Entry }
 import ./records { Money }
 
-pub type Verdict = flagged
+pub type Verdict = flagged | recurring(gap_days: Int)
 
 // `members` are positions in the entries, in rising order.
 pub data Group { members: List<Size>, total: Money, verdict: Verdict }
@@ -22,6 +22,8 @@ pub fn Findings.new(take entries: List<Entry>) -> Findings {
 pub fn Findings.total(self, members: [Size]) -> Money {
   members.sum(member => @entries[member].order.amount)
 }
+
+pub fn Findings.flagged(self) -> List<Group> { @groups.filter(group => group.verdict is :flagged) }
 
 pub fn Findings.add(edit self, take members: List<Size>, verdict: Verdict) {
   total = @total(members)

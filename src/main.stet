@@ -54,7 +54,7 @@ fn check(options: Options) -> u8 {
     return io.report(3, "splitcheck: the report is incomplete: {e}")
   }
 
-  if findings.groups.is_empty() { 0 } else { 1 }
+  if findings.flagged().is_empty() { 0 } else { 1 }
 }
 
 fn main() -> u8 {

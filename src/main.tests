@@ -28,6 +28,7 @@ test "a flagged group shows its orders, the authority held and the reasons" with
   expected = """
     Checked 2 orders.
     Groups flagged: 1
+    Recurring patterns set aside: 0
 
     FLAGGED 1: 2 orders totaling 9,800.01
       That is 1,800.01 more than any of its approvers could approve.
@@ -46,6 +47,27 @@ test "a flagged group shows its orders, the authority held and the reasons" with
     """
   with_orders(split, () => {
     expect run_command(all_files) == CommandResult { exit_code: 1, stdout: expected }
+  })
+}
+
+test "a recurring pattern is listed, and isn't a finding" with scenarios {
+  rows = ["01-05", "01-19", "02-02", "02-16", "03-02"].map(
+    date => "C{date},2026-{date},Acme,Site,Cleaning,4000,Ann\n"
+  )
+  expected = """
+    Checked 5 orders.
+    Groups flagged: 0
+    Recurring patterns set aside: 1
+
+    RECURRING 1: 5 orders totaling 20,000.00
+      About every 14 days from 2026-01-05 to 2026-03-02
+      Like C01-05: Cleaning, from Acme, for 4,000.00
+      Project: Site
+      Orders: C01-05, C01-19, C02-02, C02-16, C03-02
+
+    """
+  with_orders(rows.join(""), () => {
+    expect run_command(all_files) == CommandResult { stdout: expected }
   })
 }
 

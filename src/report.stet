@@ -4,35 +4,67 @@ import unicode
 import ./entries { Closeness, Entry }
 import ./findings { Findings, Group }
 import ./limits { Limits }
-import ./records { Delegation, Money, Relation }
+import ./records { Delegation, Money, Order, Relation }
 import ./suppliers { Suppliers }
 
 // What the report needs to explain a group.
 pub data Context { limits: read Limits, suppliers: read Suppliers, closeness: Closeness }
 
 pub fn write(findings: Findings, context: Context) -> Text {
+  var flagged = List<Text>(), recurring = List<Text>()
+
   // The largest sums come first.
-  flagged = findings.groups.sorted_by(group => -group.total)
-  var lines: List<Text> = [
-    "Checked {findings.entries.size.with_noun("order", "orders")}.",
-    "Groups flagged: {flagged.size.with_commas()}",
-  ]
-  for index, group in flagged {
+  for group in findings.groups.sorted_by(group => -group.total) {
     members = group.members.map(member => findings.entries[member])
-    highest = members.map(entry => entry.authority.amount).max() else panic("a group has orders")
-    lines.push("")
-    lines.push("FLAGGED {index + 1}: {size_and_total(group)}")
-    lines.push(
-      "  That is {money(group.total - highest)} more than any of its approvers could approve."
-    )
-    lines.append(evidence(members, context))
+    match group.verdict {
+      :flagged => flagged.push(flagged_section(flagged.size + 1, group, members, context))
+      :recurring(gap_days) =>
+        recurring.push(recurring_section(recurring.size + 1, group, members, gap_days))
+    }
   }
 
+  summary = section([
+    "Checked {findings.entries.size.with_noun("order", "orders")}.",
+    "Groups flagged: {flagged.size.with_commas()}",
+    "Recurring patterns set aside: {recurring.size.with_commas()}",
+  ])
+  ([summary] + flagged + recurring).join("\n")
+}
+
+fn flagged_section(number: Int, group: Group, members: [Entry], context: Context) -> Text {
+  highest = members.map(entry => entry.authority.amount).max() else panic("a group has orders")
+  section(
+    [
+      "FLAGGED {number}: {size_and_total(group)}",
+      "  That is {money(group.total - highest)} more than any of its approvers could approve.",
+    ] + evidence(members, context)
+  )
+}
+
+fn recurring_section(number: Int, group: Group, members: [Entry], gap_days: Int) -> Text {
+  first = members[0].order
+  last = members[members.size - 1].order
+  section([
+    "RECURRING {number}: {size_and_total(group)}",
+    "  About every {gap_days.with_noun("day", "days")} from {first.date} to {last.date}",
+    "  Like {first.id}: {first.description}, from {first.supplier}, for {money(first.amount)}",
+    "  Project: {project_name(first)}",
+    "  Orders: {ids(members)}",
+  ])
+}
+
+fn section(lines: [Text]) -> Text {
   // Names and descriptions come from the people being audited, who mustn't be able to forge a line.
   lines.map(line => printf.replace_control_chars(line) + "\n").join("")
 }
 
 fn money(amount: Money) -> Text { amount.text().with_commas() }
+
+fn ids(members: [Entry]) -> Text { members.map(entry => entry.order.id).join(", ") }
+
+fn project_name(order: Order) -> Text {
+  if order.project.key.is_empty() { "none given" } else { order.project.written }
+}
 
 fn size_and_total(group: Group) -> Text {
   "{group.members.size.with_noun("order", "orders")} totaling {money(group.total)}"
@@ -42,7 +74,7 @@ fn evidence(members: [Entry], context: Context) -> List<Text> {
   var lines = order_table(members)
   lines.push("  Authority held that day:")
   for source, holders in members.group_by(entry => authority_source(entry, context.limits)) {
-    lines.push("    {holders.map(entry => entry.order.id).join(", ")}: {source}")
+    lines.push("    {ids(holders)}: {source}")
   }
 
   lines.push("  Grouped because:")
@@ -96,17 +128,11 @@ fn reasons(members: [Entry], context: Context) -> List<Text> {
     "{span.with_noun("day", "days")} from first to last"
   }
 
-  project = if first.order.project.key.is_empty() {
-    "none given"
-  } else {
-    first.order.project.written
-  }
-
   similarity = members[1..].map(entry => first.wording.similarity(entry.wording)).min()
     else panic("a group has two orders or more")
   [
     "Time: {timing} (the window is {context.closeness.window_days.with_noun("day", "days")})",
-    "Project: {project}, for every order",
+    "Project: {project_name(first.order)}, for every order",
     if first.wording.stems.is_empty() and similarity == 100 {
       "Description: none says what was bought"
     } else {
