@@ -2,6 +2,7 @@
 import ./authority { Powers }
 import ./entries { Closeness, Entry }
 import ./findings { Findings }
+import ./limits { Limits }
 import ./records { Order }
 import ./recurring
 import ./suppliers { Suppliers }
@@ -17,22 +18,54 @@ pub fn run(
     findings.add(pattern.members, :recurring(pattern.gap_days))
   }
 
-  flag_splits(edit findings, closeness)
+  clearances = flag_splits(edit findings, closeness)
+  list_cleared(edit findings, clearances, powers.limits, closeness)
   findings
 }
 
+// The group that starts at `first` wasn't flagged, since the approver of `signer` had authority for
+// all of it.
+type Clearance { first: Size, signer: Size }
+
 // Tries each order in turn as the first of a group. A group that isn't flagged leaves its orders
 // free, so that an early, innocent order can't cut a later split in two.
-fn flag_splits(edit findings: Findings, closeness: Closeness) {
-  var cleared_firsts = List<Size>()
+fn flag_splits(edit findings: Findings, closeness: Closeness) -> List<Clearance> {
+  var clearances = List<Clearance>()
   for first in 0..findings.entries.size {
     members = gather(findings, first, closeness)
     if members.size < 2 { continue }
-    if authorized_member(findings, members) is not none
-        or is_part_of_cleared(findings.entries, members, cleared_firsts, closeness) {
-      cleared_firsts.push(first)
+    authorized = authorized_member(findings, members)
+      else earlier_signer(findings.entries, members, clearances, closeness)
+    if authorized is some(signer) {
+      clearances.push(Clearance { first, signer })
     } else {
       findings.add(members, :flagged)
+    }
+  }
+
+  clearances
+}
+
+// Lists the groups that owe their clearance to a delegation or to someone else's signature. This
+// comes after all the flagging, which has the first call on an order.
+fn list_cleared(
+  edit findings: Findings,
+  clearances: [Clearance],
+  limits: Limits,
+  closeness: Closeness,
+) {
+  for clearance in clearances {
+    members = gather(findings, clearance.first, closeness)
+    if members.size < 2 { continue }
+    total = findings.total(members)
+    is_above_an_own_limit = members.any(member => {
+      order = findings.entries[member].order
+      limits.amount(order.approver.key, order.date) < total
+    })
+
+    if is_above_an_own_limit {
+      signer = authorized_member(findings, members) else clearance.signer
+      findings.add(members, :cleared(signer))
     }
   }
 }
@@ -58,18 +91,20 @@ fn authorized_member(findings: Findings, members: [Size]) -> Size? {
   members.first_where(member => findings.entries[member].authority.amount >= total)
 }
 
-// What's left of a properly approved group isn't flagged just because the senior signed first.
-fn is_part_of_cleared(
+// Who cleared an earlier group that held all of these orders. What's left of a properly approved
+// group isn't flagged just because the senior signed first.
+fn earlier_signer(
   all: [Entry],
   members: [Size],
-  cleared_firsts: [Size],
+  clearances: [Clearance],
   closeness: Closeness,
-) -> Bool {
+) -> Size? {
   last = all[members[members.size - 1]]
-  for first in reverse cleared_firsts {
-    if not closeness.reaches(all[first], last) { break }
-    if members.all(member => closeness.joins(all[first], all[member])) { return true }
+  for clearance in reverse clearances {
+    first = all[clearance.first]
+    if not closeness.reaches(first, last) { break }
+    if members.all(member => closeness.joins(first, all[member])) { return clearance.signer }
   }
 
-  false
+  none
 }

@@ -16,6 +16,7 @@ fn found(orders: [Order], take delegations: List<Delegation> = []) -> List<Text>
     ids = group.members.map(member => findings.entries[member].order.id).join(" ")
     verdict = match group.verdict {
       :flagged => "flagged"
+      :cleared(signer) => "cleared by {findings.entries[signer].order.id}:"
       :recurring(gap_days) => "every {gap_days} days"
     }
 
@@ -57,8 +58,26 @@ test "an order that could join two groups goes to the earlier" {
 }
 
 test "a group with a signature for its full total isn't flagged, whoever signed first" {
-  expect found([order("a", 1, 4900), order("b", 3, 4900), order("s", each(0..5), 4900, "Bea")])
-    == []
+  juniors = [order("a", 1, 4900), order("b", 3, 4900)]
+  expect found(juniors + [order("s", 0, 4900, "Bea")]) == ["cleared by s: s a b = 14700.00"]
+  expect found(juniors + [order("s", each(1, 2), 4900, "Bea")])
+    == ["cleared by s: a s b = 14700.00"]
+  expect found(juniors + [order("s", each(3, 4), 4900, "Bea")])
+    == ["cleared by s: a b s = 14700.00"]
+}
+
+test "a group within its approver's own limit isn't listed" {
+  expect found([order("a", 0, 9000, "Bea"), order("b", 1, 9000, "Bea")]) == []
+}
+
+test "a cleared group is still listed when its signer's order is flagged with others" {
+  orders = [
+    order("a", 0, 4900),
+    order("b", 0, 4900),
+    order("s", 14, 9000, "Bea"),
+    order("t", 20, 19_000, "Bea"),
+  ]
+  expect found(orders) == ["flagged s t = 28000.00", "cleared by s: a b = 9800.00"]
 }
 
 test "a senior's signature doesn't clear a total above their own authority" {
@@ -72,7 +91,9 @@ test "a senior's signature doesn't clear orders beyond its group" {
 
 test "a delegation clears a group only while it's in force, and if its giver had enough" {
   orders = [order("a", 10, 4900), order("b", 11, 4900)]
-  expect found(orders, [delegation("Bea", "Ann", 9800)]) == []
+  expect found(orders, [delegation("Bea", "Ann", 9800)]) == ["cleared by a: a b = 9800.00"]
+  expect found(orders, [delegation("Bea", "Ann", 9800, from: 11)])
+    == ["cleared by b: a b = 9800.00"]
   expect found(orders, [delegation("Bea", "Ann", 9800, until: 9)]) == ["flagged a b = 9800.00"]
   expect found(orders, [delegation("Cy", "Ann", 9800)]) == ["flagged a b = 9800.00"]
 }

@@ -2,7 +2,10 @@
 import ./entries { Entry }
 import ./records { Money }
 
-pub type Verdict = flagged | recurring(gap_days: Int)
+pub type Verdict =
+  | flagged
+  | cleared(signer: Size)  // The approver of the entry at `signer` had authority for the total.
+  | recurring(gap_days: Int)
 
 // `members` are positions in the entries, in rising order.
 pub data Group { members: List<Size>, total: Money, verdict: Verdict }

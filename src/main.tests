@@ -28,6 +28,7 @@ test "a flagged group shows its orders, the authority held and the reasons" with
   expected = """
     Checked 2 orders.
     Groups flagged: 1
+    Groups cleared by a delegation or a senior signature: 0
     Recurring patterns set aside: 0
 
     FLAGGED 1: 2 orders totaling 9,800.01
@@ -50,6 +51,16 @@ test "a flagged group shows its orders, the authority held and the reasons" with
   })
 }
 
+test "a group that a delegation clears is listed, and isn't a finding" with scenarios {
+  with_orders("1,2026-03-02,Acme,P,Desks,4000,Cy\n2,2026-03-03,Acme,P,Desks,4000,Cy\n", () => {
+    run = run_command(all_files)
+    expect run.exit_code == 0
+    expect run.stdout.contains(
+      "CLEARED 1: 2 orders totaling 8,000.00\n  Cy approved 1 on 2026-03-02 with authority for 8,000.00.\n"
+    )
+  })
+}
+
 test "a recurring pattern is listed, and isn't a finding" with scenarios {
   rows = ["01-05", "01-19", "02-02", "02-16", "03-02"].map(
     date => "C{date},2026-{date},Acme,Site,Cleaning,4000,Ann\n"
@@ -57,6 +68,7 @@ test "a recurring pattern is listed, and isn't a finding" with scenarios {
   expected = """
     Checked 5 orders.
     Groups flagged: 0
+    Groups cleared by a delegation or a senior signature: 0
     Recurring patterns set aside: 1
 
     RECURRING 1: 5 orders totaling 20,000.00

@@ -11,13 +11,16 @@ import ./suppliers { Suppliers }
 pub data Context { limits: read Limits, suppliers: read Suppliers, closeness: Closeness }
 
 pub fn write(findings: Findings, context: Context) -> Text {
-  var flagged = List<Text>(), recurring = List<Text>()
+  var flagged = List<Text>(), cleared = List<Text>(), recurring = List<Text>()
 
   // The largest sums come first.
   for group in findings.groups.sorted_by(group => -group.total) {
     members = group.members.map(member => findings.entries[member])
     match group.verdict {
       :flagged => flagged.push(flagged_section(flagged.size + 1, group, members, context))
+      :cleared(signer) => cleared.push(
+        cleared_section(cleared.size + 1, group, members, findings.entries[signer], context)
+      )
       :recurring(gap_days) =>
         recurring.push(recurring_section(recurring.size + 1, group, members, gap_days))
     }
@@ -26,9 +29,10 @@ pub fn write(findings: Findings, context: Context) -> Text {
   summary = section([
     "Checked {findings.entries.size.with_noun("order", "orders")}.",
     "Groups flagged: {flagged.size.with_commas()}",
+    "Groups cleared by a delegation or a senior signature: {cleared.size.with_commas()}",
     "Recurring patterns set aside: {recurring.size.with_commas()}",
   ])
-  ([summary] + flagged + recurring).join("\n")
+  ([summary] + flagged + cleared + recurring).join("\n")
 }
 
 fn flagged_section(number: Int, group: Group, members: [Entry], context: Context) -> Text {
@@ -37,6 +41,22 @@ fn flagged_section(number: Int, group: Group, members: [Entry], context: Context
     [
       "FLAGGED {number}: {size_and_total(group)}",
       "  That is {money(group.total - highest)} more than any of its approvers could approve.",
+    ] + evidence(members, context)
+  )
+}
+
+fn cleared_section(
+  number: Int,
+  group: Group,
+  members: [Entry],
+  signer: Entry,
+  context: Context,
+) -> Text {
+  order = signer.order
+  section(
+    [
+      "CLEARED {number}: {size_and_total(group)}",
+      "  {order.approver.written} approved {order.id} on {order.date} with authority for {money(signer.authority.amount)}.",
     ] + evidence(members, context)
   )
 }
