@@ -1,0 +1,195 @@
+// Compares the audit with a slow, plain reading of README.md, in small, crowded offices. The orders
+// span under eight weeks, so none is recurring.
+import random
+import ./audit
+import ./authority { Powers }
+import ./entries { Closeness }
+import ./limits { Limits }
+import ./records { Money }
+import ./samples
+import ./suppliers { Suppliers }
+
+type Person = ann | bea | cy | di
+type Vendor = acme | apex | bolt  // Only the first two are related.
+type Day = Int where 0 <= it <= 9
+
+table Cents | value: Int {
+  one       | 1
+  small     | 200
+  medium    | 499
+  large     | 500
+  huge      | 2000
+}
+
+// The first two and the last two are alike, but not the first and the last.
+table Goods | text: Str      | rank: Int {
+  chairs    | "chairs"       | 0
+  both      | "chairs desks" | 1
+  desks     | "desks"        | 2
+}
+
+data Purchase {
+  day: Day,
+  cents: Cents,
+  approver: Person,
+  goods: Goods,
+  vendor: Vendor,
+  is_refit: Bool,
+}
+
+data Grade { holder: Person, cents: Cents, from: Day, days: Day? }
+data Loan { giver: Person, receiver: Person, cap: Cents?, from: Day, days: Day }
+data Office { purchases: List<Purchase>, grades: List<Grade>, loans: List<Loan>, window: Day }
+
+fn own_limit(office: Office, person: Person, day: Int) -> Int {
+  for start in reverse 0..day + 1 {
+    for grade in office.grades {
+      has_ended = grade.days is some(days) and grade.from + days < day
+      if grade.holder == person and grade.from == start and not has_ended {
+        return grade.cents.value
+      }
+    }
+  }
+
+  0
+}
+
+// Tries every chain of delegations that visits nobody twice.
+fn held(office: Office, person: Person, day: Int, visited: [Person]) -> Int {
+  var best = own_limit(office, person, day)
+  for loan in office.loans {
+    if loan.receiver != person or visited.has(loan.giver) { continue }
+    if not (loan.from <= day <= loan.from + loan.days) { continue }
+    given = held(office, loan.giver, day, visited + [loan.giver])
+    best = max(best, if loan.cap is some(cap) { min(cap.value, given) } else { given })
+  }
+
+  best
+}
+
+fn is_alike(first: Purchase, later: Purchase, window: Int) -> Bool {
+  later.day - first.day <= window
+    and first.is_refit == later.is_refit
+    and (first.vendor == :bolt) == (later.vendor == :bolt)
+    and (first.goods.rank - later.goods.rank).abs() <= 1
+}
+
+// Each flagged group's purchases, by their positions, and its total in cents.
+fn expected_splits(office: Office) -> List<(List<Int>, Int)> {
+  all = office.purchases
+  by_date = List.filled_by(all.size, index => Int(index)).sorted_by(index => all[index].day)
+  var splits = List<(List<Int>, Int)>(), approved = List<List<Int>>()
+  for at, first in by_date {
+    group = by_date[at..].filter(index => {
+      is_alike(all[first], all[index], office.window)
+        and not splits.any(split => split.0.has(index))
+    })
+
+    if group.size < 2 or group[0] != first { continue }
+    total = group.sum(index => all[index].cents.value)
+    if group.any(i => held(office, all[i].approver, all[i].day, [all[i].approver]) >= total) {
+      approved.push(group)
+    } else if not approved.any(earlier => group.all(index => earlier.has(index))) {
+      splits.push((group, total))
+    }
+  }
+
+  splits
+}
+
+fn Cents.money(self) -> Money { Money.units(@value) }
+
+fn check(take office: Office) {
+  // The program refuses two limits for one person that start on the same day.
+  office.grades.sort_by(grade => (Int(grade.holder), grade.from))
+  office.grades.dedup_by(grade => (Int(grade.holder), grade.from))
+  orders = List.filled_by(office.purchases.size, index => {
+    p = office.purchases[index]
+    project = if p.is_refit { "Refit" } else { "Zoo" }
+    samples.order(
+      index.zero_pad(6),
+      p.day,
+      p.cents.money(),
+      p.approver.name,
+      p.goods.text,
+      p.vendor.name,
+      project,
+    )
+  })
+
+  powers = Powers {
+    limits: Limits(office.grades.map(grade => {
+      samples.limit(
+        grade.holder.name,
+        grade.cents.money(),
+        grade.from,
+        grade.days.map(days => grade.from + days),
+      )
+    })),
+    delegations: office.loans.map(loan => {
+      samples.delegation(
+        loan.giver.name,
+        loan.receiver.name,
+        loan.cap.map(cap => cap.money()),
+        loan.from,
+        loan.from + loan.days,
+      )
+    }),
+  }
+
+  related = Suppliers([samples.relation("acme", "apex")])
+  findings =
+    audit.run(orders, powers, related, Closeness { window_days: office.window, min_similarity: 50 })
+
+  positions = findings.entries.map(entry => entry.order.id.to_int() else panic("ids are numbers"))
+  for at, entry in findings.entries {
+    p = office.purchases[positions[at]]
+    expect entry.authority.amount.units == held(office, p.approver, p.day, [p.approver])
+  }
+
+  splits =
+    findings.flagged().map(group => (group.members.map(at => positions[at]), group.total.units))
+  expect splits.sorted() == expected_splits(office).sorted()
+  for group in findings.groups {
+    if group.verdict is :cleared(signer) {
+      expect findings.entries[signer].authority.amount >= group.total
+    }
+  }
+
+  reported = findings.groups.flat_map(group => group.members)
+  expect Set.of(reported).size == reported.size
+}
+
+test "the audit agrees with the model" (office: Office) { check(office) }
+
+// Generated lists are mostly short, so these offices are drawn to be busy.
+test "the audit agrees with the model in busy offices" {
+  var rng = random.new(2027)
+  for _ in 0..1000 {
+    purchases = List.filled_by(25, _ => Purchase {
+      day: rng.below(10),
+      cents: Cents.all[rng.below(5)],
+      approver: Person.all[rng.below(4)],
+      goods: Goods.all[rng.below(3)],
+      vendor: Vendor.all[rng.below(3)],
+      is_refit: rng.below(4) > 0,
+    })
+
+    grades = List.filled_by(8, _ => Grade {
+      holder: Person.all[rng.below(4)],
+      cents: Cents.all[rng.below(5)],
+      from: rng.below(5),
+      days: Day.of(rng.below(20)),
+    })
+
+    loans = List.filled_by(6, _ => Loan {
+      giver: Person.all[rng.below(4)],
+      receiver: Person.all[rng.below(4)],
+      cap: Cents.all.get(rng.below(8)),
+      from: rng.below(10),
+      days: rng.below(10),
+    })
+
+    check(Office { purchases, grades, loans, window: rng.below(10) })
+  }
+}
