@@ -1,7 +1,7 @@
 // Finds the groups of orders whose total needed higher approval.
 import ./authority { Powers }
 import ./entries { Closeness, Entry }
-import ./findings { Findings }
+import ./findings { Findings, cents, is_selection, nobody_could_approve }
 import ./limits { Limits }
 import ./records { Order }
 import ./recurring
@@ -13,9 +13,22 @@ pub fn run(
   suppliers: Suppliers,
   closeness: Closeness,
 ) -> Findings {
+  // The groups are made of the orders that were given, none of which is lost or doubled.
+  claim is_permutation(result.entries.map(entry => entry.order), orders)
+
+  // Nobody is accused who had authority for the whole group on the day that they signed.
+  claim every group in result.groups {
+    if group.verdict is :flagged {
+      every member in group.members {
+        order = result.entries[member].order
+        powers.authority(order.approver.key, order.date).amount < group.total
+      }
+    }
+  }
+
   var findings = Findings(entries.prepare(orders, powers, suppliers))
   for pattern in recurring.patterns(findings.entries) {
-    findings.add(pattern.members, :recurring(pattern.gap_days))
+    findings.set_aside(pattern.members, pattern.gap_days)
   }
 
   clearances = flag_splits(edit findings, closeness)
@@ -30,6 +43,8 @@ type Clearance { first: Size, signer: Size }
 // Tries each order in turn as the first of a group. A group that isn't flagged leaves its orders
 // free, so that an early, innocent order can't cut a later split in two.
 fn flag_splits(edit findings: Findings, closeness: Closeness) -> List<Clearance> {
+  claim findings.entries == old findings.entries
+
   var clearances = List<Clearance>()
   for first in 0..findings.entries.size {
     members = gather(findings, first, closeness)
@@ -54,6 +69,8 @@ fn list_cleared(
   limits: Limits,
   closeness: Closeness,
 ) {
+  claim findings.entries == old findings.entries
+
   for clearance in clearances {
     members = gather(findings, clearance.first, closeness)
     if members.size < 2 { continue }
@@ -72,6 +89,9 @@ fn list_cleared(
 
 // The order at `first` and the later ones that join it, leaving out any that's already in a group.
 fn gather(findings: Findings, first: Size, closeness: Closeness) -> List<Size> {
+  claim is_selection(result, findings.entries.size)
+  claim every member in result { not findings.is_grouped[member] }
+
   if findings.is_grouped[first] { return [] }
   all = findings.entries
   var members: List<Size> = [first]
@@ -87,6 +107,9 @@ fn gather(findings: Findings, first: Size, closeness: Closeness) -> List<Size> {
 
 // The first of the orders whose approver had authority, that day, for the total of them all.
 fn authorized_member(findings: Findings, members: [Size]) -> Size? {
+  proved require is_selection(members, findings.entries.size)
+  claim (result is none) == nobody_could_approve(members, findings.entries)
+
   total = findings.total(members)
   members.first_where(member => findings.entries[member].authority.amount >= total)
 }

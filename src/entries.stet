@@ -15,9 +15,21 @@ pub data Closeness { window_days: Days, min_similarity: Percent }
 
 // The orders of each project and supplier family come out side by side, by date and then by id.
 pub fn prepare(orders: [Order], powers: Powers, suppliers: Suppliers) -> List<Entry> {
+  claim is_permutation(result.map(entry => entry.order), orders)
+  claim every entry in result {
+    entry.authority == powers.authority(entry.order.approver.key, entry.order.date)
+  }
+
   var entries = List<Entry>()
   var day: time.Date? = none, raised = Raised()
-  for order in orders.sorted_by(order => (order.date, order.id[..])) {
+  by_date = orders.sorted_by(order => (order.date, order.id[..]))
+  for at, order in by_date {
+    invariant entries.map(entry => entry.order) == by_date[..at]
+    invariant if day is some(known) { identical(raised, powers.raised_on(known)) }
+    invariant every entry in entries {
+      entry.authority == powers.authority(entry.order.approver.key, entry.order.date)
+    }
+
     if day != order.date {
       day = order.date
       raised = powers.raised_on(order.date)

@@ -15,20 +15,66 @@ pub type Findings {
   pub readonly groups: List<Group>,
   pub readonly is_grouped: List<Bool>,
 }
+  claim @is_grouped.size == @entries.size
+  claim every group in @groups { is_sound(group, @entries) }
+  // No order is in two groups.
+  claim every position in 0..@entries.size {
+    @groups.count(group => group.members.has(position)) == if @is_grouped[position] { 1 } else { 0 }
+  }
+
+// The positions exist, and none comes twice.
+pub spec fn is_selection(members: [Size], count: Int) -> Bool {
+  (every member in members { member < count })
+    and every i in 1..members.size { members[i - 1] < members[i] }
+}
+
+pub spec fn cents(members: [Size], all: [Entry]) -> Int {
+  members.sum(member => all.get(member)?.order.amount.units else 0)
+}
+
+pub spec fn nobody_could_approve(members: [Size], all: [Entry]) -> Bool {
+  every member in members {
+    member < all.size and all[member].authority.amount.units < cents(members, all)
+  }
+}
+
+pub spec fn is_sound(group: Group, all: [Entry]) -> Bool {
+  is_selection(group.members, all.size)
+    and group.total.units == cents(group.members, all)
+    and (group.verdict is not :flagged or nobody_could_approve(group.members, all))
+}
 
 pub fn Findings.new(take entries: List<Entry>) -> Findings {
+  claim result.entries == old entries
+
   is_grouped = List.filled(entries.size, false)
   Findings { entries, groups: [], is_grouped }
 }
 
 // This can't overflow, since the input is refused unless the total of all orders fits.
 pub fn Findings.total(self, members: [Size]) -> Money {
+  claim result.units == cents(members, @entries)
+
   members.sum(member => @entries[member].order.amount)
 }
 
 pub fn Findings.flagged(self) -> List<Group> { @groups.filter(group => group.verdict is :flagged) }
 
+// The search for patterns isn't proved, so what it proposes is checked here.
+pub fn Findings.set_aside(edit self, take members: List<Size>, gap_days: Int) {
+  require every member in members { member < @is_grouped.size and not @is_grouped[member] }
+  require every i in 1..members.size { members[i - 1] < members[i] }
+  claim @entries == old @entries
+
+  @add(members, :recurring(gap_days))
+}
+
 pub fn Findings.add(edit self, take members: List<Size>, verdict: Verdict) {
+  proved require is_selection(members, @entries.size)
+  proved require every member in members { not @is_grouped[member] }
+  proved require verdict is not :flagged or nobody_could_approve(members, @entries)
+  claim @entries == old @entries
+
   total = @total(members)
   for member in members { @is_grouped[member] = true }
   @groups.push(Group { members, total, verdict })
