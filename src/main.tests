@@ -122,3 +122,29 @@ test "a report that can't be written exits with 3" with scenarios {
     expect process.wait_for_exit(1m) == 3
   })
 }
+
+test "the extremes of dates, amounts and the window are handled" with scenarios {
+  rows = "1,0001-01-01,Acme,P,Desks,0,Ann\n2,9999-12-31,Acme,P,Desks,92233720368547758.07,Ann\n"
+  with_orders(rows, () => {
+    run = run_command("{all_files} --window 9223372036854775807")
+    expect run.exit_code == 1
+    expect run.stdout.contains("2 orders totaling 92,233,720,368,547,758.07\n")
+  })
+}
+
+test "a damaged orders file gives a whole report or a refusal" (position: u16, byte: u8?)
+    with scenarios {
+  var damaged = concat([order_header, split])
+  index = Int(position) % damaged.size
+  if byte is some(new_byte) { damaged[index] = new_byte } else { damaged.truncate(index) }
+  with_orders("", () => {
+    write_file("orders.csv", damaged)
+    run = run_command(all_files)
+    if run.exit_code == 2 {
+      expect run.stdout == "" and run.stderr.starts_with("splitcheck: orders.csv")
+    } else {
+      expect run.exit_code == if run.stdout.contains("\nFLAGGED 1") { 1 } else { 0 }
+      expect run.stdout.starts_with("Checked ") and run.stderr == ""
+    }
+  })
+}
