@@ -2,7 +2,6 @@
 import ./authority { Powers }
 import ./entries { Closeness, Entry }
 import ./findings { Findings, cents, is_selection, nobody_could_approve }
-import ./limits { Limits }
 import ./records { Order }
 import ./recurring
 import ./suppliers { Suppliers }
@@ -28,11 +27,12 @@ pub fn run(
 
   var findings = Findings(entries.prepare(orders, powers, suppliers))
   for pattern in recurring.patterns(findings.entries) {
+    // allow(slow-guard): the check reads each pattern's orders just once.
     findings.set_aside(pattern.members, pattern.gap_days)
   }
 
   clearances = flag_splits(edit findings, closeness)
-  list_cleared(edit findings, clearances, powers.limits, closeness)
+  list_cleared(edit findings, clearances, closeness)
   findings
 }
 
@@ -63,24 +63,14 @@ fn flag_splits(edit findings: Findings, closeness: Closeness) -> List<Clearance>
 
 // Lists the groups that owe their clearance to a delegation or to someone else's signature. This
 // comes after all the flagging, which has the first call on an order.
-fn list_cleared(
-  edit findings: Findings,
-  clearances: [Clearance],
-  limits: Limits,
-  closeness: Closeness,
-) {
+fn list_cleared(edit findings: Findings, clearances: [Clearance], closeness: Closeness) {
   claim findings.entries == old findings.entries
 
   for clearance in clearances {
     members = gather(findings, clearance.first, closeness)
     if members.size < 2 { continue }
     total = findings.total(members)
-    is_above_an_own_limit = members.any(member => {
-      order = findings.entries[member].order
-      limits.amount(order.approver.key, order.date) < total
-    })
-
-    if is_above_an_own_limit {
+    if members.any(member => findings.entries[member].own_limit < total) {
       signer = authorized_member(findings, members) else clearance.signer
       findings.add(members, :cleared(signer))
     }

@@ -1,12 +1,19 @@
 // Puts beside each order the facts that the audit compares, and says which orders belong together.
 import time
 import ./authority { Authority, Powers, Raised }
-import ./records { Order }
+import ./records { Money, Order }
 import ./suppliers { Suppliers }
 import ./wording { Percent, Wording }
 
-// `authority` is what the order's approver held on its date.
-pub data Entry { order: Order, family: Text, wording: Wording, authority: Authority }
+// `own_limit` and `authority` are what the order's approver held on its date, without and with
+// delegations.
+pub data Entry {
+  order: Order,
+  family: Text,
+  wording: Wording,
+  own_limit: Money,
+  authority: Authority,
+}
 
 pub type Days = Int where it >= 0
 
@@ -39,6 +46,7 @@ pub fn prepare(orders: [Order], powers: Powers, suppliers: Suppliers) -> List<En
       order,
       family: suppliers.family(order.supplier),
       wording: Wording(order.description),
+      own_limit: powers.limits.amount(order.approver.key, order.date),
       authority: powers.held(raised, order.approver.key, order.date),
     })
   }
