@@ -16,3 +16,22 @@ SPEC.md is a short brief, so these were decided without the owner.
 4. A group that someone approved with authority for its full total is never flagged.
 5. Close, like orders that together exceed the authority of all who approved them are flagged, unless they're regular repeats.
 6. A row that can't be read stops the audit. It's never skipped or guessed at.
+
+## Other rules
+- A single order above its approver's authority isn't reported, since it's no split.
+- Someone with no limit in force and no delegation has no authority. The report says so, which also shows up a misspelled name.
+- Delegations don't add to each other or to a limit, and the giver keeps their own authority.
+- People and projects are compared without regard to case or extra spaces. Suppliers also ignore accents, spaces and punctuation.
+- Supplier relations hold both ways, and through other suppliers.
+- A blank project matches only another blank one.
+- Descriptions ignore case, accents, plurals, numbers, single letters, month names and English filler such as "part" and "phase". Two that have no other words are alike.
+- Orders on the same day are taken in the order of their ids, as text.
+- Each order is compared with the first of its group, so two members may be less like each other.
+- A pattern's orders have the same project, the same or related suppliers, and the same words, apart from words with digits in them. Who approved them doesn't matter.
+- A pattern's pace is the median of its first nine intervals. An order is on time within two days or a fifth of that pace, whichever is more, and a pause may miss up to two orders.
+- A pattern may have one pause or extra order for every three of its own. So two like orders every month are grouped, and not set aside.
+- Extra orders beside a pattern are grouped with each other, and never with the pattern's. So one extra order alone isn't flagged.
+- An order that's flagged is left out of any cleared group. A cleared group may then name a signature that's on a flagged order.
+- Each part of the report has the largest totals first.
+- These are refused: a repeated order id (whatever its case), two limits for one person that start on the same day, a period that ends before it starts, an amount with a sign, an exponent, a thousands separator or more than two decimals, and orders that add up to more than 92,233,720,368,547,758.07.
+- Rows whose cells are all blank are ignored.

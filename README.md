@@ -1,3 +1,41 @@
 # splitcheck
 
-Finds purchase orders that together exceed their approvers' authority. See SPEC.md.
+Finds purchase orders that may have been divided to stay under an approval limit. It reports each group whose total needed higher approval, with its orders, the authority held that day and the reasons for grouping them. A flag is a lead for an auditor, and not proof of intent.
+
+    stet build    # writes tmp/main
+    tmp/main example/orders.csv --limits example/limits.csv \
+      --delegations example/delegations.csv --related example/related.csv
+
+That prints [example/report.txt](example/report.txt). The exit code is 0 if nothing is flagged, 1 if something is, 2 for bad input or options, and 3 if the report couldn't be written.
+
+## The files
+They're UTF-8 CSV with a header, and other columns are ignored. Dates look like 2026-03-31, and both ends of a period count. Amounts look like 1234.50, all in one currency.
+
+| File | Columns | May be blank |
+|-|-|-|
+| orders | id, date, supplier, project, description, amount, approver | project, description |
+| `--limits` | approver, limit, from, until | until, for no end |
+| `--delegations` (optional) | giver, receiver, limit, from, until | limit, for all that the giver has |
+| `--related` (optional) | supplier, related_to, reason | reason |
+
+## How it decides
+1. **Authority** on a day is a person's own limit or their best delegation, whichever is more. A delegation gives the lesser of its limit and what its giver had that day.
+2. **Recurring patterns** are set aside and listed. A pattern is four or more orders for the same thing, over at least eight weeks, at a steady pace, each within 20% of the last one's amount.
+3. **A group** is an order and all the later ones that have the same project, the same or a related supplier and a like description, within 14 days of it (`--window DAYS`). Descriptions are alike if they share 50% of their words (`--similarity PERCENT`, where 0 ignores them).
+4. **A group of two or more is flagged** unless one of its approvers had authority for the whole total on the day they signed, or it's part of a larger group that had such a signature. Groups are tried from the earliest order on, and an order goes to the first one that flags it.
+5. **A group is listed as cleared** if it wasn't flagged, but its total is above the own limit of one of its approvers.
+
+NOTES.md has the finer rules and the open questions.
+
+A million orders take about 7 seconds and 1 GB. Time grows with the square of the orders that share a project, a supplier and a window: 20,000 of those take about 8 seconds.
+
+## What's proved and what's tested
+Proved, for the records as they were read:
+- Each group's total is exactly the sum of its orders.
+- No order is in two groups, whether flagged, cleared or recurring. For recurring patterns, that's because it's checked at run time as each is added.
+- Delegated authority traces back to someone's own limit, through delegations in force that day. It's never more than a cap or any giver's authority along the way, and each delegation in force gives its receiver at least the lesser of its cap and what its giver had.
+- No flagged group has an order whose approver had authority, that day, for the group's total. Choosing the limit in force from a person's rows is proved too, but finding those rows by name is only tested.
+
+Only tested:
+- That the right orders are grouped, and that every group which should be flagged or cleared is. Flagged groups are compared with a plain model, and looked for among 135,000 orders with known splits.
+- Reading the files, matching names and descriptions, recognizing patterns, and the report's text.

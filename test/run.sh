@@ -1,5 +1,12 @@
 #!/bin/sh
-# Runs the built program, $PROGRAM, in an empty folder.
+# Runs README.md's example through the built program, $PROGRAM, in an empty folder.
 set -eu
+example=$(dirname "$0")/../example
+
+code=0
+"$PROGRAM" "$example/orders.csv" --limits "$example/limits.csv" \
+  --delegations "$example/delegations.csv" --related "$example/related.csv" > report || code=$?
+test "$code" = 1
+diff "$example/report.txt" report
 
 "$PROGRAM" --help | grep -q usage

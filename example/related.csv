@@ -1,0 +1,2 @@
+supplier,related_to,reason
+Acme Ltd,Apex Trading,same bank account
