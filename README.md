@@ -33,8 +33,9 @@ A million orders take about 7 seconds and 1 GB. Time grows with the square of th
 Proved, for the records as they were read:
 - Each group's total is exactly the sum of its orders.
 - No order is in two groups, whether flagged, cleared or recurring. For recurring patterns, that's because it's checked at run time as each is added.
+- A person's own limit is that of the row which started last, of all the table's rows that have their name and cover the day. With no such row, it's zero.
 - Delegated authority traces back to someone's own limit, through delegations in force that day. It's never more than a cap or any giver's authority along the way, and each delegation in force gives its receiver at least the lesser of its cap and what its giver had.
-- No flagged group has an order whose approver had authority, that day, for the group's total. Choosing the limit in force from a person's rows is proved too, but finding those rows by name is only tested.
+- No flagged group has an order whose approver had authority, that day, for the group's total.
 
 Only tested:
 - That the right orders are grouped, and that every group which should be flagged or cleared is. Flagged groups are compared with a plain model, and looked for among 135,000 orders with known splits.

@@ -118,3 +118,17 @@ pub proof fn every_delegation_counts(powers: Powers, delegation: Delegation, day
   claim powers.authority(delegation.receiver.key, day).amount
     >= min(given, delegation.cap else given)
 }
+
+// Any authority goes back to a row of the limits table that applies that day: the person's own, or
+// that of the first giver in their chain.
+pub proof fn all_authority_comes_from_a_row(powers: Powers, person: Str, day: Date) {
+  spec held = powers.authority(person, day)
+  claim held.amount <= 0 or any row in powers.limits.rows {
+    held.amount <= row.amount
+      and if held.chain.size == 0 {
+        powers.limits.applies(row, person, day)
+      } else {
+        powers.limits.applies(row, held.chain[0].giver.key, day)
+      }
+  }
+}
