@@ -3,7 +3,7 @@ import time
 import ./authority { Authority, Powers, Raised }
 import ./records { Money, Order }
 import ./suppliers { Suppliers }
-import ./wording { Percent, Wording }
+import ./wording { Percent, Wording, shared_percent }
 
 // `own_limit` and `authority` are what the order's approver held on its date, without and with
 // delegations.
@@ -20,12 +20,49 @@ pub type Days = Int where it >= 0
 // How close and how alike orders have to be to form a group.
 pub data Closeness { window_days: Days, min_similarity: Percent }
 
+pub spec fn days_apart(first: Entry, later: Entry) -> Int {
+  time.epoch_day(later.order.date) - time.epoch_day(first.order.date)
+}
+
+pub spec fn is_same_account(one: Entry, other: Entry) -> Bool {
+  one.order.project.key == other.order.project.key and one.family == other.family
+}
+
+pub spec fn Closeness.is_near(self, first: Entry, later: Entry) -> Bool {
+  is_same_account(first, later) and 0 <= days_apart(first, later) <= @window_days
+}
+
+pub spec fn Closeness.is_near_and_alike(self, first: Entry, later: Entry) -> Bool {
+  @is_near(first, later) and shared_percent(first.wording, later.wording) >= @min_similarity
+}
+
+// The orders of each project and supplier family are side by side, and in order of date.
+pub spec fn is_arranged(all: [Entry]) -> Bool {
+  every k in 0..all.size {
+    every i in 0..k {
+      if is_same_account(all[i], all[k]) {
+        days_apart(all[i], all[k]) >= 0 and every j in i..k { is_same_account(all[i], all[j]) }
+      }
+    }
+  }
+}
+
+// What's beside the order is true of it.
+pub spec fn Entry.is_true_to(self, powers: Powers, suppliers: Suppliers) -> Bool {
+  @family == suppliers.family(@order.supplier)
+    and @wording == Wording(@order.description)
+    and @own_limit == powers.limits.amount(@order.approver.key, @order.date)
+}
+
 // The orders of each project and supplier family come out side by side, by date and then by id.
 pub fn prepare(orders: [Order], powers: Powers, suppliers: Suppliers) -> List<Entry> {
   claim is_permutation(result.map(entry => entry.order), orders)
   claim every entry in result {
     entry.authority == powers.authority(entry.order.approver.key, entry.order.date)
   }
+
+  claim every entry in result { entry.is_true_to(powers, suppliers) }
+  claim is_arranged(result)
 
   var entries = List<Entry>()
   var day: time.Date? = none, raised = Raised()
@@ -36,6 +73,8 @@ pub fn prepare(orders: [Order], powers: Powers, suppliers: Suppliers) -> List<En
     invariant every entry in entries {
       entry.authority == powers.authority(entry.order.approver.key, entry.order.date)
     }
+
+    invariant every entry in entries { entry.is_true_to(powers, suppliers) }
 
     if day != order.date {
       day = order.date
@@ -56,11 +95,15 @@ pub fn prepare(orders: [Order], powers: Powers, suppliers: Suppliers) -> List<En
 }
 
 pub fn Entry.days_until(self, later: Entry) -> Int {
+  claim result == days_apart(self, later)
+
   time.days_between(@order.date, later.order.date)
 }
 
 // Whether `later` is for the same project and supplier family, and within the window.
 pub fn Closeness.reaches(self, first: Entry, later: Entry) -> Bool {
+  claim result == @is_near(first, later)
+
   0 <= first.days_until(later) <= @window_days
     and first.order.project.key == later.order.project.key
     and first.family == later.family
@@ -69,5 +112,7 @@ pub fn Closeness.reaches(self, first: Entry, later: Entry) -> Bool {
 // Each order is compared with its group's first, and not with its neighbor. Otherwise a year of
 // ordinary buying could chain into one huge group.
 pub fn Closeness.joins(self, first: Entry, later: Entry) -> Bool {
+  claim result == @is_near_and_alike(first, later)
+
   @reaches(first, later) and first.wording.similarity(later.wording) >= @min_similarity
 }

@@ -17,7 +17,10 @@ const filler: Set<Text> = Set.of(
 )
 
 // The stems of a description's telling words, in order and without repeats.
-pub data Wording { stems: List<Text> }
+pub type Wording { pub readonly stems: List<Text> }
+  claim every j in 0..@stems.size {
+    every i in 0..j { @stems[i] < @stems[j] }
+  }
 
 pub fn Wording.new(description: Str) -> Wording {
   folded = text_search.fold(unicode.nfkc(description))
@@ -40,11 +43,24 @@ fn stem(word: Str) -> Text {
 
 // The share of both descriptions' words that the other has too, rounded down. Two descriptions
 // that say nothing are alike, so that leaving them blank doesn't hide a split.
+pub spec fn shared_percent(one: Wording, other: Wording) -> Int {
+  word_count = one.stems.size + other.stems.size
+  if word_count == 0 { return 100 }
+  200 * one.stems.count(word => other.stems.has(word)) / word_count
+}
+
 pub fn Wording.similarity(self, other: Wording) -> Percent {
+  claim result == shared_percent(self, other)
+
   word_count = @stems.size + other.stems.size
   if word_count == 0 { return 100 }
   var mine = 0, theirs = 0, matched = 0
   while mine < @stems.size and theirs < other.stems.size {
+    invariant matched == 2 * @stems[..mine].count(word => other.stems.has(word))
+    invariant every i in mine..@stems.size {
+      every j in 0..theirs { other.stems[j] < @stems[i] }
+    }
+
     if @stems[mine] == other.stems[theirs] {
       matched += 2
       mine += 1
