@@ -1,9 +1,10 @@
 // Finds the groups of orders whose total needed higher approval.
 import ./authority { Powers }
-import ./entries { Closeness, Entry }
+import ./entries { Closeness, Entry, is_arranged }
 import ./findings { Findings, cents, is_selection, nobody_could_approve }
 import ./records { Order }
 import ./recurring
+import ./splits { belongs, is_cluster }
 import ./suppliers { Suppliers }
 
 pub fn run(
@@ -14,6 +15,10 @@ pub fn run(
 ) -> Findings {
   // The groups are made of the orders that were given, none of which is lost or doubled.
   claim is_permutation(result.entries.map(entry => entry.order), orders)
+  claim every entry in result.entries { entry.is_true_to(powers, suppliers) }
+
+  // Orders are only grouped if they're close and alike.
+  claim groups_are_clusters(result, closeness)
 
   // Nobody is accused who had authority for the whole group on the day that they signed.
   claim every group in result.groups {
@@ -36,6 +41,12 @@ pub fn run(
   findings
 }
 
+spec fn groups_are_clusters(findings: Findings, closeness: Closeness) -> Bool {
+  every group in findings.groups {
+    group.verdict is :recurring(_) or is_cluster(group.members, findings.entries, closeness)
+  }
+}
+
 // The group that starts at `first` wasn't flagged, since the approver of `signer` had authority for
 // all of it.
 type Clearance { first: Size, signer: Size }
@@ -43,7 +54,9 @@ type Clearance { first: Size, signer: Size }
 // Tries each order in turn as the first of a group. A group that isn't flagged leaves its orders
 // free, so that an early, innocent order can't cut a later split in two.
 fn flag_splits(edit findings: Findings, closeness: Closeness) -> List<Clearance> {
+  proved require is_arranged(findings.entries), groups_are_clusters(findings, closeness)
   claim findings.entries == old findings.entries
+  claim groups_are_clusters(findings, closeness)
 
   var clearances = List<Clearance>()
   for first in 0..findings.entries.size {
@@ -64,7 +77,9 @@ fn flag_splits(edit findings: Findings, closeness: Closeness) -> List<Clearance>
 // Lists the groups that owe their clearance to a delegation or to someone else's signature. This
 // comes after all the flagging, which has the first call on an order.
 fn list_cleared(edit findings: Findings, clearances: [Clearance], closeness: Closeness) {
+  proved require is_arranged(findings.entries), groups_are_clusters(findings, closeness)
   claim findings.entries == old findings.entries
+  claim groups_are_clusters(findings, closeness)
 
   for clearance in clearances {
     members = gather(findings, clearance.first, closeness)
@@ -79,8 +94,18 @@ fn list_cleared(edit findings: Findings, clearances: [Clearance], closeness: Clo
 
 // The order at `first` and the later ones that join it, leaving out any that's already in a group.
 fn gather(findings: Findings, first: Size, closeness: Closeness) -> List<Size> {
+  proved require is_arranged(findings.entries)
   claim is_selection(result, findings.entries.size)
-  claim every member in result { not findings.is_grouped[member] }
+  claim if findings.is_grouped[first] { result.size == 0 } else { result.first() == first }
+  claim every member in result {
+    not findings.is_grouped[member] and belongs(member, first, findings.entries, closeness)
+  }
+
+  claim every position in 0..findings.entries.size {
+    if belongs(position, first, findings.entries, closeness) {
+      result.has(position) or findings.is_grouped[position] or findings.is_grouped[first]
+    }
+  }
 
   if findings.is_grouped[first] { return [] }
   all = findings.entries
