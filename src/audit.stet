@@ -4,8 +4,12 @@ import ./entries { Closeness, Entry, is_arranged }
 import ./findings { Findings, cents, is_selection, nobody_could_approve }
 import ./records { Order }
 import ./recurring
-import ./splits { belongs, is_cluster }
+import ./splits {
+  groups_are_clusters, splits_are_flagged, belongs, is_approved, is_cluster, is_excused, is_part_of,
+}
 import ./suppliers { Suppliers }
+
+part proofs/audit
 
 pub fn run(
   orders: [Order],
@@ -19,6 +23,10 @@ pub fn run(
 
   // Orders are only grouped if they're close and alike.
   claim groups_are_clusters(result, closeness)
+
+  // A split is found: of any close, like orders, one is flagged or recurring, unless a signature
+  // covers them all.
+  claim splits_are_flagged(result, closeness)
 
   // Nobody is accused who had authority for the whole group on the day that they signed.
   claim every group in result.groups {
@@ -41,15 +49,9 @@ pub fn run(
   findings
 }
 
-spec fn groups_are_clusters(findings: Findings, closeness: Closeness) -> Bool {
-  every group in findings.groups {
-    group.verdict is :recurring(_) or is_cluster(group.members, findings.entries, closeness)
-  }
-}
-
-// The group that starts at `first` wasn't flagged, since the approver of `signer` had authority for
-// all of it.
-type Clearance { first: Size, signer: Size }
+// The group that starts at `first` wasn't flagged, since it's all or part of `approved`, for which
+// the approver of `signer` had authority.
+type Clearance { first: Size, signer: Size, approved: ProofOnly<List<Size>> }
 
 // Tries each order in turn as the first of a group. A group that isn't flagged leaves its orders
 // free, so that an early, innocent order can't cut a later split in two.
@@ -57,20 +59,32 @@ fn flag_splits(edit findings: Findings, closeness: Closeness) -> List<Clearance>
   proved require is_arranged(findings.entries), groups_are_clusters(findings, closeness)
   claim findings.entries == old findings.entries
   claim groups_are_clusters(findings, closeness)
+  proved require every group in findings.groups { group.verdict is not :cleared(_) }
+  claim every group in findings.groups { group.verdict is not :cleared(_) }
+  claim every clearance in result { clearance.holds(findings, closeness) }
+  claim is_tried(findings.entries.size, findings, result, closeness)
+  claim splits_are_flagged(findings, closeness)
 
   var clearances = List<Clearance>()
   for first in 0..findings.entries.size {
+    invariant every clearance in clearances {
+      clearance.first < first and clearance.holds(findings, closeness)
+    }
+
+    invariant is_tried(first, findings, clearances, closeness)
+
     members = gather(findings, first, closeness)
     if members.size < 2 { continue }
-    authorized = authorized_member(findings, members)
-      else earlier_signer(findings.entries, members, clearances, closeness)
-    if authorized is some(signer) {
-      clearances.push(Clearance { first, signer })
+    if authorized_member(findings, members) is some(signer) {
+      clearances.push(Clearance { first, signer, approved: proof_only(members) })
+    } else if earlier_clearance(findings.entries, members, clearances, closeness) is some(earlier) {
+      clearances.push(Clearance { ..earlier, first })
     } else {
       findings.add(members, :flagged)
     }
   }
 
+  proof every_split_was_tried(findings, clearances, closeness)
   clearances
 }
 
@@ -80,6 +94,7 @@ fn list_cleared(edit findings: Findings, clearances: [Clearance], closeness: Clo
   proved require is_arranged(findings.entries), groups_are_clusters(findings, closeness)
   claim findings.entries == old findings.entries
   claim groups_are_clusters(findings, closeness)
+  claim (old findings.groups).is_prefix_of(findings.groups)
 
   for clearance in clearances {
     members = gather(findings, clearance.first, closeness)
@@ -124,24 +139,34 @@ fn gather(findings: Findings, first: Size, closeness: Closeness) -> List<Size> {
 fn authorized_member(findings: Findings, members: [Size]) -> Size? {
   proved require is_selection(members, findings.entries.size)
   claim (result is none) == nobody_could_approve(members, findings.entries)
+  claim if result is some(signer) {
+    members.has(signer)
+      and cents(members, findings.entries) <= findings.entries[signer].authority.amount.units
+  }
 
   total = findings.total(members)
   members.first_where(member => findings.entries[member].authority.amount >= total)
 }
 
-// Who cleared an earlier group that held all of these orders. What's left of a properly approved
-// group isn't flagged just because the senior signed first.
-fn earlier_signer(
+// The clearance of an earlier group that held all of these orders. What's left of a properly
+// approved group isn't flagged just because the senior signed first.
+fn earlier_clearance(
   all: [Entry],
   members: [Size],
   clearances: [Clearance],
   closeness: Closeness,
-) -> Size? {
+) -> Clearance? {
+  claim if result is some(earlier) {
+    clearances.has(earlier) and earlier.first < all.size and every member in members {
+      member < all.size and closeness.is_near_and_alike(all[earlier.first], all[member])
+    }
+  }
+
   last = all[members[members.size - 1]]
   for clearance in reverse clearances {
     first = all[clearance.first]
     if not closeness.reaches(first, last) { break }
-    if members.all(member => closeness.joins(first, all[member])) { return clearance.signer }
+    if members.all(member => closeness.joins(first, all[member])) { return clearance }
   }
 
   none

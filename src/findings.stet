@@ -21,6 +21,9 @@ pub type Findings {
   claim every position in 0..@entries.size {
     @groups.count(group => group.members.has(position)) == if @is_grouped[position] { 1 } else { 0 }
   }
+  claim every position in 0..@entries.size {
+    @is_grouped[position] == any group in @groups { group.members.has(position) }
+  }
 
 // The positions exist, and none comes twice.
 pub spec fn is_selection(members: [Size], count: Int) -> Bool {
@@ -42,6 +45,12 @@ pub spec fn is_sound(group: Group, all: [Entry]) -> Bool {
   is_selection(group.members, all.size)
     and group.total.units == cents(group.members, all)
     and (group.verdict is not :flagged or nobody_could_approve(group.members, all))
+}
+
+pub spec fn Findings.is_flagged_or_recurring(self, position: Int) -> Bool {
+  any group in @groups {
+    group.verdict is not :cleared(_) and group.members.has(position)
+  }
 }
 
 pub fn Findings.new(take entries: List<Entry>) -> Findings {
@@ -74,6 +83,12 @@ pub fn Findings.add(edit self, take members: List<Size>, verdict: Verdict) {
   proved require every member in members { not @is_grouped[member] }
   proved require verdict is not :flagged or nobody_could_approve(members, @entries)
   claim @entries == old @entries
+  claim @groups.size == old @groups.size + 1 and (old @groups).is_prefix_of(@groups)
+  claim @groups[@groups.size - 1].members == old members
+  claim @groups[@groups.size - 1].verdict == verdict
+  claim every position in 0..@entries.size {
+    @is_grouped[position] == ((old @is_grouped)[position] or (old members).has(position))
+  }
 
   total = @total(members)
   for member in members { @is_grouped[member] = true }

@@ -1,6 +1,6 @@
 // The terms in which the audit's claims say what a split is, and what may excuse one.
 import ./entries { Closeness, Entry }
-import ./findings { is_selection }
+import ./findings { Findings, cents, is_selection }
 
 // The order at `position` is the one at `first`, or a later one that's close to it and like it.
 pub spec fn belongs(position: Int, first: Int, all: [Entry], closeness: Closeness) -> Bool {
@@ -13,4 +13,38 @@ pub spec fn is_cluster(members: [Size], all: [Entry], closeness: Closeness) -> B
   members.size >= 2
     and is_selection(members, all.size)
     and every member in members { belongs(member, members[0], all, closeness) }
+}
+
+pub spec fn is_part_of(part: [Size], whole: [Size]) -> Bool {
+  every member in part { whole.has(member) }
+}
+
+// The approver of the order at `signer`, which is one of these, had authority for them all.
+pub spec fn is_approved(members: [Size], signer: Size, all: [Entry], closeness: Closeness) -> Bool {
+  is_cluster(members, all, closeness)
+    and members.has(signer)
+    and cents(members, all) <= all[signer].authority.amount.units
+}
+
+// The orders are all or part of a group that one of its approvers had authority for.
+pub spec fn is_excused(members: [Size], all: [Entry], closeness: Closeness) -> Bool {
+  any whole: List<Size> {
+    is_part_of(members, whole)
+      and any signer in whole { is_approved(whole, signer, all, closeness) }
+  }
+}
+
+pub spec fn groups_are_clusters(findings: Findings, closeness: Closeness) -> Bool {
+  every group in findings.groups {
+    group.verdict is :recurring(_) or is_cluster(group.members, findings.entries, closeness)
+  }
+}
+
+pub spec fn splits_are_flagged(findings: Findings, closeness: Closeness) -> Bool {
+  every split: List<Size> {
+    if is_cluster(split, findings.entries, closeness) {
+      (any member in split { findings.is_flagged_or_recurring(member) })
+        or is_excused(split, findings.entries, closeness)
+    }
+  }
 }

@@ -1,0 +1,70 @@
+// What the audit knows partway through, and why that's enough for its claims.
+part of audit
+
+// The order at `position` isn't in a group yet, and belongs with the one at `first`.
+spec fn could_join(position: Int, first: Int, findings: Findings, closeness: Closeness) -> Bool {
+  belongs(position, first, findings.entries, closeness) and not findings.is_grouped[position]
+}
+
+spec fn Clearance.holds(self, findings: Findings, closeness: Closeness) -> Bool {
+  is_approved(@approved, @signer, findings.entries, closeness)
+    and every position in 0..findings.entries.size {
+      if could_join(position, @first, findings, closeness) { @approved.has(position) }
+    }
+}
+
+// Each order before `end` is in a group, has no other to join it, or starts a cleared group.
+spec fn is_tried(
+  end: Int,
+  findings: Findings,
+  clearances: [Clearance],
+  closeness: Closeness,
+) -> Bool {
+  every first in 0..min(end, findings.entries.size) {
+    findings.is_grouped[first]
+      or (every later in first + 1..findings.entries.size {
+        not could_join(later, first, findings, closeness)
+      })
+      or any clearance in clearances { clearance.first == first }
+  }
+}
+
+proof fn free_cluster_was_cleared(
+  split: [Size],
+  findings: Findings,
+  clearances: [Clearance],
+  closeness: Closeness,
+) {
+  require is_cluster(split, findings.entries, closeness)
+  require is_tried(findings.entries.size, findings, clearances, closeness)
+  require every clearance in clearances { clearance.holds(findings, closeness) }
+  claim if every member in split { not findings.is_grouped[member] } {
+    (any clearance in clearances { clearance.first == split[0] })
+      and is_excused(split, findings.entries, closeness)
+  }
+
+  if every member in split { not findings.is_grouped[member] } {
+    prove could_join(split[1], split[0], findings, closeness)
+    prove any clearance in clearances { clearance.first == split[0] }
+    if clearances.first_where(clearance => clearance.first == split[0]) is some(found) {
+      prove is_part_of(split, found.approved)
+      prove is_approved(found.approved, found.signer, findings.entries, closeness)
+    }
+  }
+}
+
+proof fn every_split_was_tried(findings: Findings, clearances: [Clearance], closeness: Closeness) {
+  require is_tried(findings.entries.size, findings, clearances, closeness)
+  require every clearance in clearances { clearance.holds(findings, closeness) }
+  require every group in findings.groups { group.verdict is not :cleared(_) }
+  claim splits_are_flagged(findings, closeness)
+
+  prove every split: List<Size> {
+    if is_cluster(split, findings.entries, closeness) {
+      (any member in split { findings.is_flagged_or_recurring(member) })
+        or is_excused(split, findings.entries, closeness)
+    }
+  } by {
+    free_cluster_was_cleared(split, findings, clearances, closeness)
+  }
+}
