@@ -5,7 +5,8 @@ import ./findings { Findings, cents, is_selection, nobody_could_approve }
 import ./records { Order }
 import ./recurring
 import ./splits {
-  groups_are_clusters, splits_are_flagged, belongs, is_approved, is_cluster, is_excused, is_part_of,
+  clearances_are_true, exceeds_an_own_limit, is_shown_if_needed, is_signed_for, groups_are_clusters,
+  splits_are_flagged, belongs, is_approved, is_cluster, is_excused, is_part_of,
 }
 import ./suppliers { Suppliers }
 
@@ -27,6 +28,13 @@ pub fn run(
   // A split is found: of any close, like orders, one is flagged or recurring, unless a signature
   // covers them all.
   claim splits_are_flagged(result, closeness)
+
+  // No split vanishes: if close, like orders exceed the own limit of any of their approvers, then
+  // one of them is in the report, whoever else signed.
+  claim every split: List<Size> { is_shown_if_needed(split, result, closeness) }
+
+  // A group is only listed as cleared if it needed clearing, and the signature that's named did it.
+  claim clearances_are_true(result, closeness)
 
   // Nobody is accused who had authority for the whole group on the day that they signed.
   claim every group in result.groups {
@@ -95,14 +103,33 @@ fn list_cleared(edit findings: Findings, clearances: [Clearance], closeness: Clo
   claim findings.entries == old findings.entries
   claim groups_are_clusters(findings, closeness)
   claim (old findings.groups).is_prefix_of(findings.groups)
+  proved require clearances_are_true(findings, closeness)
+  proved require every clearance in clearances { clearance.holds(findings, closeness) }
+  proved require is_tried(findings.entries.size, findings, clearances, closeness)
+  claim clearances_are_true(findings, closeness)
+  claim every split: List<Size> { is_shown_if_needed(split, findings, closeness) }
 
-  for clearance in clearances {
+  for at, clearance in clearances {
+    invariant clearances_are_true(findings, closeness)
+    invariant every each in clearances { each.holds(findings, closeness) }
+    invariant is_tried(findings.entries.size, findings, clearances, closeness)
+    invariant every done in clearances[..at] { is_listed(done.first, findings, closeness) }
+
     members = gather(findings, clearance.first, closeness)
+    proof small_group_needs_no_listing(members, clearance.first, findings, closeness)
     if members.size < 2 { continue }
     total = findings.total(members)
     if members.any(member => findings.entries[member].own_limit < total) {
       signer = authorized_member(findings, members) else clearance.signer
+      spec whole = if signer == clearance.signer { clearance.approved } else { members }
+      proof signature_covers_a_part(members, whole, signer, findings, closeness)
       findings.add(members, :cleared(signer))
+    }
+  }
+
+  prove every split: List<Size> { is_shown_if_needed(split, findings, closeness) } by {
+    if is_cluster(split, findings.entries, closeness) {
+      free_cluster_was_cleared(split, findings, clearances, closeness)
     }
   }
 }

@@ -19,7 +19,7 @@ pub data Order {
   description: Text,
   amount: Money,
   approver: Name,
-}
+} where amount >= 0  // A negative one could hide a split, since a part could exceed the whole.
 
 // The most that a person may approve in their own right. Both dates are included.
 pub data Limit { holder: Name, amount: Money, from: Date, until: Date? }

@@ -48,3 +48,40 @@ pub spec fn splits_are_flagged(findings: Findings, closeness: Closeness) -> Bool
     }
   }
 }
+
+// The approver of the order at `signer` had authority for a group that held these orders and it.
+pub spec fn is_signed_for(
+  members: [Size],
+  signer: Size,
+  all: [Entry],
+  closeness: Closeness,
+) -> Bool {
+  any whole: List<Size> {
+    is_part_of(members, whole) and is_approved(whole, signer, all, closeness)
+  }
+}
+
+pub spec fn exceeds_an_own_limit(members: [Size], all: [Entry]) -> Bool {
+  any member in members {
+    member < all.size and all[member].own_limit.units < cents(members, all)
+  }
+}
+
+pub spec fn clearances_are_true(findings: Findings, closeness: Closeness) -> Bool {
+  every group in findings.groups {
+    if group.verdict is :cleared(signer) {
+      signer < findings.entries.size
+        and group.total <= findings.entries[signer].authority.amount
+        and is_signed_for(group.members, signer, findings.entries, closeness)
+        and exceeds_an_own_limit(group.members, findings.entries)
+    }
+  }
+}
+
+// It's one of these orders, at least, that's in a group.
+pub spec fn is_shown_if_needed(split: [Size], findings: Findings, closeness: Closeness) -> Bool {
+  if is_cluster(split, findings.entries, closeness)
+      and exceeds_an_own_limit(split, findings.entries) {
+    any member in split { findings.is_grouped[member] }
+  }
+}

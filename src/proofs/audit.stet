@@ -68,3 +68,71 @@ proof fn every_split_was_tried(findings: Findings, clearances: [Clearance], clos
     free_cluster_was_cleared(split, findings, clearances, closeness)
   }
 }
+
+// Nothing that starts at `first` is missing from the report.
+spec fn is_listed(first: Int, findings: Findings, closeness: Closeness) -> Bool {
+  every split: List<Size> {
+    if split.first() == first { is_shown_if_needed(split, findings, closeness) }
+  }
+}
+
+proof fn small_group_needs_no_listing(
+  members: [Size],
+  first: Size,
+  findings: Findings,
+  closeness: Closeness,
+) {
+  require is_selection(members, findings.entries.size), first < findings.entries.size
+  require findings.is_grouped[first] or every position in 0..findings.entries.size {
+    if could_join(position, first, findings, closeness) { members.has(position) }
+  }
+
+  claim if members.size < 2 or not exceeds_an_own_limit(members, findings.entries) {
+    is_listed(first, findings, closeness)
+  }
+
+  if members.size < 2 or not exceeds_an_own_limit(members, findings.entries) {
+    prove every split: List<Size> {
+      if split.first() == first { is_shown_if_needed(split, findings, closeness) }
+    } by {
+      if is_cluster(split, findings.entries, closeness)
+          and every member in split { not findings.is_grouped[member] } {
+        prove is_part_of(split, members)
+        prove members.has(split[0]) and members.has(split[1])
+        part_is_no_more(split, members, findings.entries)
+      }
+    }
+  }
+}
+
+proof fn signature_covers_a_part(
+  part: [Size],
+  whole: [Size],
+  signer: Size,
+  findings: Findings,
+  closeness: Closeness,
+) {
+  require is_selection(part, findings.entries.size), is_part_of(part, whole)
+  require is_approved(whole, signer, findings.entries, closeness)
+  claim is_signed_for(part, signer, findings.entries, closeness)
+  claim cents(part, findings.entries) <= findings.entries[signer].authority.amount.units
+
+  prove every i in 0..whole.size { i <= whole[i] }
+  prove whole.size <= findings.entries.size
+
+  part_is_no_more(part, whole, findings.entries)
+}
+
+// Since no amount is negative, some of a group's orders never add up to more than all of them.
+proof fn part_is_no_more(part: [Size], whole: [Size], all: [Entry]) {
+  require is_selection(part, all.size), is_selection(whole, all.size), is_part_of(part, whole)
+  claim cents(part, all) <= cents(whole, all)
+
+  if whole.size > 0 {
+    if part.last() == whole.last() {
+      part_is_no_more(part[..part.size - 1], whole[..whole.size - 1], all)
+    } else {
+      part_is_no_more(part, whole[..whole.size - 1], all)
+    }
+  }
+}
