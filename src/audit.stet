@@ -5,8 +5,9 @@ import ./findings { Findings, cents, is_selection, nobody_could_approve }
 import ./records { Order }
 import ./recurring
 import ./splits {
-  clearances_are_true, exceeds_an_own_limit, is_shown_if_needed, is_signed_for, groups_are_clusters,
-  splits_are_flagged, belongs, is_approved, is_cluster, is_excused, is_part_of,
+  belongs, clearances_are_true, exceeds_an_own_limit, groups_are_clusters, groups_are_whole,
+  is_approved, is_cluster, is_excused, is_part_of, is_shown_if_needed, is_signed_for,
+  splits_are_flagged,
 }
 import ./suppliers { Suppliers }
 
@@ -20,10 +21,16 @@ pub fn run(
 ) -> Findings {
   // The groups are made of the orders that were given, none of which is lost or doubled.
   claim is_permutation(result.entries.map(entry => entry.order), orders)
-  claim every entry in result.entries { entry.is_true_to(powers, suppliers) }
 
-  // Orders are only grouped if they're close and alike.
+  // The facts that the other claims read from an entry are those of its order.
+  claim every entry in result.entries { entry.is_true_to(powers, suppliers) }
+  claim every entry in result.entries {
+    entry.authority == powers.authority(entry.order.approver.key, entry.order.date)
+  }
+
+  // Orders are only grouped if they're close and alike, and no such order is left out.
   claim groups_are_clusters(result, closeness)
+  claim groups_are_whole(result, closeness)
 
   // A split is found: of any close, like orders, one is flagged or recurring, unless a signature
   // covers them all.
@@ -64,11 +71,9 @@ type Clearance { first: Size, signer: Size, approved: ProofOnly<List<Size>> }
 // Tries each order in turn as the first of a group. A group that isn't flagged leaves its orders
 // free, so that an early, innocent order can't cut a later split in two.
 fn flag_splits(edit findings: Findings, closeness: Closeness) -> List<Clearance> {
-  proved require is_arranged(findings.entries), groups_are_clusters(findings, closeness)
+  proved require is_in_good_order(findings, closeness), has_none_cleared(findings)
   claim findings.entries == old findings.entries
-  claim groups_are_clusters(findings, closeness)
-  proved require every group in findings.groups { group.verdict is not :cleared(_) }
-  claim every group in findings.groups { group.verdict is not :cleared(_) }
+  claim is_in_good_order(findings, closeness), has_none_cleared(findings)
   claim every clearance in result { clearance.holds(findings, closeness) }
   claim is_tried(findings.entries.size, findings, result, closeness)
   claim splits_are_flagged(findings, closeness)
@@ -99,14 +104,12 @@ fn flag_splits(edit findings: Findings, closeness: Closeness) -> List<Clearance>
 // Lists the groups that owe their clearance to a delegation or to someone else's signature. This
 // comes after all the flagging, which has the first call on an order.
 fn list_cleared(edit findings: Findings, clearances: [Clearance], closeness: Closeness) {
-  proved require is_arranged(findings.entries), groups_are_clusters(findings, closeness)
-  claim findings.entries == old findings.entries
-  claim groups_are_clusters(findings, closeness)
-  claim (old findings.groups).is_prefix_of(findings.groups)
-  proved require clearances_are_true(findings, closeness)
+  proved require is_in_good_order(findings, closeness), has_none_cleared(findings)
   proved require every clearance in clearances { clearance.holds(findings, closeness) }
   proved require is_tried(findings.entries.size, findings, clearances, closeness)
-  claim clearances_are_true(findings, closeness)
+  claim findings.entries == old findings.entries
+  claim (old findings.groups).is_prefix_of(findings.groups)
+  claim is_in_good_order(findings, closeness), clearances_are_true(findings, closeness)
   claim every split: List<Size> { is_shown_if_needed(split, findings, closeness) }
 
   for at, clearance in clearances {

@@ -78,10 +78,27 @@ pub spec fn clearances_are_true(findings: Findings, closeness: Closeness) -> Boo
   }
 }
 
-// It's one of these orders, at least, that's in a group.
+// If these close, like orders exceed an approver's own limit, then at least one is in a group.
 pub spec fn is_shown_if_needed(split: [Size], findings: Findings, closeness: Closeness) -> Bool {
   if is_cluster(split, findings.entries, closeness)
       and exceeds_an_own_limit(split, findings.entries) {
     any member in split { findings.is_grouped[member] }
+  }
+}
+
+// An order that belongs with a group's first is in that group, unless another one has it. A cleared
+// group never takes an order away from a flagged one.
+pub spec fn groups_are_whole(findings: Findings, closeness: Closeness) -> Bool {
+  every group in findings.groups {
+    every position in 0..findings.entries.size {
+      if group.members.size > 0
+          and belongs(position, group.members[0], findings.entries, closeness) {
+        match group.verdict {
+          :flagged => findings.is_flagged_or_recurring(position)
+          :cleared(_) => findings.is_grouped[position]
+          :recurring(_) => true
+        }
+      }
+    }
   }
 }

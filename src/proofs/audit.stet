@@ -1,6 +1,16 @@
 // What the audit knows partway through, and why that's enough for its claims.
 part of audit
 
+spec fn is_in_good_order(findings: Findings, closeness: Closeness) -> Bool {
+  is_arranged(findings.entries)
+    and groups_are_clusters(findings, closeness)
+    and groups_are_whole(findings, closeness)
+}
+
+spec fn has_none_cleared(findings: Findings) -> Bool {
+  every group in findings.groups { group.verdict is not :cleared(_) }
+}
+
 // The order at `position` isn't in a group yet, and belongs with the one at `first`.
 spec fn could_join(position: Int, first: Int, findings: Findings, closeness: Closeness) -> Bool {
   belongs(position, first, findings.entries, closeness) and not findings.is_grouped[position]
@@ -56,7 +66,7 @@ proof fn free_cluster_was_cleared(
 proof fn every_split_was_tried(findings: Findings, clearances: [Clearance], closeness: Closeness) {
   require is_tried(findings.entries.size, findings, clearances, closeness)
   require every clearance in clearances { clearance.holds(findings, closeness) }
-  require every group in findings.groups { group.verdict is not :cleared(_) }
+  require has_none_cleared(findings)
   claim splits_are_flagged(findings, closeness)
 
   prove every split: List<Size> {
