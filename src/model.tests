@@ -74,27 +74,48 @@ fn is_alike(first: Purchase, later: Purchase, window: Int) -> Bool {
     and (first.goods.rank - later.goods.rank).abs() <= 1
 }
 
-// Each flagged group's purchases, by their positions, and its total in cents.
-fn expected_splits(office: Office) -> List<(List<Int>, Int)> {
+fn Office.total(self, group: [Int]) -> Int { group.sum(index => @purchases[index].cents.value) }
+
+fn Office.authority(self, index: Int) -> Int {
+  purchase = @purchases[index]
+  held(self, purchase.approver, purchase.day, [purchase.approver])
+}
+
+fn Office.signer(self, group: [Int]) -> Int? {
+  group.first_where(index => @authority(index) >= @total(group))
+}
+
+// A group's purchases, by their positions, and its total in cents. It's flagged if it has no
+// signer, and otherwise cleared.
+data Cluster { members: List<Int>, total: Int, signer: Int? }
+
+fn expected_groups(office: Office) -> List<Cluster> {
   all = office.purchases
   by_date = List.filled_by(all.size, index => Int(index)).sorted_by(index => all[index].day)
-  var splits = List<(List<Int>, Int)>(), approved = List<List<Int>>()
+  var reported = List<Cluster>(), approved = List<Cluster>()
   for at, first in by_date {
-    group = by_date[at..].filter(index => {
+    members = by_date[at..].filter(index => {
       is_alike(all[first], all[index], office.window)
-        and not splits.any(split => split.0.has(index))
+        and not reported.any(split => split.members.has(index))
     })
 
-    if group.size < 2 or group[0] != first { continue }
-    total = group.sum(index => all[index].cents.value)
-    if group.any(i => held(office, all[i].approver, all[i].day, [all[i].approver]) >= total) {
-      approved.push(group)
-    } else if not approved.any(earlier => group.all(index => earlier.has(index))) {
-      splits.push((group, total))
+    if members.size < 2 or members[0] != first { continue }
+    larger = approved.last_where(earlier => members.all(index => earlier.members.has(index)))
+    signer = office.signer(members) else larger?.signer
+    group = Cluster { members, total: office.total(members), signer }
+    if signer is none { reported.push(group) } else { approved.push(group) }
+  }
+
+  for group in approved {
+    members = group.members.filter(index => not reported.any(other => other.members.has(index)))
+    if members.size < 2 or members[0] != group.members[0] { continue }
+    total = office.total(members)
+    if members.any(index => own_limit(office, all[index].approver, all[index].day) < total) {
+      reported.push(Cluster { members, total, signer: office.signer(members) else group.signer })
     }
   }
 
-  splits
+  reported
 }
 
 fn Cents.money(self) -> Money { Money.units(@value) }
@@ -143,13 +164,17 @@ fn check(take office: Office) {
 
   positions = findings.entries.map(entry => entry.order.id.to_int() else panic("ids are numbers"))
   for at, entry in findings.entries {
-    p = office.purchases[positions[at]]
-    expect entry.authority.amount.units == held(office, p.approver, p.day, [p.approver])
+    expect entry.authority.amount.units == office.authority(positions[at])
   }
 
-  splits =
-    findings.flagged().map(group => (group.members.map(at => positions[at]), group.total.units))
-  expect splits.sorted() == expected_splits(office).sorted()
+  groups = findings.groups.map(group => Cluster {
+    members: group.members.map(at => positions[at]),
+    total: group.total.units,
+    signer: if group.verdict is :cleared(signer) { positions[signer] } else { none },
+  })
+
+  expect groups.sorted_by(group => group.members[0])
+    == expected_groups(office).sorted_by(group => group.members[0])
   for group in findings.groups {
     if group.verdict is :cleared(signer) {
       expect findings.entries[signer].authority.amount >= group.total
