@@ -28,7 +28,8 @@ SPEC.md is a short brief, so these were decided without the owner.
 - Orders on the same day are taken in the order of their ids, as text.
 - Each order is compared with the first of its group, so two members may be less like each other.
 - A pattern's orders have the same project, the same or related suppliers, and the same words, apart from words with digits in them. Who approved them doesn't matter.
-- A pattern's pace is the median of its first nine intervals. An order is on time within two days or a fifth of that pace, whichever is more, and a pause may miss up to two orders.
+- A pattern's pace is the median of its first nine intervals, or the longer of the middle two. An order is on time within two days or a fifth of that pace, whichever is more, and a pause may miss up to two orders.
+- A pattern begins and ends with an interval that's on time. The search starts from the pace of the next ten orders for the same thing, so extra orders early on can make a pattern start later, or go unrecognized.
 - A pattern may have one pause or extra order for every three of its own. So two like orders every month are grouped, and not set aside.
 - Extra orders beside a pattern are grouped with each other, and never with the pattern's. So one extra order alone isn't flagged.
 - An order that's flagged is left out of any cleared group. A cleared group may then name a signature that's on a flagged order.

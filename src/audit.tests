@@ -110,3 +110,14 @@ test "a few weekly installments aren't an established pattern" {
   expect found(List.filled_by(4, week => order("w{week}", 7 * week, 4900)))
     == ["flagged w0 w1 w2 = 14700.00"]
 }
+
+test "extra orders don't set a pattern's pace" {
+  weekly = List.filled_by(12, week => order("w{week}", 7 * week, 4000))
+  extras = [5, 12, 19].map(day => order("x{day}", day, 10))
+  ids = weekly.map(each => each.id).join(" ")
+  expect found(weekly + extras) == ["every 7 days {ids} = 48000.00"]
+
+  // At a pace of five days, the first of these would be on time, and the second left alone.
+  expect found(weekly + extras + [order("a", 80, 4000), order("b", 81, 4000)])
+    == ["every 7 days {ids} = 48000.00", "flagged a b = 8000.00"]
+}

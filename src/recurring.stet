@@ -12,6 +12,9 @@ const orders_per_irregularity = 3
 // A run is given up once it has this many more irregularities than it may.
 const hopeless_irregularities = 10
 
+// A run is followed at most this many times, in search of a pace that's its own.
+const max_passes = 3
+
 // `members` are positions in the entries, in rising order.
 pub data Pattern { members: List<Size>, gap_days: Int }
 
@@ -41,10 +44,23 @@ pub fn patterns(all: [Entry]) -> List<Pattern> {
   found
 }
 
-// The longest established pattern that begins with the first order of `series`. It begins and ends
-// with an interval that's on time, so that it can't swallow a stray order before or after it.
+// The pattern that begins with the first order of `series`. The first guess at its pace counts
+// extra orders too, so the run is followed again if its own orders have another pace.
 fn pattern_from(all: [Entry], series: [Size]) -> Pattern? {
-  pace = try pace_of(all, series)
+  var pace = try pace_of(all, series)
+  for _ in 0..max_passes {
+    members = try follow(all, series, pace)
+    own_pace = try pace_of(all, members)
+    if own_pace == pace { return Pattern { members, gap_days: pace.days } }
+    pace = own_pace
+  }
+
+  none
+}
+
+// The longest established run at this pace from the first order of `series`. It begins and ends
+// with an interval that's on time, so that it can't swallow a stray order before or after it.
+fn follow(all: [Entry], series: [Size], pace: Pace) -> List<Size>? {
   var members: List<Size> = [series[0]]
   var at = 0, irregularities = 0, sound_size = 1
   while irregularities <= members.size / orders_per_irregularity + hopeless_irregularities {
@@ -62,7 +78,7 @@ fn pattern_from(all: [Entry], series: [Size]) -> Pattern? {
   members.truncate(sound_size)
   span = all[members[0]].days_until(all[members[sound_size - 1]])
   if sound_size < min_orders or span < min_span_days { return none }
-  Pattern { members, gap_days: pace.days }
+  members
 }
 
 type Pace { days: Int }

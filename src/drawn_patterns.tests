@@ -1,0 +1,143 @@
+// Holds the patterns in drawn orders to the rules in README.md and NOTES.md. The rules are written
+// out again here, on the drawn values, so that they share nothing with the search.
+import random { Rng }
+import ./audit
+import ./authority { Powers }
+import ./entries { Closeness }
+import ./findings { Findings }
+import ./limits { Limits }
+import ./records { Money }
+import ./samples
+import ./suppliers { Suppliers }
+
+// Two orders are for the same thing if they have the same `thing`.
+table Kind  | thing: Int | description: Str    | supplier: Str | project: Str {
+  plain     | 0          | "Cleaning"          | "Acme"        | "Site"
+  numbered  | 0          | "Cleaning ref AB12" | "Acme"        | "SITE"
+  related   | 0          | "Cleaning for May"  | "Apex"        | "Site"
+  reworded  | 1          | "Window cleaning"   | "Acme"        | "Site"
+  unrelated | 2          | "Cleaning"          | "Bolt"        | "Site"
+  elsewhere | 3          | "Cleaning"          | "Acme"        | "Zoo"
+}
+
+data Purchase { day: Int, cents: Int, kind: Kind }
+
+// Ann approves everything, and may approve 5,000. Each order's id is its index.
+fn audited(purchases: [Purchase]) -> Findings {
+  orders = List.filled_by(purchases.size, index => {
+    p = purchases[index]
+    samples.order(
+      index.zero_pad(6),
+      p.day,
+      Money.units(p.cents),
+      "Ann",
+      p.kind.description,
+      p.kind.supplier,
+      p.kind.project,
+    )
+  })
+
+  audit.run(
+    orders,
+    Powers { limits: Limits([samples.limit("Ann", 5000)]), delegations: [] },
+    Suppliers([samples.relation("Acme", "Apex")]),
+    Closeness { window_days: 14, min_similarity: 50 },
+  )
+}
+
+fn indexes(members: [Size], findings: Findings) -> List<Int> {
+  members.map(at => findings.entries[at].order.id.to_int() else panic("ids are numbers"))
+}
+
+fn check_pattern(members: [Int], pace: Int, all: [Purchase]) {
+  first = members[0]
+  last = members[members.size - 1]
+  expect members.size >= 4 and all[last].day - all[first].day >= 8 * 7
+  expect members.all(index => all[index].kind.thing == all[first].kind.thing)
+  for at in 1..members.size {
+    before = all[members[at - 1]].cents
+    expect 5 * (all[members[at]].cents - before).abs() <= before
+  }
+
+  gaps = List.filled_by(members.size - 1, at => all[members[at + 1]].day - all[members[at]].day)
+  first_nine = gaps.first_items(9).sorted()
+  expect pace == first_nine[first_nine.size / 2]
+
+  slack = max(2, pace / 5)
+  expect gaps.all(gap => gap > 0 and pace - slack <= gap <= 3 * pace + slack)
+  expect gaps[0] <= pace + slack and gaps[gaps.size - 1] <= pace + slack
+
+  var irregularities = gaps.count(gap => gap > pace + slack)
+  for index, other in all {
+    place = (other.day, Int(index))
+    is_between = (all[first].day, first) < place < (all[last].day, last)
+    if is_between and other.kind.thing == all[first].kind.thing and not members.has(index) {
+      irregularities += 1
+    }
+  }
+
+  expect 3 * irregularities <= members.size
+}
+
+// Returns how many patterns there were.
+fn check_patterns(purchases: [Purchase]) -> Int {
+  findings = audited(purchases)
+  var count = 0
+  for group in findings.groups {
+    if group.verdict is :recurring(pace) {
+      check_pattern(indexes(group.members, findings), pace, purchases)
+      count += 1
+    }
+  }
+
+  count
+}
+
+// A few runs of repeat orders, which now and then go just to the edge of a rule, or just past it,
+// and some strays.
+fn draw_untidy(edit rng: Rng) -> List<Purchase> {
+  var purchases = List<Purchase>()
+  for _ in 0..1 + rng.below(3) {
+    pace = [1, 2, 5, 7, 10, 14, 19, 30, 91][rng.below(9)]
+    slack = max(2, pace / 5)
+    odd_gaps = [
+      0,
+      pace - slack - 1,
+      pace - slack,
+      pace + slack,
+      pace + slack + 1,
+      2 * pace,
+      3 * pace + slack,
+      3 * pace + slack + 1,
+    ]
+    rarity = [8, 24, 100][rng.below(3)]
+    kind = Kind.all[rng.below(6)]
+    var day = rng.below(100), cents = 100_000 + rng.below(300_000)
+    for _ in 0..3 + rng.below(8 + 80 / pace) {
+      purchases.push(Purchase { day, cents, kind: Kind.all.get(rng.below(5 * rarity)) else kind })
+      day += max(0, odd_gaps.get(rng.below(rarity)) else pace + rng.below(3) - 1)
+      fifth = cents / 5
+      cents += [-fifth - 1, -fifth, fifth, fifth + 1].get(rng.below(2 * rarity)) else 0
+    }
+  }
+
+  for _ in 0..rng.below(8) {
+    near = purchases[rng.below(purchases.size)]
+    cents = if rng.below(2) == 0 { near.cents } else { rng.below(500_000) }
+    purchases.push(Purchase { ..near, day: near.day + rng.below(12), cents })
+  }
+
+  rng.shuffle(edit purchases)
+  purchases
+}
+
+test "every pattern keeps the rules" (seed: Int) {
+  var rng = random.new(seed)
+  _ = check_patterns(draw_untidy(edit rng))
+}
+
+test "every pattern keeps the rules, in enough draws to hold many" {
+  var rng = random.new(2027), count = 0
+  for _ in 0..1500 { count += check_patterns(draw_untidy(edit rng)) }
+  expect count >= 500
+}
