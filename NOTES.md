@@ -8,6 +8,8 @@ SPEC.md is a short brief, so these were decided without the owner.
 3. **May delegated authority be delegated again?** Here it may, and it can only shrink along the way.
 4. **What follows a limit that ends?** Of a person's limits that cover a day, the one that started last applies. So when a short one ends, an older one with no end applies again.
 5. **Are credits and canceled orders netted off?** No. A negative amount is refused, since netting it could hide a split.
+6. **May a pattern take an order that's really part of a split?** Here it does if the order has the pattern's words and about its amount, and is on time. That can happen before the first order, after the last, in a pause, or between two orders at a pace under a week. If the split had only two parts, the other is then alone, and isn't flagged.
+7. **Is a split that's repeated every month, in different words, two patterns?** Here it is, if "Laptops" and "Laptop docks" each keep a steady pace, since two honest standing orders look the same. Both are listed as recurring.
 
 ## Rules that must always hold
 1. A group's total is the sum of its orders, exact to the cent.
@@ -30,7 +32,9 @@ SPEC.md is a short brief, so these were decided without the owner.
 - A pattern's orders have the same project, the same or related suppliers, and the same words, apart from words with digits in them. Who approved them doesn't matter.
 - A pattern's pace is the median of its first nine intervals, or the longer of the middle two. An order is on time within two days or a fifth of that pace, whichever is more, and a pause may miss up to two orders.
 - A pattern begins and ends with an interval that's on time. The search starts from the pace of the next ten orders for the same thing, so extra orders early on can make a pattern start later, or go unrecognized.
-- A pattern may have one pause or extra order for every three of its own. So two like orders every month are grouped, and not set aside.
+- A pattern may have one pause or extra order for every three of its own. An extra order is one for the same thing, between its first and its last. So two orders for the same thing every month are grouped, and not set aside.
+- Of two orders that are on time for one beat, the one nearer the pace is the pattern's, and then the one nearer in amount. So at a pace under six days, uneven repeat orders can leave extra ones that are flagged.
+- The next pattern for the same thing can't start sooner than an order would be on time at the faster of the two paces.
 - Extra orders beside a pattern are grouped with each other, and never with the pattern's. So one extra order alone isn't flagged.
 - An order that's flagged is left out of any cleared group. A cleared group may then name a signature that's on a flagged order.
 - Cleared groups are listed from the earliest on. One whose first order is already listed is skipped, and its other orders are tried as groups of their own.

@@ -121,3 +121,8 @@ test "extra orders don't set a pattern's pace" {
   expect found(weekly + extras + [order("a", 80, 4000), order("b", 81, 4000)])
     == ["every 7 days {ids} = 48000.00", "flagged a b = 8000.00"]
 }
+
+test "a split can't end one pattern and begin the next" {
+  orders = [0, 30, 60, 90, 91, 92, 120, 135, 150, 180].map(day => order("{day}", day, 4000))
+  expect found(orders) == ["every 30 days 0 30 60 90 = 16000.00", "flagged 91 92 = 8000.00"]
+}

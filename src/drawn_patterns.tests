@@ -82,15 +82,24 @@ fn check_pattern(members: [Int], pace: Int, all: [Purchase]) {
 // Returns how many patterns there were.
 fn check_patterns(purchases: [Purchase]) -> Int {
   findings = audited(purchases)
-  var count = 0
+  var found = List<(List<Int>, Int)>()
   for group in findings.groups {
-    if group.verdict is :recurring(pace) {
-      check_pattern(indexes(group.members, findings), pace, purchases)
-      count += 1
+    if group.verdict is :recurring(pace) { found.push((indexes(group.members, findings), pace)) }
+  }
+
+  for at, (members, pace) in found {
+    check_pattern(members, pace, purchases)
+    for (others, other_pace) in found[..at] {
+      if purchases[members[0]].kind.thing != purchases[others[0]].kind.thing { continue }
+      faster = min(pace, other_pace)
+      for one in members {
+        nearest = others.map(other => (purchases[one].day - purchases[other].day).abs()).min()
+        expect nearest is some(gap) and gap > 0 and gap >= faster - max(2, faster / 5)
+      }
     }
   }
 
-  count
+  found.size
 }
 
 // A few runs of repeat orders, which now and then go just to the edge of a rule, or just past it,
@@ -140,4 +149,52 @@ test "every pattern keeps the rules, in enough draws to hold many" {
   var rng = random.new(2027), count = 0
   for _ in 0..1500 { count += check_patterns(draw_untidy(edit rng)) }
   expect count >= 500
+}
+
+// Orders of about 4,000 for one thing, for eight weeks or more. They're up to a day off the pace,
+// unless it's so fast that two of them could then be on time for one beat (NOTES.md).
+fn draw_steady(edit rng: Rng, pace: Int) -> List<Purchase> {
+  var purchases = List<Purchase>(), day = 0
+  count = 4 + rng.below(12)
+  while purchases.size < count or purchases[purchases.size - 1].day < 56 {
+    purchases.push(Purchase {
+      day,
+      cents: 380_000 + rng.below(40_000),
+      kind: Kind.all[rng.below(3)],
+    })
+
+    day += if pace > 5 { pace + rng.below(3) - 1 } else { pace }
+  }
+
+  purchases
+}
+
+test "steady orders are set aside whole" (seed: Int) {
+  var rng = random.new(seed)
+  purchases = draw_steady(edit rng, 1 + rng.below(100))
+  findings = audited(purchases)
+  expect findings.groups.size == 1 and findings.groups[0].verdict is :recurring(_)
+  expect findings.groups[0].members.size == purchases.size
+}
+
+// The parts look just like the pattern's own orders, so one may change places with one of those.
+// At a pace of months, a part could begin the pattern (NOTES.md), so none is that slow here.
+test "a split that's hidden among steady orders is still flagged" (seed: Int) {
+  var rng = random.new(seed)
+  var purchases = draw_steady(edit rng, 7 + rng.below(25))
+  day = rng.below(purchases[purchases.size - 1].day - 1)
+  parts = 2 + rng.below(3)
+  for _ in 0..parts {
+    purchases.push(Purchase { day: day + rng.below(2), cents: 400_000, kind: :plain })
+  }
+
+  _ = check_patterns(purchases)
+  findings = audited(purchases)
+  flagged = findings.flagged().sum(group => group.members.size)
+  if findings.groups.any(group => group.verdict == :recurring(6)) {
+    // At this pace, eight days make two intervals that are on time, so one part may fit between.
+    expect flagged >= parts - 1 or parts == 2
+  } else {
+    expect flagged >= parts
+  }
 }

@@ -18,6 +18,8 @@ const max_passes = 3
 // `members` are positions in the entries, in rising order.
 pub data Pattern { members: List<Size>, gap_days: Int }
 
+fn Pattern.last(self) -> Size { @members[@members.size - 1] }
+
 // `all` has to be in the order that `entries.prepare` gives.
 pub fn patterns(all: [Entry]) -> List<Pattern> {
   var series_by_kind = Map<(Text, Text, List<Text>), List<Size>>()
@@ -28,20 +30,32 @@ pub fn patterns(all: [Entry]) -> List<Pattern> {
   }
 
   var found = List<Pattern>()
-  for _, series in series_by_kind {
-    var start = 0
-    while start < series.size {
-      if pattern_from(all, series[start..]) is some(pattern) {
-        last = pattern.members[pattern.members.size - 1]
-        start = series.partition_point(position => position <= last)
-        found.push(pattern)
-      } else {
-        start += 1
-      }
+  for _, series in series_by_kind { found.append(patterns_in(all, series)) }
+
+  found
+}
+
+// `series` is all the orders for one thing.
+fn patterns_in(all: [Entry], series: [Size]) -> List<Pattern> {
+  var found = List<Pattern>(), start = 0
+  while start < series.size {
+    if pattern_from(all, series[start..]) is some(pattern)
+        and not (found.last() is some(previous) and is_too_soon(all, previous, pattern)) {
+      start = series.partition_point(position => position <= pattern.last())
+      found.push(pattern)
+    } else {
+      start += 1
     }
   }
 
   found
+}
+
+// Whether `next` starts too early for either pace. If that were allowed, one order of a split could
+// end a pattern and another begin the next.
+fn is_too_soon(all: [Entry], previous: Pattern, next: Pattern) -> Bool {
+  faster = Pace { days: min(previous.gap_days, next.gap_days) }
+  all[previous.last()].days_until(all[next.members[0]]) < faster.shortest_gap()
 }
 
 // The pattern that begins with the first order of `series`. The first guess at its pace counts
@@ -84,6 +98,7 @@ fn follow(all: [Entry], series: [Size], pace: Pace) -> List<Size>? {
 type Pace { days: Int }
 
 fn Pace.slack(self) -> Int { max(2, @days / 5) }
+fn Pace.shortest_gap(self) -> Int { max(1, @days - @slack()) }
 
 // The median of the first few intervals, unless most of those orders share a day.
 fn pace_of(all: [Entry], series: [Size]) -> Pace? {
@@ -105,9 +120,7 @@ fn next_beat(all: [Entry], series: [Size], pace: Pace) -> Size? {
     gap = previous.days_until(entry)
     if gap > 3 * pace.days + pace.slack() { break }
     change = (entry.order.amount - previous.order.amount).abs().units
-    if gap < max(1, pace.days - pace.slack()) or change > previous.order.amount.units / 5 {
-      continue
-    }
+    if gap < pace.shortest_gap() or change > previous.order.amount.units / 5 { continue }
 
     miss = ((gap - pace.days).abs(), change)
     if best is none or miss < best_miss {

@@ -75,3 +75,20 @@ test "a change of pace starts a new pattern" {
   expect found(orders_on(beats(12, 7) + beats(6, 30, from: 107)))
     == [beats(12, 7), beats(6, 30, from: 107)]
 }
+
+test "the next pattern may start as soon as an order would be on time at the faster pace" {
+  weekly = beats(10, 7, from: 95).map(number => order("{number}", number, 100))
+  expect found(orders_on(beats(7, 30, from: -90)) + weekly)
+    == [beats(7, 30, from: -90), beats(10, 7, from: 95)]
+  expect found(orders_on(beats(7, 30, from: -89)) + weekly)
+    == [beats(7, 30, from: -89), beats(9, 7, from: 102)]
+}
+
+test "of two orders that are on time for one beat, the one nearer the pace is the pattern's" {
+  expect found(orders_on(beats(30, 2) + [21])) == [beats(30, 2)]
+}
+
+test "two patterns for like things may run side by side" {
+  docks = beats(4, 30).map(number => order("d{number}", number, 4000, description: "Laptop docks"))
+  expect found(orders_on(beats(4, 30)) + docks) == [beats(4, 30), beats(4, 30)]
+}
