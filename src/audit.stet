@@ -4,6 +4,7 @@ import ./entries { Closeness, Entry, is_arranged }
 import ./findings { Findings, cents, is_selection, nobody_could_approve }
 import ./records { Order }
 import ./recurring
+import ./regularity { only_patterns_are_set_aside }
 import ./splits {
   belongs, clearances_are_true, exceeds_an_own_limit, groups_are_clusters, groups_are_whole,
   is_approved, is_cluster, is_excused, is_part_of, is_shown_if_needed, is_signed_for,
@@ -43,6 +44,9 @@ pub fn run(
   // A group is only listed as cleared if it needed clearing, and the signature that's named did it.
   claim clearances_are_true(result, closeness)
 
+  // Only regular repeat orders are set aside.
+  claim only_patterns_are_set_aside(result)
+
   // Nobody is accused who had authority for the whole group on the day that they signed.
   claim every group in result.groups {
     if group.verdict is :flagged {
@@ -55,6 +59,8 @@ pub fn run(
 
   var findings = Findings(entries.prepare(orders, powers, suppliers))
   for pattern in recurring.patterns(findings.entries) {
+    invariant only_patterns_are_set_aside(findings)
+
     // allow(slow-guard): the check reads each pattern's orders just once.
     findings.set_aside(pattern.members, pattern.gap_days)
   }

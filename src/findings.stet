@@ -69,7 +69,7 @@ pub fn Findings.total(self, members: [Size]) -> Money {
 
 pub fn Findings.flagged(self) -> List<Group> { @groups.filter(group => group.verdict is :flagged) }
 
-// The search for patterns isn't proved, so what it proposes is checked here.
+// It isn't proved that two patterns never share an order, so that's checked here.
 pub fn Findings.set_aside(edit self, take members: List<Size>, gap_days: Int) {
   require every member in members { member < @is_grouped.size and not @is_grouped[member] }
   require every i in 1..members.size { members[i - 1] < members[i] }

@@ -1,6 +1,12 @@
 // Recognizes established repeat orders: the same thing, for about the same amount, at a steady
 // pace.
 import ./entries { Entry }
+import ./findings { is_selection }
+import ./regularity {
+  irregularities_in, is_pattern, is_same_thing, is_steady, may_follow, plain_words, repeats,
+}
+
+part proofs/recurring
 
 const min_orders = 4
 const min_span_days = 56
@@ -22,21 +28,44 @@ fn Pattern.last(self) -> Size { @members[@members.size - 1] }
 
 // `all` has to be in the order that `entries.prepare` gives.
 pub fn patterns(all: [Entry]) -> List<Pattern> {
-  var series_by_kind = Map<(Text, Text, List<Text>), List<Size>>()
-  for position, entry in all {
-    // A word with a digit in it is often a reference that changes each time.
-    words = entry.wording.stems.filter(stem => not stem.bytes.any(byte => byte.is_digit()))
-    series_by_kind.get_or_insert((entry.order.project.key, entry.family, words), []).push(position)
-  }
+  claim every pattern in result { is_pattern(pattern.members, pattern.gap_days, all) }
 
   var found = List<Pattern>()
-  for _, series in series_by_kind { found.append(patterns_in(all, series)) }
+  for thing, series in series_by_thing(all) {
+    proof all_orders_make_a_series(thing, series, all)
+    found.append(patterns_in(all, series))
+  }
+
+  found
+}
+
+// The project, the supplier family and the words of what was bought.
+type Thing = (Text, Text, List<Text>)
+
+fn series_by_thing(all: [Entry]) -> Map<Thing, List<Size>> {
+  claim every thing, series in result { lists_all(series, thing, all, all.size) }
+
+  var found = Map<Thing, List<Size>>()
+  for position, entry in all {
+    invariant every thing, series in found { lists_all(series, thing, all, position) }
+    invariant every earlier in 0..position {
+      any thing, _ in found { is_for(all[earlier], thing) }
+    }
+
+    // A word with a digit in it is often a reference that changes each time.
+    words = entry.wording.stems.filter(stem => not stem.bytes.any(byte => byte.is_digit()))
+    prove words == plain_words(entry)
+    found.get_or_insert((entry.order.project.key, entry.family, words), []).push(position)
+  }
 
   found
 }
 
 // `series` is all the orders for one thing.
 fn patterns_in(all: [Entry], series: [Size]) -> List<Pattern> {
+  proved require is_series(series, all)
+  claim every pattern in result { is_pattern(pattern.members, pattern.gap_days, all) }
+
   var found = List<Pattern>(), start = 0
   while start < series.size {
     if pattern_from(all, series[start..]) is some(pattern)
@@ -61,6 +90,9 @@ fn is_too_soon(all: [Entry], previous: Pattern, next: Pattern) -> Bool {
 // The pattern that begins with the first order of `series`. The first guess at its pace counts
 // extra orders too, so the run is followed again if its own orders have another pace.
 fn pattern_from(all: [Entry], series: [Size]) -> Pattern? {
+  proved require is_series(series, all)
+  claim if result is some(pattern) { is_pattern(pattern.members, pattern.gap_days, all) }
+
   var pace = try pace_of(all, series)
   for _ in 0..max_passes {
     members = try follow(all, series, pace)
@@ -75,10 +107,22 @@ fn pattern_from(all: [Entry], series: [Size]) -> Pattern? {
 // The longest established run at this pace from the first order of `series`. It begins and ends
 // with an interval that's on time, so that it can't swallow a stray order before or after it.
 fn follow(all: [Entry], series: [Size], pace: Pace) -> List<Size>? {
+  proved require is_series(series, all)
+  claim if result is some(found) { is_pattern(found, pace.days, all) }
+
   var members: List<Size> = [series[0]]
   var at = 0, irregularities = 0, sound_size = 1
   while irregularities <= members.size / orders_per_irregularity + hopeless_irregularities {
+    invariant 0 <= at < series.size and 1 <= sound_size <= members.size
+    invariant members[0] == series[0] and members[members.size - 1] == series[at]
+    invariant is_steady(members, pace.days, all)
+    invariant every member in members { is_same_thing(all[series[0]], all[member]) }
+    invariant irregularities == irregularities_in(members, pace.days, all)
+    invariant 3 * irregularities_in(members[..sound_size], pace.days, all) <= sound_size
+
     step = next_beat(all, series[at..], pace) else break
+    proof repeats_are_steps(series, at, series[at], all)
+    proof repeats_are_steps(series, at + step, series[at + step], all)
     is_on_time = all[series[at]].days_until(all[series[at + step]]) <= pace.days + pace.slack()
     if at == 0 and not is_on_time { return none }
     irregularities += step - 1 + if is_on_time { 0 } else { 1 }
@@ -113,6 +157,11 @@ fn pace_of(all: [Entry], series: [Size]) -> Pace? {
 // The index of the order that best continues from the first of `series`. Its amount is within a
 // fifth of that one's, and at most two beats are missed.
 fn next_beat(all: [Entry], series: [Size], pace: Pace) -> Size? {
+  proved require is_selection(series, all.size), series.size > 0
+  claim if result is some(index) {
+    0 < index < series.size and may_follow(all[series[0]], all[series[index]], pace.days)
+  }
+
   previous = all[series[0]]
   var best: Size? = none, best_miss = (0, 0)
   for index in 1..series.size {

@@ -3,6 +3,7 @@ part of audit
 
 spec fn is_in_good_order(findings: Findings, closeness: Closeness) -> Bool {
   is_arranged(findings.entries)
+    and only_patterns_are_set_aside(findings)
     and groups_are_clusters(findings, closeness)
     and groups_are_whole(findings, closeness)
 }
