@@ -190,11 +190,9 @@ test "a split that's hidden among steady orders is still flagged" (seed: Int) {
 
   _ = check_patterns(purchases)
   findings = audited(purchases)
-  flagged = findings.flagged().sum(group => group.members.size)
-  if findings.groups.any(group => group.verdict == :recurring(6)) {
-    // At this pace, eight days make two intervals that are on time, so one part may fit between.
-    expect flagged >= parts - 1 or parts == 2
-  } else {
-    expect flagged >= parts
-  }
+
+  // At a pace of six days, eight make two intervals that are on time, so one part may fit between.
+  has_room = findings.groups.any(group => group.verdict == :recurring(6))
+  left = if has_room { parts - 1 } else { parts }
+  expect left < 2 or findings.flagged().sum(group => group.members.size) >= left
 }

@@ -1,6 +1,6 @@
-// Compares the audit with a slow, plain reading of README.md, in small, crowded offices. The orders
-// span under eight weeks, so none is recurring.
-import random
+// Compares the audit with a slow, plain reading of README.md, in small, crowded offices. It takes
+// the recurring patterns as the audit found them, since drawn_patterns.tests judges those.
+import random { Rng }
 import ./audit
 import ./authority { Powers }
 import ./entries { Closeness }
@@ -11,7 +11,7 @@ import ./suppliers { Suppliers }
 
 type Person = ann | bea | cy | di
 type Vendor = acme | apex | bolt  // Only the first two are related.
-type Day = Int where 0 <= it <= 9
+type Day = Int where 0 <= it <= 199
 
 table Cents | value: Int {
   one       | 1
@@ -89,9 +89,12 @@ fn Office.signer(self, group: [Int]) -> Int? {
 // signer, and otherwise cleared.
 data Cluster { members: List<Int>, total: Int, signer: Int? }
 
-fn expected_groups(office: Office) -> List<Cluster> {
+fn expected_groups(office: Office, recurring: [Int]) -> List<Cluster> {
   all = office.purchases
-  by_date = List.filled_by(all.size, index => Int(index)).sorted_by(index => all[index].day)
+  by_date = List
+    .filled_by(all.size, index => Int(index))
+    .filter(index => not recurring.has(index))
+    .sorted_by(index => all[index].day)
   var reported = List<Cluster>(), approved = List<Cluster>()
   for at, first in by_date {
     members = by_date[at..].filter(index => {
@@ -120,7 +123,8 @@ fn expected_groups(office: Office) -> List<Cluster> {
 
 fn Cents.money(self) -> Money { Money.units(@value) }
 
-fn check(take office: Office) {
+// Returns how many recurring patterns the office has.
+fn check(take office: Office) -> Int {
   // The program refuses two limits for one person that start on the same day.
   office.grades.sort_by(grade => (Int(grade.holder), grade.from))
   office.grades.dedup_by(grade => (Int(grade.holder), grade.from))
@@ -167,14 +171,18 @@ fn check(take office: Office) {
     expect entry.authority.amount.units == office.authority(positions[at])
   }
 
-  groups = findings.groups.map(group => Cluster {
-    members: group.members.map(at => positions[at]),
-    total: group.total.units,
-    signer: if group.verdict is :cleared(signer) { positions[signer] } else { none },
-  })
+  patterns = findings.groups.filter(group => group.verdict is :recurring(_))
+  recurring = patterns.flat_map(group => group.members.map(at => positions[at]))
+  groups = findings.groups
+    .filter(group => group.verdict is not :recurring(_))
+    .map(group => Cluster {
+      members: group.members.map(at => positions[at]),
+      total: group.total.units,
+      signer: if group.verdict is :cleared(signer) { positions[signer] } else { none },
+    })
 
   expect groups.sorted_by(group => group.members[0])
-    == expected_groups(office).sorted_by(group => group.members[0])
+    == expected_groups(office, recurring).sorted_by(group => group.members[0])
   for group in findings.groups {
     if group.verdict is :cleared(signer) {
       expect findings.entries[signer].authority.amount >= group.total
@@ -183,38 +191,89 @@ fn check(take office: Office) {
 
   reported = findings.groups.flat_map(group => group.members)
   expect Set.of(reported).size == reported.size
+  patterns.size
 }
 
-test "the audit agrees with the model" (office: Office) { check(office) }
+// The same office, with everything in ten days.
+fn crowded(take office: Office) -> Office {
+  for edit purchase in office.purchases { purchase.day %= 10 }
+  for edit grade in office.grades {
+    grade = Grade { ..grade, from: grade.from % 10, days: grade.days.map(days => days % 10) }
+  }
 
-// Generated lists are mostly short, so these offices are drawn to be busy.
+  for edit loan in office.loans {
+    loan = Loan { ..loan, from: loan.from % 10, days: loan.days % 10 }
+  }
+
+  office.window %= 10
+  office
+}
+
+test "the audit agrees with the model" (office: Office) {
+  _ = check(office)
+  _ = check(crowded(office))
+}
+
+fn draw_purchase(edit rng: Rng, day: Day) -> Purchase {
+  Purchase {
+    day,
+    cents: Cents.all[rng.below(5)],
+    approver: Person.all[rng.below(4)],
+    goods: Goods.all[rng.below(3)],
+    vendor: Vendor.all[rng.below(3)],
+    is_refit: rng.below(4) > 0,
+  }
+}
+
+// Generated lists are mostly short, so these offices are drawn to be busy for all of `span` days.
+fn draw_busy(edit rng: Rng, span: Int = 10) -> Office {
+  purchases = List.filled_by(25, _ => {
+    day = rng.below(span)
+    draw_purchase(edit rng, day)
+  })
+
+  grades = List.filled_by(8, _ => Grade {
+    holder: Person.all[rng.below(4)],
+    cents: Cents.all[rng.below(5)],
+    from: rng.below(span / 2),
+    days: if rng.below(2) == 0 { rng.below(span) } else { none },
+  })
+
+  loans = List.filled_by(6, _ => Loan {
+    giver: Person.all[rng.below(4)],
+    receiver: Person.all[rng.below(4)],
+    cap: Cents.all.get(rng.below(8)),
+    from: rng.below(span),
+    days: rng.below(span),
+  })
+
+  Office { purchases, grades, loans, window: rng.below(min(span, 20)) }
+}
+
+// Four months, with repeat orders among the others. Anyone may approve each repeat.
+fn draw_long(edit rng: Rng) -> Office {
+  var office = draw_busy(edit rng, span: 120)
+  for _ in 0..1 + rng.below(3) {
+    standing = draw_purchase(edit rng, 0)
+    pace = 5 + rng.below(25)
+    var day = rng.below(30)
+    while day < 120 {
+      office.purchases.push(Purchase { ..standing, day, approver: Person.all[rng.below(4)] })
+      day += pace + rng.below(3)
+    }
+  }
+
+  rng.shuffle(edit office.purchases)
+  office
+}
+
 test "the audit agrees with the model in busy offices" {
   var rng = random.new(2027)
-  for _ in 0..1000 {
-    purchases = List.filled_by(25, _ => Purchase {
-      day: rng.below(10),
-      cents: Cents.all[rng.below(5)],
-      approver: Person.all[rng.below(4)],
-      goods: Goods.all[rng.below(3)],
-      vendor: Vendor.all[rng.below(3)],
-      is_refit: rng.below(4) > 0,
-    })
+  for _ in 0..1000 { _ = check(draw_busy(edit rng)) }
+}
 
-    grades = List.filled_by(8, _ => Grade {
-      holder: Person.all[rng.below(4)],
-      cents: Cents.all[rng.below(5)],
-      from: rng.below(5),
-      days: Day.of(rng.below(20)),
-    })
-
-    loans = List.filled_by(6, _ => Loan {
-      giver: Person.all[rng.below(4)],
-      receiver: Person.all[rng.below(4)],
-      cap: Cents.all.get(rng.below(8)),
-      from: rng.below(10),
-      days: rng.below(10),
-    })
-
-    check(Office { purchases, grades, loans, window: rng.below(10) })
-  }
+test "the audit agrees with the model around recurring patterns" {
+  var rng = random.new(2027), patterns = 0
+  for _ in 0..400 { patterns += check(draw_long(edit rng)) }
+  expect patterns >= 400
 }
