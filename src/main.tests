@@ -1,5 +1,8 @@
 // These tests run the real main on a simulated machine.
+import random
 import server/scenarios { CommandResult, run_command, start_command, write_file }
+import ./model
+import ./read_back
 
 const order_header = "id,date,supplier,project,description,amount,approver\n"
 const all_files = "orders.csv --limits limits.csv --delegations lent.csv --related related.csv"
@@ -147,4 +150,29 @@ test "a damaged orders file gives a whole report or a refusal" (position: u16, b
       expect run.stdout.starts_with("Checked ") and run.stderr == ""
     }
   })
+}
+
+test "the report says what the model finds" with scenarios {
+  var rng = random.new(2027), reports = ""
+  with_orders("", () => {
+    for round in 0..200 {
+      var office = if round % 2 == 0 {
+        model.draw_busy(edit rng)
+      } else {
+        model.draw_long(edit rng)
+      }
+
+      office.drop_rival_grades()
+      for (name, text) in read_back.files(office) { write_file(name, text) }
+      run = run_command("{all_files} --window {office.window}")
+      read_back.check(run.stdout, office)
+      expect run.exit_code == (if run.stdout.contains("\nFLAGGED 1") { 1 } else { 0 })
+        and run.stderr == ""
+      reports.add(run.stdout)
+    }
+  })
+
+  for phrase in ["FLAGGED 2", "CLEARED 2", "RECURRING 2", "in full", "up to", "had no limit"] {
+    expect reports.count(phrase) >= 10
+  }
 }

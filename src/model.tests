@@ -9,26 +9,26 @@ import ./records { Money }
 import ./samples
 import ./suppliers { Suppliers }
 
-type Person = ann | bea | cy | di
-type Vendor = acme | apex | bolt  // Only the first two are related.
-type Day = Int where 0 <= it <= 199
+pub type Person = ann | bea | cy | di
+pub type Vendor = acme | apex | bolt  // Only the first two are related.
+pub type Day = Int where 0 <= it <= 199
 
-table Cents | value: Int {
-  one       | 1
-  small     | 200
-  medium    | 499
-  large     | 500
-  huge      | 2000
+pub table Cents | value: Int {
+  one           | 1
+  small         | 200_000
+  medium        | 499_999
+  large         | 500_000
+  huge          | 2_000_000
 }
 
 // The first two and the last two are alike, but not the first and the last.
-table Goods | text: Str      | rank: Int {
-  chairs    | "chairs"       | 0
-  both      | "chairs desks" | 1
-  desks     | "desks"        | 2
+pub table Goods | text: Str      | rank: Int {
+  chairs        | "chairs"       | 0
+  both          | "chairs desks" | 1
+  desks         | "desks"        | 2
 }
 
-data Purchase {
+pub data Purchase {
   day: Day,
   cents: Cents,
   approver: Person,
@@ -37,11 +37,11 @@ data Purchase {
   is_refit: Bool,
 }
 
-data Grade { holder: Person, cents: Cents, from: Day, days: Day? }
-data Loan { giver: Person, receiver: Person, cap: Cents?, from: Day, days: Day }
-data Office { purchases: List<Purchase>, grades: List<Grade>, loans: List<Loan>, window: Day }
+pub data Grade { holder: Person, cents: Cents, from: Day, days: Day? }
+pub data Loan { giver: Person, receiver: Person, cap: Cents?, from: Day, days: Day }
+pub data Office { purchases: List<Purchase>, grades: List<Grade>, loans: List<Loan>, window: Day }
 
-fn own_limit(office: Office, person: Person, day: Int) -> Int {
+pub fn own_limit(office: Office, person: Person, day: Int) -> Int {
   for start in reverse 0..day + 1 {
     for grade in office.grades {
       has_ended = grade.days is some(days) and grade.from + days < day
@@ -74,9 +74,9 @@ fn is_alike(first: Purchase, later: Purchase, window: Int) -> Bool {
     and (first.goods.rank - later.goods.rank).abs() <= 1
 }
 
-fn Office.total(self, group: [Int]) -> Int { group.sum(index => @purchases[index].cents.value) }
+pub fn Office.total(self, group: [Int]) -> Int { group.sum(index => @purchases[index].cents.value) }
 
-fn Office.authority(self, index: Int) -> Int {
+pub fn Office.authority(self, index: Int) -> Int {
   purchase = @purchases[index]
   held(self, purchase.approver, purchase.day, [purchase.approver])
 }
@@ -87,9 +87,9 @@ fn Office.signer(self, group: [Int]) -> Int? {
 
 // A group's purchases, by their positions, and its total in cents. It's flagged if it has no
 // signer, and otherwise cleared.
-data Cluster { members: List<Int>, total: Int, signer: Int? }
+pub data Cluster { members: List<Int>, total: Int, signer: Int? }
 
-fn expected_groups(office: Office, recurring: [Int]) -> List<Cluster> {
+pub fn expected_groups(office: Office, recurring: [Int]) -> List<Cluster> {
   all = office.purchases
   by_date = List
     .filled_by(all.size, index => Int(index))
@@ -123,11 +123,15 @@ fn expected_groups(office: Office, recurring: [Int]) -> List<Cluster> {
 
 fn Cents.money(self) -> Money { Money.units(@value) }
 
+// The program refuses two limits for one person that start on the same day.
+pub fn Office.drop_rival_grades(edit self) {
+  @grades.sort_by(grade => (Int(grade.holder), grade.from))
+  @grades.dedup_by(grade => (Int(grade.holder), grade.from))
+}
+
 // Returns how many recurring patterns the office has.
 fn check(take office: Office) -> Int {
-  // The program refuses two limits for one person that start on the same day.
-  office.grades.sort_by(grade => (Int(grade.holder), grade.from))
-  office.grades.dedup_by(grade => (Int(grade.holder), grade.from))
+  office.drop_rival_grades()
   orders = List.filled_by(office.purchases.size, index => {
     p = office.purchases[index]
     project = if p.is_refit { "Refit" } else { "Zoo" }
@@ -226,7 +230,7 @@ fn draw_purchase(edit rng: Rng, day: Day) -> Purchase {
 }
 
 // Generated lists are mostly short, so these offices are drawn to be busy for all of `span` days.
-fn draw_busy(edit rng: Rng, span: Int = 10) -> Office {
+pub fn draw_busy(edit rng: Rng, span: Int = 10) -> Office {
   purchases = List.filled_by(25, _ => {
     day = rng.below(span)
     draw_purchase(edit rng, day)
@@ -251,7 +255,7 @@ fn draw_busy(edit rng: Rng, span: Int = 10) -> Office {
 }
 
 // Four months, with repeat orders among the others. Anyone may approve each repeat.
-fn draw_long(edit rng: Rng) -> Office {
+pub fn draw_long(edit rng: Rng) -> Office {
   var office = draw_busy(edit rng, span: 120)
   for _ in 0..1 + rng.below(3) {
     standing = draw_purchase(edit rng, 0)

@@ -1,0 +1,199 @@
+// Writes an office as the auditor's files, and reads the printed report back against the model. It
+// formats numbers itself, and uses nothing of report.stet.
+import ./model { Loan, Office, Person }
+import ./samples
+
+fn date(day: Int) -> Text { "{samples.day(day)}" }
+fn money(cents: Int) -> Text { "{(cents / 100).with_commas()}.{(cents % 100).zero_pad(2)}" }
+fn cell(cents: Int) -> Text { money(cents).replace(",", "") }
+fn id(index: Int) -> Text { index.zero_pad(3) }
+
+fn project(is_refit: Bool) -> Text {
+  if is_refit { "Refit" } else { "Zoo" }
+}
+
+// Each file's name and text.
+pub fn files(office: Office) -> List<(Text, Text)> {
+  var orders = "id,date,supplier,project,description,amount,approver\n"
+  for index, p in office.purchases {
+    orders.add("{id(index)},{date(p.day)},{p.vendor.name},{project(p.is_refit)},{p.goods.text},")
+    orders.add("{cell(p.cents.value)},{p.approver.name}\n")
+  }
+
+  var limits = "approver,limit,from,until\n"
+  for grade in office.grades {
+    until = grade.days.map(days => date(grade.from + days)) else ""
+    limits.add("{grade.holder.name},{cell(grade.cents.value)},{date(grade.from)},{until}\n")
+  }
+
+  var lent = "giver,receiver,limit,from,until\n"
+  for loan in office.loans {
+    cap = loan.cap.map(cents => cell(cents.value)) else ""
+    lent.add("{loan.giver.name},{loan.receiver.name},{cap},")
+    lent.add("{date(loan.from)},{date(loan.from + loan.days)}\n")
+  }
+
+  [("orders.csv", orders), ("limits.csv", limits), ("lent.csv", lent)]
+}
+
+// A section's lines, without their indents, and with two spaces between a table's cells.
+type Section = List<Text>
+
+fn read_section(text: Str) -> Section {
+  text.lines().map(line => {
+    line.split_text("  ").map(part => part.trim()).filter(part => part != "").join("  ")
+  })
+}
+
+fn read_ids(text: Str) -> List<Int> {
+  text.split_text(", ").map(each => each.to_int() else panic("ids are numbers"))
+}
+
+fn headline(title: Str, number: Int, members: [Int], office: Office) -> Text {
+  "{title} {number}: {members.size} orders totaling {money(office.total(members))}"
+}
+
+pub fn check(report: Str, office: Office) {
+  sections: List<Section> = report.split_text("\n\n").map(text => read_section(text))
+  recurring = sections.filter(section => section[0].starts_with("RECURRING"))
+  patterns = recurring.map(section => read_ids(section[4].trim_prefix("Orders: ")))
+  groups = model.expected_groups(office, patterns.flat_map(members => members))
+  flagged = groups.count(group => group.signer is none)
+
+  expect sections[0] == [
+    "Checked {office.purchases.size} orders.",
+    "Groups flagged: {flagged}",
+    "Groups cleared by a delegation or a senior signature: {groups.size - flagged}",
+    "Recurring patterns set aside: {patterns.size}",
+  ]
+  expect sections.size == 1 + groups.size + patterns.size
+
+  // Equal totals may come in any order, so each section's first order says which group it is.
+  var unseen = copy groups, ranks = List<(Bool, Int)>()
+  for at, section in sections[1..1 + groups.size] {
+    found = unseen.find_where(group => section[3].starts_with(id(group.members[0])))
+    group = unseen.remove(found else panic("the model has no such group: {section[3]}"))
+    ranks.push((group.signer is not none, -group.total))
+    if group.signer is some(signer) {
+      p = office.purchases[signer]
+      expect section[0] == headline("CLEARED", at + 1 - flagged, group.members, office)
+      expect section[1]
+        == "{p.approver.name} approved {id(signer)} on {date(p.day)} with authority for {money(office.authority(signer))}."
+    } else {
+      highest =
+        group.members.map(index => office.authority(index)).max() else panic("a group has orders")
+      expect section[0] == headline("FLAGGED", at + 1, group.members, office)
+      expect section[1]
+        == "That is {money(group.total - highest)} more than any of its approvers could approve."
+    }
+
+    check_evidence(section[2..], group.members, office)
+  }
+
+  expect ranks.is_sorted() and patterns.map(members => -office.total(members)).is_sorted()
+  for at, members in patterns {
+    expect sections[1 + groups.size + at][..4] == pattern_lines(at + 1, members, office)
+  }
+}
+
+fn pattern_lines(number: Int, members: [Int], office: Office) -> List<Text> {
+  days = members.map(index => office.purchases[index].day)
+  gaps = List.filled_by(min(9, days.size - 1), at => days[at + 1] - days[at]).sorted()
+  first = office.purchases[members[0]]
+  [
+    headline("RECURRING", number, members, office),
+    "About every {gaps[gaps.size / 2].with_noun("day", "days")} from {date(days[0])} to {date(days[days.size - 1])}",
+    "Like {id(members[0])}: {first.goods.text}, from {first.vendor.name}, for {money(first.cents.value)}",
+    "Project: {project(first.is_refit)}",
+  ]
+}
+
+fn check_evidence(lines: [Text], members: [Int], office: Office) {
+  expect lines[0] == "Order  Date  Amount  Approver  Authority  Supplier  Description"
+  for at, index in members {
+    p = office.purchases[index]
+    expect lines[1 + at].split_text("  ").map(part => "{part}") == [
+      id(index),
+      date(p.day),
+      money(p.cents.value),
+      p.approver.name,
+      money(office.authority(index)),
+      p.vendor.name,
+      p.goods.text,
+    ]
+  }
+
+  expect lines[1 + members.size] == "Authority held that day:"
+  var explained = List<Int>()
+  for line in lines[2 + members.size..lines.size - 5] {
+    (ids, some(source)) = line.cut_text(": ") else panic("not a source of authority: {line}")
+    for index in read_ids(ids) {
+      check_source(source, index, office)
+      explained.push(index)
+    }
+  }
+
+  expect explained.sorted() == members.sorted()
+  expect lines[lines.size - 5..] == reasons(members, office)
+}
+
+// The source is the limit that someone held that day, and then delegations in force that lead from
+// them to the approver, and leave just the authority that the table shows.
+fn check_source(source: Str, index: Int, office: Office) {
+  p = office.purchases[index]
+  steps = source.split_text(", delegated to ").list()
+  var holder = Person.all.first_where(person => steps[0].starts_with(person.name))
+    else panic("nobody is named in {source}")
+  var amount = model.own_limit(office, holder, p.day)
+  in_force = office.grades
+    .filter(
+      grade => grade.holder == holder
+        and grade.from <= p.day <= grade.from + (grade.days else p.day)
+    )
+    .max_by(grade => grade.from)
+  expect steps[0]
+    == if in_force is some(grade) {
+      "{holder.name}'s own limit of {money(amount)} (from {date(grade.from)})"
+    } else {
+      "{holder.name} had no limit in force"
+    }
+
+  for step in steps[1..] {
+    loan = office.loans.first_where(each => each.giver == holder and describe(each) == step)
+      else panic("{holder.name} made no delegation to {step}")
+    expect loan.from <= p.day <= loan.from + loan.days
+    amount = min(amount, loan.cap?.value else amount)
+    holder = loan.receiver
+  }
+
+  expect holder == p.approver and amount == office.authority(index)
+}
+
+fn describe(loan: Loan) -> Text {
+  extent = if loan.cap is some(cap) { "up to {money(cap.value)}" } else { "in full" }
+  "{loan.receiver.name} {extent} ({date(loan.from)} to {date(loan.from + loan.days)})"
+}
+
+fn reasons(members: [Int], office: Office) -> List<Text> {
+  purchases = members.map(index => office.purchases[index])
+  first = purchases[0]
+  span = purchases[purchases.size - 1].day - first.day
+  timing = if span == 0 {
+    "the same day"
+  } else {
+    "{span.with_noun("day", "days")} from first to last"
+  }
+
+  similarity = if purchases.all(p => p.goods == first.goods) { 100 } else { 66 }
+  [
+    "Grouped because:",
+    "Time: {timing} (the window is {office.window.with_noun("day", "days")})",
+    "Project: {project(first.is_refit)}, for every order",
+    "Description: each is at least {similarity}% like that of {id(members[0])} (50% is needed)",
+    if purchases.all(p => p.vendor == first.vendor) {
+      "Supplier: {first.vendor.name}, for every order"
+    } else {
+      "Supplier: Acme is related to Apex (same owner)"
+    },
+  ]
+}
