@@ -38,6 +38,22 @@ fn load<T: Owned>(file: cli.File?, parse: fn(Str) -> List<T> fails BadRow) -> Li
 }
 
 fn check(options: Options) -> u8 {
+  // What's printed is the report of this audit, and there's none if a file was refused.
+  claim before io.write_stdout(printed) {
+    sheet.each_row never failed
+      and last report.write(reported, _) returned text
+      and printed == text.bytes
+      and last audit.run returned found
+      and identical(reported, found)
+  }
+
+  // The exit code is 0 only if nothing was flagged, and 1 only if something was.
+  claim if succeeds and result != 3 {
+    io.write_stdout returned _
+      and last audit.run returned found
+      and result == if found.groups.any(group => group.verdict is :flagged) { 1 } else { 0 }
+  }
+
   orders = load(options.orders, input.read_orders)
   powers = Powers {
     limits: Limits(load(options.limits, input.read_limits)),

@@ -5,16 +5,44 @@ import ./entries { Closeness, Entry }
 import ./findings { Findings, Group }
 import ./limits { Limits }
 import ./records { Delegation, Money, Order, Relation }
+import ./splits { clearances_are_true }
 import ./suppliers { Suppliers }
 
 // What the report needs to explain a group.
 pub data Context { limits: read Limits, suppliers: read Suppliers, closeness: Closeness }
 
 pub fn write(findings: Findings, context: Context) -> Text {
+  proved require clearances_are_true(findings, context.closeness)
+
+  Sections { flagged, cleared, recurring } = sections(findings, context)
+  summary = section([
+    "Checked {findings.entries.size.with_noun("order", "orders")}.",
+    "Groups flagged: {flagged.size.with_commas()}",
+    "Groups cleared by a delegation or a senior signature: {cleared.size.with_commas()}",
+    "Recurring patterns set aside: {recurring.size.with_commas()}",
+  ])
+  ([summary] + flagged + cleared + recurring).join("\n")
+}
+
+data Sections { flagged: List<Text>, cleared: List<Text>, recurring: List<Text> }
+
+fn sections(findings: Findings, context: Context) -> Sections {
+  proved require clearances_are_true(findings, context.closeness)
+
+  // There's a section for each group, of its own kind.
+  claim result.flagged.size == findings.groups.count(group => group.verdict is :flagged)
+  claim result.cleared.size == findings.groups.count(group => group.verdict is :cleared(_))
+  claim result.recurring.size == findings.groups.count(group => group.verdict is :recurring(_))
+
   var flagged = List<Text>(), cleared = List<Text>(), recurring = List<Text>()
 
   // The largest sums come first.
-  for group in findings.groups.sorted_by(group => -group.total) {
+  by_total = findings.groups.sorted_by(group => -group.total)
+  for at, group in by_total {
+    invariant flagged.size == by_total[..at].count(each => each.verdict is :flagged)
+    invariant cleared.size == by_total[..at].count(each => each.verdict is :cleared(_))
+    invariant recurring.size == by_total[..at].count(each => each.verdict is :recurring(_))
+
     members = group.members.map(member => findings.entries[member])
     match group.verdict {
       :flagged => flagged.push(flagged_section(flagged.size + 1, group, members, context))
@@ -26,16 +54,19 @@ pub fn write(findings: Findings, context: Context) -> Text {
     }
   }
 
-  summary = section([
-    "Checked {findings.entries.size.with_noun("order", "orders")}.",
-    "Groups flagged: {flagged.size.with_commas()}",
-    "Groups cleared by a delegation or a senior signature: {cleared.size.with_commas()}",
-    "Recurring patterns set aside: {recurring.size.with_commas()}",
-  ])
-  ([summary] + flagged + cleared + recurring).join("\n")
+  Sections { flagged, cleared, recurring }
+}
+
+// The count and the total in a section's heading are those of the orders that it lists.
+spec fn adds_up(group: Group, members: [Entry]) -> Bool {
+  group.members.size == members.size
+    and group.total.units == members.sum(entry => entry.order.amount.units)
 }
 
 fn flagged_section(number: Int, group: Group, members: [Entry], context: Context) -> Text {
+  proved require adds_up(group, members)
+  proved require every entry in members { entry.authority.amount < group.total }
+
   highest = members.map(entry => entry.authority.amount).max() else panic("a group has orders")
   section(
     [
@@ -52,6 +83,8 @@ fn cleared_section(
   signer: Entry,
   context: Context,
 ) -> Text {
+  proved require adds_up(group, members), signer.authority.amount >= group.total
+
   order = signer.order
   section(
     [
@@ -62,6 +95,8 @@ fn cleared_section(
 }
 
 fn recurring_section(number: Int, group: Group, members: [Entry], gap_days: Int) -> Text {
+  proved require adds_up(group, members)
+
   first = members[0].order
   last = members[members.size - 1].order
   section([
@@ -103,6 +138,18 @@ fn evidence(members: [Entry], context: Context) -> List<Text> {
 }
 
 fn order_table(members: [Entry]) -> List<Text> {
+  unicode.format_table(order_rows(members), [:left, :left, :right, :left, :right])
+    .lines()
+    .map(line => "    {line}")
+}
+
+fn order_rows(members: [Entry]) -> List<List<Text>> {
+  // Each order has a row, with its own id, amount, approver and authority under those headings.
+  claim result.size == members.size + 1 and every row in result { row.size == 7 }
+  claim every column, heading in result[0] {
+    every at, entry in members { fits(result[at + 1][column], heading, entry) }
+  }
+
   var rows: List<List<Text>> = [
     ["Order", "Date", "Amount", "Approver", "Authority", "Supplier", "Description"],
   ]
@@ -119,9 +166,14 @@ fn order_table(members: [Entry]) -> List<Text> {
     ])
   }
 
-  unicode.format_table(rows, [:left, :left, :right, :left, :right])
-    .lines()
-    .map(line => "    {line}")
+  rows
+}
+
+spec fn fits(cell: Text, heading: Text, entry: Entry) -> Bool {
+  (if heading == "Order" { cell == entry.order.id })
+    and (if heading == "Amount" { cell == money(entry.order.amount) })
+    and (if heading == "Approver" { cell == entry.order.approver.written })
+    and (if heading == "Authority" { cell == money(entry.authority.amount) })
 }
 
 fn authority_source(entry: Entry, limits: Limits) -> Text {
