@@ -176,3 +176,74 @@ test "the report says what the model finds" with scenarios {
     expect reports.count(phrase) >= 10
   }
 }
+
+// For each column of a file, a valid cell and some that can't be read. A # is the row's number.
+const layouts: List<(Text, List<(Text, Text, List<Text>)>)> = [
+  (
+    "orders.csv",
+    [
+      ("id", "#", [""]),
+      ("date", "2026-03-0#", ["", "2026-13-01"]),
+      ("supplier", "Acme", [""]),
+      ("project", "Refit", []),
+      ("description", "Desks", []),
+      ("amount", "4000", ["", "-1", "n/a"]),
+      ("approver", "Ann", [""]),
+    ],
+  ),
+  (
+    "limits.csv",
+    [
+      ("approver", "Ann", [""]),
+      ("limit", "5000", ["", "-1", "n/a"]),
+      ("from", "2026-01-0#", ["", "1/1/2026"]),
+      ("until", "2026-12-31", ["never"]),
+    ],
+  ),
+  (
+    "lent.csv",
+    [
+      ("giver", "Bea", [""]),
+      ("receiver", "Ann", [""]),
+      ("limit", "6000", ["-1", "all"]),
+      ("from", "2026-01-0#", ["", "1/1/2026"]),
+      ("until", "2026-12-31", ["", "never"]),
+    ],
+  ),
+  (
+    "related.csv",
+    [("supplier", "Acme", [""]), ("related_to", "Apex", [""]), ("reason", "kin", [])],
+  ),
+]
+
+test "one bad cell stops the audit, in any row and column of any file" with scenarios {
+  (file, columns) = layouts[each(0..4)]
+  good = columns.map(column => column.1)
+  var bad_rows: List<List<Text>> = [copy good[1..], good + ["more"]]
+  for at, column in columns {
+    for cell in column.2 { bad_rows.push(good[..at] + [cell] + good[at + 1..]) }
+  }
+
+  with_orders(split, () => {
+    for bad_row in bad_rows {
+      // In the last round, no row is bad.
+      for bad_line in 2..=5 {
+        var text = columns.map(column => column.0).join(",") + "\n"
+        for line in 2..=4 {
+          text.add(
+            (if line == bad_line { bad_row } else { good }).join(",").replace("#", "{line}") + "\n"
+          )
+        }
+
+        write_file(file, text)
+        run = run_command(all_files)
+        if bad_line == 5 {
+          expect run.exit_code == 1 and run.stderr == ""
+        } else {
+          expect run.exit_code == 2 and run.stdout == ""
+          expect run.stderr.starts_with("splitcheck: {file}, line {bad_line}: ")
+        }
+      }
+    }
+  })
+}
