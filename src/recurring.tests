@@ -92,3 +92,29 @@ test "two patterns for like things may run side by side" {
   docks = beats(4, 30).map(number => order("d{number}", number, 4000, description: "Laptop docks"))
   expect found(orders_on(beats(4, 30)) + docks) == [beats(4, 30), beats(4, 30)]
 }
+
+test "an order is on time up to the edge of its leeway, and no further" {
+  (pace, leeway) = each((7, 2), (30, 6), (91, 18))
+  start = beats(9, pace)
+  for sign in [-1, 1] {
+    edge = start + [9 * pace + sign * leeway]
+    expect found(orders_on(edge)) == [edge]
+    expect found(orders_on(start + [9 * pace + sign * (leeway + 1)])) == [start]
+  }
+}
+
+test "a pause may last three beats and the leeway, and no longer" {
+  longest = beats(5, 7) + beats(5, 7, from: 28 + 23)
+  expect found(orders_on(longest)) == [longest]
+  expect found(orders_on(beats(5, 7) + beats(5, 7, from: 28 + 24))) == []
+}
+
+test "a pattern may have one extra order for every three of its own" {
+  extras = [275, 280, 305, 310]
+  expect found(orders_on(beats(12, 30) + extras)) == [beats(12, 30)]
+  expect found(orders_on(beats(12, 30) + extras + [315])) == [beats(11, 30)]
+}
+
+test "a short pattern goes unrecognized if extra orders hide its pace" {
+  expect found(orders_on(beats(6, 30) + [100, 130])) == []
+}
