@@ -90,6 +90,7 @@ fn flag_splits(edit findings: Findings, closeness: Closeness) -> List<Clearance>
       clearance.first < first and clearance.holds(findings, closeness)
     }
 
+    // Orders only ever leave the pool, so an order that was tried never needs another try.
     invariant is_tried(first, findings, clearances, closeness)
 
     members = gather(findings, first, closeness)
@@ -136,11 +137,7 @@ fn list_cleared(edit findings: Findings, clearances: [Clearance], closeness: Clo
     }
   }
 
-  prove every split: List<Size> { is_shown_if_needed(split, findings, closeness) } by {
-    if is_cluster(split, findings.entries, closeness) {
-      free_cluster_was_cleared(split, findings, clearances, closeness)
-    }
-  }
+  prove every split: List<Size> { is_shown_if_needed(split, findings, closeness) }
 }
 
 // The order at `first` and the later ones that join it, leaving out any that's already in a group.

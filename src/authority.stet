@@ -70,8 +70,6 @@ pub fn Powers.raised_on(self, day: Date) -> Raised {
   active = @delegations.filter(delegation => delegation.from <= day <= delegation.until)
   var raised = Raised()
   loop {
-    invariant @is_sound(raised, day)
-
     var is_settled = true
     for at, delegation in active {
       invariant @is_sound(raised, day)

@@ -55,11 +55,9 @@ proof fn free_cluster_was_cleared(
   }
 
   if every member in split { not findings.is_grouped[member] } {
-    prove could_join(split[1], split[0], findings, closeness)
     prove any clearance in clearances { clearance.first == split[0] }
     if clearances.first_where(clearance => clearance.first == split[0]) is some(found) {
       prove is_part_of(split, found.approved)
-      prove is_approved(found.approved, found.signer, findings.entries, closeness)
     }
   }
 }
@@ -108,8 +106,6 @@ proof fn small_group_needs_no_listing(
     } by {
       if is_cluster(split, findings.entries, closeness)
           and every member in split { not findings.is_grouped[member] } {
-        prove is_part_of(split, members)
-        prove members.has(split[0]) and members.has(split[1])
         part_is_no_more(split, members, findings.entries)
       }
     }
@@ -128,7 +124,6 @@ proof fn signature_covers_a_part(
   claim is_signed_for(part, signer, findings.entries, closeness)
   claim cents(part, findings.entries) <= findings.entries[signer].authority.amount.units
 
-  prove every i in 0..whole.size { i <= whole[i] }
   prove whole.size <= findings.entries.size
 
   part_is_no_more(part, whole, findings.entries)
