@@ -8,7 +8,7 @@ SPEC.md is a short brief, so these were decided without the owner.
 3. **May delegated authority be delegated again?** Here it may, and it can only shrink along the way.
 4. **What follows a limit that ends?** Of a person's limits that cover a day, the one that started last applies. So when a short one ends, an older one with no end applies again.
 5. **Are credits and canceled orders netted off?** No. A negative amount is refused, since netting it could hide a split.
-6. **May a pattern take an order that's really part of a split?** Here it does if the order has the pattern's words and about its amount, and is on time. That can happen before the first order, after the last, in a pause, or between two orders at a pace under a week. If the split had only two parts, the other is then alone, and isn't flagged.
+6. **May a pattern take an order that's really part of a split?** Here it does if the order has the pattern's words and about its amount, and is on time. That can happen before the first order, after the last, in a pause, in place of one that's further from the beat, or between two orders at a pace under a week. If the split had only two parts, the other is then alone, and isn't flagged.
 7. **Is a split that's repeated every month, in different words, two patterns?** Here it is, if "Laptops" and "Laptop docks" each keep a steady pace, since two honest standing orders look the same. Both are listed as recurring.
 
 ## Rules that must always hold

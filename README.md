@@ -30,13 +30,30 @@ NOTES.md has the finer rules and the open questions.
 A million orders take about 7 seconds and 1 GB. Time grows with the square of the orders that share a project, a supplier and a window: 20,000 of those take about 8 seconds.
 
 ## What's proved and what's tested
-Proved, for the records as they were read:
+The proofs start from the records as they were read, and end at the values that go into the report. They cover a run that finishes, and don't say that it will.
+
+**Groups, proved:**
 - Each group's total is exactly the sum of its orders.
 - No order is in two groups, whether flagged, cleared or recurring. For recurring patterns, that's because it's checked at run time as each is added.
-- A person's own limit is that of the row which started last, of all the table's rows that have their name and cover the day. With no such row, it's zero.
-- Delegated authority traces back to someone's own limit, through delegations in force that day. It's never more than a cap or any giver's authority along the way, and each delegation in force gives its receiver at least the lesser of its cap and what its giver had.
+- A flagged or cleared group has two or more orders. Each has the first one's project and supplier family, is within the window of it, and shares enough of its words. Any later order like that is in the group, or in another one.
+- A split is found. Take any two or more orders that are close and alike in that way. At least one is flagged or recurring, unless they're all or part of such a group that one of its approvers had authority for.
+- A split can't vanish behind a signature. If those orders exceed the own limit of any of their approvers, then at least one is in a flagged, cleared or recurring group. It's "at least one" because an earlier group or a pattern may take part of a split.
 - No flagged group has an order whose approver had authority, that day, for the group's total.
+- A cleared group is above the own limit of one of its approvers, and the signature that it names had authority for a group that held all of its orders.
+- What's set aside as recurring is four or more orders for the same thing, over eight weeks or more. Each is within 20% of the last one's amount, and is on time at the reported pace or follows a pause. There's at most one pause or extra order for every three.
 
-Only tested:
-- That the right orders are grouped, and that every group which should be flagged or cleared is. Flagged groups are compared with a plain model, and looked for among 135,000 orders with known splits.
-- Reading the files, matching names and descriptions, recognizing patterns, and the report's text.
+**Authority, proved:**
+- A person's own limit is that of the row which started last, of all the table's rows that have their name and cover the day. With no such row, it's zero.
+- Delegated authority traces back to such a row, through delegations in force that day. It's never more than a cap or any giver's authority along the way, and each delegation in force gives its receiver at least the lesser of its cap and what its giver had.
+
+**The report, proved:**
+- As many sections of each kind are made as there are groups. Each is made from a count and a total that agree with its orders. A flagged total is above each of their approvers' authority, and a cleared one is within its signer's.
+- A table's cells have a row for each order that it's given, with that order's id, amount, approver and authority.
+- No report is written once a row has been refused. The exit code is 0 only if nothing was flagged, and 1 only if something was.
+
+**Only tested:**
+- Turning those values into text: the figures, the sentences, putting a group's table in its section, and sorting and joining the sections. The reports of 200 drawn offices are read back, line by line, against a plain model.
+- Which group gets an order that could join two, which signature is named if there are several, that what's left of a larger approved group isn't flagged, and that a recurring order's signature clears nothing. Flagged and cleared groups are compared with the model, and known splits are looked for among 135,000 orders.
+- That regular orders are recognized, that a pattern's pace is its median, that it begins and ends on time, and that two patterns for one thing keep apart. These are tried on drawn orders, some with a split planted among them. NOTES.md says where a pattern can still take part of a split.
+- Reading the files, and refusing each kind of bad row.
+- Which spellings are one name, which words of a description count, and which suppliers are one family. The proofs take those as given.
