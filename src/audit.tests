@@ -126,3 +126,14 @@ test "a split can't end one pattern and begin the next" {
   orders = [0, 30, 60, 90, 91, 92, 120, 135, 150, 180].map(day => order("{day}", day, 4000))
   expect found(orders) == ["every 30 days 0 30 60 90 = 16000.00", "flagged 91 92 = 8000.00"]
 }
+
+test "a purchase that's split in two every month is flagged, even with ten days between the parts" {
+  days = [0, 10, 31, 41, 59, 69]
+  expect found(days.map(day => order("{day}", day, 4900)))
+    == ["flagged 0 10 = 9800.00", "flagged 31 41 = 9800.00", "flagged 59 69 = 9800.00"]
+}
+
+test "two splits that are a month apart aren't a pattern with a pause" {
+  expect found([0, 12, 45, 57].map(day => order("{day}", day, 4900)))
+    == ["flagged 0 12 = 9800.00", "flagged 45 57 = 9800.00"]
+}
