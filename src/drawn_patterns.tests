@@ -196,3 +196,25 @@ test "a split that's hidden among steady orders is still flagged" (seed: Int) {
   left = if has_room { parts - 1 } else { parts }
   expect left < 2 or findings.flagged().sum(group => group.members.size) >= left
 }
+
+// The parts are anywhere in the window, and the wait for the next split is clearly longer.
+test "a split in two is flagged each time, however often it's repeated" {
+  var rng = random.new(2027)
+  for _ in 0..1000 {
+    longest_lag = rng.below(15)
+    shortest_wait = 15 + longest_lag / 2 + rng.below(40)
+    splits = 1 + rng.below(12)
+    var purchases = List<Purchase>(), day = 0
+    for _ in 0..splits {
+      lag = max(0, longest_lag - rng.below(3))
+      for part_day in [day, day + lag] {
+        cents = 380_000 + rng.below(40_000)
+        purchases.push(Purchase { day: part_day, cents, kind: Kind.all[rng.below(3)] })
+      }
+
+      day += lag + shortest_wait + rng.below(4)
+    }
+
+    expect audited(purchases).flagged().map(group => group.members.size) == List.filled(splits, 2)
+  }
+}

@@ -34,6 +34,17 @@ pub spec fn pauses(members: [Size], pace: Int, all: [Entry]) -> Int {
   pauses(members[..members.size - 1], pace, all) + Int(is_late)
 }
 
+// How many stretches the orders come in. A new one starts after a pause of one and a half paces or
+// more, since that's a missed order and not just a late one.
+pub spec fn stretches(members: [Size], pace: Int, all: [Entry]) -> Int {
+  if members.size < 2 { return 1 }
+  starts_one = all.get(members[members.size - 2]) is some(previous)
+    and all.get(members[members.size - 1]) is some(next)
+    and days_apart(previous, next) > pace + leeway(pace)
+    and 2 * days_apart(previous, next) >= 3 * pace
+  stretches(members[..members.size - 1], pace, all) + Int(starts_one)
+}
+
 // How many orders after `first`, up to `last`, are for the same thing as it.
 pub spec fn repeats(first: Int, last: Int, all: [Entry]) -> Int {
   if not (0 <= first < last < all.size) { return 0 }
@@ -54,6 +65,7 @@ pub spec fn is_pattern(members: [Size], pace: Int, all: [Entry]) -> Bool {
     and days_apart(all[members[0]], all[members[members.size - 1]]) >= 8 * 7
     and (every member in members { is_same_thing(all[members[0]], all[member]) })
     and 3 * irregularities_in(members, pace, all) <= members.size
+    and 3 * stretches(members, pace, all) <= members.size
 }
 
 pub spec fn only_patterns_are_set_aside(findings: Findings) -> Bool {
