@@ -32,7 +32,8 @@ SPEC.md is a short brief, so these were decided without the owner.
 - A pattern's orders have the same project, the same or related suppliers, and the same words, apart from words with digits in them. Who approved them doesn't matter.
 - A pattern's pace is the median of its first nine intervals, or the longer of the middle two. An order is on time within two days or a fifth of that pace, whichever is more, and a pause may miss up to two orders.
 - A pattern begins and ends with an interval that's on time. The search starts from the pace of the next ten orders for the same thing, so extra orders early on can make a pattern start later, or go unrecognized.
-- A pattern may have one pause or extra order for every three of its own. An extra order is one for the same thing, between its first and its last. So two orders for the same thing every month are grouped, and not set aside.
+- A pattern may have one pause or extra order for every three of its own. An extra order is one for the same thing, between its first and its last.
+- A pause of one and a half paces or more starts a new stretch, and a pattern needs three orders for each stretch. So two orders for the same thing every month are grouped, and not set aside, unless they're about evenly spaced, as on the 1st and the 13th or 15th.
 - Of two orders that are on time for one beat, the one nearer the pace is the pattern's, and then the one nearer in amount. So at a pace under six days, uneven repeat orders can leave extra ones that are flagged.
 - The next pattern for the same thing can't start sooner than an order would be on time at the faster of the two paces.
 - Extra orders beside a pattern are grouped with each other, and never with the pattern's. So one extra order alone isn't flagged.

@@ -40,7 +40,7 @@ The proofs start from the records as they were read, and end at the values that 
 - A split can't vanish behind a signature. If those orders exceed the own limit of any of their approvers, then at least one is in a flagged, cleared or recurring group. It's "at least one" because an earlier group or a pattern may take part of a split.
 - No flagged group has an order whose approver had authority, that day, for the group's total.
 - A cleared group is above the own limit of one of its approvers, and the signature that it names had authority for a group that held all of its orders.
-- What's set aside as recurring is four or more orders for the same thing, over eight weeks or more. Each is within 20% of the last one's amount, and is on time at the reported pace or follows a pause. There's at most one pause or extra order for every three.
+- What's set aside as recurring is four or more orders for the same thing, over eight weeks or more. Each is within 20% of the last one's amount, and is on time at the reported pace or follows a pause. There's at most one pause or extra order for every three. Between missed orders they come in stretches of three or more, on average.
 
 **Authority, proved:**
 - A person's own limit is that of the row which started last, of all the table's rows that have their name and cover the day. With no such row, it's zero.

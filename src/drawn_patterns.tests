@@ -67,6 +67,8 @@ fn check_pattern(members: [Int], pace: Int, all: [Purchase]) {
   expect gaps.all(gap => gap > 0 and pace - slack <= gap <= 3 * pace + slack)
   expect gaps[0] <= pace + slack and gaps[gaps.size - 1] <= pace + slack
 
+  expect 3 * (1 + gaps.count(gap => gap > pace + slack and 2 * gap >= 3 * pace)) <= members.size
+
   var irregularities = gaps.count(gap => gap > pace + slack)
   for index, other in all {
     place = (other.day, Int(index))

@@ -4,6 +4,7 @@ import ./entries { Entry }
 import ./findings { is_selection }
 import ./regularity {
   irregularities_in, is_pattern, is_same_thing, is_steady, may_follow, plain_words, repeats,
+  stretches,
 }
 
 part proofs/recurring
@@ -14,6 +15,10 @@ const min_span_days = 56
 // A pattern may have one irregularity, which is a pause or an extra order, for each this many of
 // its orders. So a purchase that's split in two every month isn't taken for two monthly patterns.
 const orders_per_irregularity = 3
+
+// A pattern's stretches, between missed orders, have this many orders on average. Counting pauses
+// isn't enough, since a run of split purchases could be cut into short patterns that each pass.
+const orders_per_stretch = 3
 
 // A run is given up once it has this many more irregularities than it may.
 const hopeless_irregularities = 10
@@ -111,7 +116,7 @@ fn follow(all: [Entry], series: [Size], pace: Pace) -> List<Size>? {
   claim if result is some(found) { is_pattern(found, pace.days, all) }
 
   var members: List<Size> = [series[0]]
-  var at = 0, irregularities = 0, sound_size = 1
+  var at = 0, irregularities = 0, stretch_count = 1, sound_size = 1
   while irregularities <= members.size / orders_per_irregularity + hopeless_irregularities {
     invariant 0 <= at < series.size and 1 <= sound_size <= members.size
     invariant members[0] == series[0] and members[members.size - 1] == series[at]
@@ -119,16 +124,22 @@ fn follow(all: [Entry], series: [Size], pace: Pace) -> List<Size>? {
     invariant every member in members { is_same_thing(all[series[0]], all[member]) }
     invariant irregularities == irregularities_in(members, pace.days, all)
     invariant 3 * irregularities_in(members[..sound_size], pace.days, all) <= sound_size
+    invariant stretch_count == stretches(members, pace.days, all)
+    invariant sound_size == 1 or 3 * stretches(members[..sound_size], pace.days, all) <= sound_size
 
     step = next_beat(all, series[at..], pace) else break
     proof repeats_are_steps(series, at, series[at], all)
     proof repeats_are_steps(series, at + step, series[at + step], all)
-    is_on_time = all[series[at]].days_until(all[series[at + step]]) <= pace.days + pace.slack()
+    gap = all[series[at]].days_until(all[series[at + step]])
+    is_on_time = gap <= pace.days + pace.slack()
     if at == 0 and not is_on_time { return none }
     irregularities += step - 1 + if is_on_time { 0 } else { 1 }
+    if not is_on_time and pace.misses_an_order(gap) { stretch_count += 1 }
     at += step
     members.push(series[at])
-    if is_on_time and irregularities <= members.size / orders_per_irregularity {
+    if is_on_time
+        and irregularities <= members.size / orders_per_irregularity
+        and stretch_count <= members.size / orders_per_stretch {
       sound_size = members.size
     }
   }
@@ -143,6 +154,9 @@ type Pace { days: Int }
 
 fn Pace.slack(self) -> Int { max(2, @days / 5) }
 fn Pace.shortest_gap(self) -> Int { max(1, @days - @slack()) }
+
+// Whether a pause is nearer to two beats than to one. From the 15th to the 1st is only late.
+fn Pace.misses_an_order(self, gap: Int) -> Bool { 2 * gap >= 3 * @days }
 
 // The median of the first few intervals, unless most of those orders share a day.
 fn pace_of(all: [Entry], series: [Size]) -> Pace? {

@@ -71,6 +71,23 @@ test "a split that's repeated every month is no pattern" {
   expect found(orders_on(beats(12, 30)) + twins) == []
 }
 
+test "orders on the 1st and the 15th are a pattern in any three months" {
+  month = each(1..=10)
+  days = beats(365, 1).filter(number => {
+    date = day(number)
+    month <= date.month < month + 3 and date.day is 1 | 15
+  })
+
+  expect found(orders_on(days)) == [days]
+}
+
+test "a pattern needs three orders for each stretch between missed ones" {
+  expect found(orders_on([0, 14, 28, 56, 70])) == []
+  expect found(orders_on([0, 14, 28, 56, 70, 84])) == [[0, 14, 28, 56, 70, 84]]
+  expect found(orders_on([0, 20, 49, 69])) == [[0, 20, 49, 69]]
+  expect found(orders_on([0, 20, 50, 70])) == []
+}
+
 test "a change of pace starts a new pattern" {
   expect found(orders_on(beats(12, 7) + beats(6, 30, from: 107)))
     == [beats(12, 7), beats(6, 30, from: 107)]
