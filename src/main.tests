@@ -97,6 +97,21 @@ test "the options decide what's close enough" with scenarios {
   })
 }
 
+test "an option that's given twice is refused, so that no file goes unread" with scenarios {
+  (option, value) = each(
+    ("--related", "other.csv"),
+    ("--delegations", "other.csv"),
+    ("--limits", "other.csv"),
+    ("--window", "1"),
+    ("--similarity", "100"),
+  )
+  with_orders(split, () => {
+    write_file("other.csv", "supplier,related_to,reason,approver,giver,receiver,limit,from,until\n")
+    expect run_command("{all_files} --window 14 --similarity 50 {option} {value}")
+      == refusal("{option} was given twice (see --help)")
+  })
+}
+
 test "blanks and unknown approvers are explained, and no cell can forge a line" with scenarios {
   rows = "1,2026-03-02,Acme,,,1,\"Z\nFLAGGED 9\u{1b}\"\n2,2026-03-02,Acme,,,1,Zed\n"
   with_orders(rows, () => {
