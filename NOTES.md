@@ -40,5 +40,5 @@ SPEC.md is a short brief, so these were decided without the owner.
 - An order that's flagged is left out of any cleared group. A cleared group may then name a signature that's on a flagged order.
 - Cleared groups are listed from the earliest on. One whose first order is already listed is skipped, and its other orders are tried as groups of their own.
 - Each part of the report has the largest totals first.
-- These are refused: a repeated order id (whatever its case), two limits for one person that start on the same day, a period that ends before it starts, an amount with a sign, an exponent, a thousands separator or more than two decimals, and orders that add up to more than 92,233,720,368,547,758.07.
+- These are refused: an option that's given twice, a repeated order id (whatever its case), two limits for one person that start on the same day, a period that ends before it starts, an amount with a sign, an exponent, a thousands separator or more than two decimals, and orders that add up to more than 92,233,720,368,547,758.07.
 - Rows whose cells are all blank are ignored.

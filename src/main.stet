@@ -74,7 +74,8 @@ fn check(options: Options) -> u8 {
 }
 
 fn main() -> u8 {
-  options = cli.read<Options>("splitcheck") catch e { return cli.report(e) }
+  // Otherwise only the last of two tables would be read.
+  options = cli.read<Options>("splitcheck", reject_repeats: true) catch e { return cli.report(e) }
   check(options) catch e {
     io.report(2, "splitcheck: {system.unquoted_line(e.message)}")
   }
