@@ -137,3 +137,18 @@ test "two splits that are a month apart aren't a pattern with a pause" {
   expect found([0, 12, 45, 57].map(day => order("{day}", day, 4900)))
     == ["flagged 0 12 = 9800.00", "flagged 45 57 = 9800.00"]
 }
+
+test "a split isn't hidden by a character that can't be seen, or by a trademark sign" {
+  twin = each(
+    order("b", 1, 4900, project: "Refit\u{200b}"),
+    order("b", 1, 4900, supplier: "\u{feff}Acme"),
+    order("b", 1, 4900, description: "Lap\u{200b}tops"),
+    order("b", 1, 4900, supplier: "Acme™"),
+    order("b", 1, 4900, description: "Laptops™"),
+  )
+  expect found([order("a", 0, 4900), twin]) == ["flagged a b = 9800.00"]
+}
+
+test "a character that can't be seen doesn't take away an approver's authority" {
+  expect found([order("a", 0, 4900, "Bea\u{200b}"), order("b", 1, 4900, "Bea\u{200b}")]) == []
+}
