@@ -36,6 +36,11 @@ test "a bad order is refused with its line" {
   expect orders_problem("1,2026-02-03,S,P,D,1,000.00,Ann").starts_with("2: ")
 }
 
+test "a character that can't be seen doesn't make an id another one" {
+  expect orders_problem("a,2026-02-03,S,P,D,1,Ann\na\u{200b},2026-02-03,S,P,D,1,Ann")
+    == "3: order a\u{200b} is listed twice"
+}
+
 test "orders whose total couldn't be exact are refused" {
   largest = "1,2026-02-03,S,P,D,92233720368547758.07,Ann\n"
   expect orders_problem(largest) == "accepted"

@@ -1,5 +1,6 @@
 // These tests run the real main on a simulated machine.
 import random
+import unicode
 import server/scenarios { CommandResult, run_command, start_command, write_file }
 import ./model
 import ./read_back
@@ -120,6 +121,48 @@ test "blanks and unknown approvers are explained, and no cell can forge a line" 
     expect text.contains("Time: the same day") and text.contains("Project: none given")
     expect text.contains("Description: none says what was bought")
     expect not text.contains("\nFLAGGED 9") and not text.contains("\u{1b}")
+  })
+}
+
+// Each ~ is a place for a character that can't be seen.
+const marked_files: List<(Text, Text)> = [
+  (
+    "orders.csv",
+    order_header
+      + "1,2026-03-02,Ac~me~,Sales ~ re~fit,~Lap~tops,4900,~An~n\n"
+      + "2,2026-03-05,~Apex,Sales refit~,Laptops ~,4900,C~y\n",
+  ),
+  ("limits.csv", "approver,limit,from,until\nA~nn,5000,2026-01-01,\nBea~,8000,2025-06-01,\n"),
+  ("lent.csv", "giver,receiver,limit,from,until\n~Bea,Cy ~,,2026-03-01,2026-03-31\n"),
+  ("related.csv", "supplier,related_to,reason\nAcme ~,A~pex,\n"),
+]
+
+test "no character that can't be seen changes a finding, in any name or description"
+    with scenarios {
+  var unseen = List<Char>()
+  for code in 0..0x2_0000 {
+    if Char.of(u32(code)) is some(c) and not c.is_space() {
+      if unicode.is_default_ignorable(c) or unicode.category(c) is :control { unseen.push(c) }
+    }
+  }
+
+  var rng = random.new(2027)
+  with_orders("", () => {
+    for c in unseen {
+      for (name, marked) in marked_files {
+        pieces = marked.split('~').list()
+        var text = "{pieces[0]}"
+        for piece in pieces[1..] {
+          text.add(if rng.below(2) == 0 { "{c}{piece}" } else { "{piece}" })
+        }
+
+        write_file(name, text)
+      }
+
+      report = run_command(all_files).stdout
+      expect report.contains("FLAGGED 1: 2 orders totaling 9,800.00\n  That is 1,800.00 more")
+      expect not report.contains("had no limit")
+    }
   })
 }
 
