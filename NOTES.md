@@ -23,7 +23,8 @@ SPEC.md is a short brief, so these were decided without the owner.
 - A single order above its approver's authority isn't reported, since it's no split.
 - Someone with no limit in force and no delegation has no authority. The report says so, which also shows up a misspelled name.
 - Delegations don't add to each other or to a limit, and the giver keeps their own authority.
-- People and projects are compared without regard to case or extra spaces. Suppliers also ignore accents, spaces and punctuation.
+- People and projects are compared without regard to case or extra spaces. Suppliers also ignore accents, spaces, punctuation and signs such as ™.
+- Characters that can't be seen, such as a zero-width space, are ignored when ids, names and descriptions are compared.
 - Supplier relations hold both ways, and through other suppliers.
 - A blank project matches only another blank one.
 - Descriptions ignore case, accents, plurals, numbers, single letters, month names and English filler such as "part" and "phase". Two that have no other words are alike.

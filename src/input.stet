@@ -3,6 +3,7 @@ import time { Date }
 import unicode
 import ./records { Delegation, Limit, Money, Name, Order, Relation }
 import ./sheet
+import ./spelling
 
 pub fn read_orders(text: Str) -> List<Order> {
   var orders = List<Order>(), ids = Set<Text>(), grand_total: Money = 0
@@ -18,7 +19,7 @@ pub fn read_orders(text: Str) -> List<Order> {
       approver: Name(row.text("approver")),
     }
 
-    if not ids.add(unicode.name_key(order.id)) {
+    if not ids.add(unicode.name_key(spelling.visible(order.id))) {
       fail row.refusal("order {order.id} is listed twice")
     }
 

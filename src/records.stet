@@ -1,6 +1,7 @@
 // The facts that the auditor supplies, once they've been read and checked.
 import time { Date }
 import unicode
+import ./spelling
 
 pub type Money = Decimal(2)
 
@@ -8,7 +9,7 @@ pub type Money = Decimal(2)
 pub type Name { pub readonly written: Text, pub readonly key: Text }
 
 pub fn Name.new(written: Str) -> Name {
-  Name { written, key: unicode.words(unicode.name_key(written)).join(" ") }
+  Name { written, key: unicode.words(unicode.name_key(spelling.visible(written))).join(" ") }
 }
 
 pub data Order {

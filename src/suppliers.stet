@@ -1,14 +1,10 @@
 // Sorts suppliers into families: those that are related, directly or through others.
 import graph { Graph }
-import text_search
-import unicode
 import ./records { Relation }
+import ./spelling
 
 // The same for "Acme, Inc." and "ACME Inc".
-pub fn key(supplier: Str) -> Text {
-  folded = text_search.fold(unicode.nfkc(supplier))
-  unicode.split_where(folded, c => c.is_space() or unicode.is_punctuation_or_symbol(c)).join("")
-}
+pub fn key(supplier: Str) -> Text { spelling.words(supplier).join("") }
 
 pub type Suppliers {
   nodes: Map<Text, Int>,

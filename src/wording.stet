@@ -1,6 +1,5 @@
 // Measures how alike two descriptions are, by the words that they share.
-import text_search
-import unicode
+import ./spelling
 
 pub type Percent = Int where 0 <= it <= 100
 
@@ -23,9 +22,7 @@ pub type Wording { pub readonly stems: List<Text> }
   }
 
 pub fn Wording.new(description: Str) -> Wording {
-  folded = text_search.fold(unicode.nfkc(description))
-  var stems = unicode
-    .split_where(folded, c => c.is_space() or unicode.is_punctuation_or_symbol(c))
+  var stems = spelling.words(description)
     .filter(word => word.size > 1 and not word.bytes.all(byte => byte.is_digit()))
     .map(word => stem(word))
   stems.retain(word => not filler.has(word))
