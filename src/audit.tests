@@ -152,3 +152,15 @@ test "a split isn't hidden by a character that can't be seen, or by a trademark 
 test "a character that can't be seen doesn't take away an approver's authority" {
   expect found([order("a", 0, 4900, "Bea\u{200b}"), order("b", 1, 4900, "Bea\u{200b}")]) == []
 }
+
+test "a split isn't hidden by a plural, or by lettering its parts" {
+  (one, other) = each(
+    ("Lens", "Lenses"),
+    ("Bus", "Buses"),
+    ("Shelf", "Shelves"),
+    ("Mouse", "Mice"),
+    ("Стулья А-Б", "Стулья В-Г"),
+  )
+  expect found([order("a", 0, 4900, description: one), order("b", 1, 4900, description: other)])
+    == ["flagged a b = 9800.00"]
+}
