@@ -1,9 +1,48 @@
+import random
+import unicode
+
 fn similarity(a: Str, b: Str) -> Int { Wording(a).similarity(Wording(b)) }
 
 test "case, accents, plurals, punctuation and word order don't matter" {
   expect similarity("Café chairs", "CHAIR (cafe)") == 100
   expect similarity("Boxes, batteries, glasses, licences", "box battery glass licence") == 100
   expect similarity("Стулья\u{a0}офисные", "офисные стулья") == 100
+}
+
+// How a school grammar forms a plural.
+fn plural(noun: Str) -> Text {
+  if ["s", "x", "z", "ch", "sh"].any(ending => noun.ends_with(ending)) { return "{noun}es" }
+  if noun.strip_suffix("y") is some(root) and not "aeiou".has(root[root.size - 1]) {
+    return "{root}ies"
+  }
+
+  "{noun}s"
+}
+
+// These letters make every kind of ending, and no filler begins with a k.
+test "any noun is the same word as its regular plural" {
+  letters = ["a", "c", "e", "h", "i", "o", "s", "u", "x", "y", "z"]
+  var rng = random.new(2027)
+  for _ in 0..20_000 {
+    noun = "k" + List.filled_by(1 + rng.below(5), _ => letters[rng.below(letters.size)]).join("")
+    expect (noun, Wording(noun).stems.size, similarity(noun, plural(noun))) == (noun, 1, 100)
+  }
+}
+
+// A Chinese or Japanese character is often a whole word.
+test "a single letter or a number is ignored in any script, but a wide character isn't" {
+  for code in 0..0x1_0000 {
+    c = Char.of(u32(code)) else continue
+    if unicode.nfkc("{c}") != "{c}" { continue }
+    if unicode.is_digit(c) { expect Wording("{c}{c}").stems == [] }
+    if unicode.is_letter(c)
+        and unicode.fold_full("{c}").char_count() == 1
+        and unicode.script(c) is :greek | :cyrillic | :hebrew | :arabic {
+      expect Wording("{c}").stems == []
+    }
+  }
+
+  expect similarity("机", "紙") == 0
 }
 
 test "numbering the pieces or naming the month doesn't disguise a purchase" {
