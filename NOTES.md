@@ -27,7 +27,7 @@ SPEC.md is a short brief, so these were decided without the owner.
 - Characters that can't be seen, such as a zero-width space, are ignored when ids, names and descriptions are compared.
 - Supplier relations hold both ways, and through other suppliers.
 - A blank project matches only another blank one.
-- Descriptions ignore case, accents, plurals, numbers, single letters, month names and English filler such as "part" and "phase". Two that have no other words are alike.
+- Descriptions ignore case, accents, numbers, single letters, month names and English filler such as "part" and "phase". They ignore regular English plurals and a few others, such as shelves and mice, so words that differ only in a final e or s count as one. Two that have no other words are alike.
 - Orders on the same day are taken in the order of their ids, as text.
 - Each order is compared with the first of its group, so two members may be less like each other.
 - A pattern's orders have the same project, the same or related suppliers, and the same words, apart from words with digits in them. Who approved them doesn't matter.

@@ -1,4 +1,5 @@
 // Measures how alike two descriptions are, by the words that they share.
+import unicode
 import ./spelling
 
 pub type Percent = Int where 0 <= it <= 100
@@ -7,13 +8,24 @@ pub type Percent = Int where 0 <= it <= 100
 const filler: Set<Text> = Set.of(
   """
     an and at by for from in no of on or the to with
-    additional balance batch final first installment instalment lot order part phase remainder second
-    stage third one two three ref week month q1 q2 q3 q4 1st 2nd 3rd 4th
+    additional balance batch batches final first installment instalment lot order part phase remainder
+    second stage third one two three ref week month q1 q2 q3 q4 1st 2nd 3rd 4th
     january february march april may june july august september october november december
     jan feb mar apr jun jul aug sep sept oct nov dec
     """.words()
-    .map(word => stem(word))
+    .list()
+    .flat_map(word => ["{word}", "{word}s"])
 )
+
+const irregular_plurals: Map<Text, Text> = Map.of_pairs([
+  ("analyses", "analysis"),
+  ("bookshelves", "bookshelf"),
+  ("knives", "knife"),
+  ("loaves", "loaf"),
+  ("mice", "mouse"),
+  ("scarves", "scarf"),
+  ("shelves", "shelf"),
+])
 
 // The stems of a description's telling words, in order and without repeats.
 pub type Wording { pub readonly stems: List<Text> }
@@ -22,20 +34,30 @@ pub type Wording { pub readonly stems: List<Text> }
   }
 
 pub fn Wording.new(description: Str) -> Wording {
-  var stems = spelling.words(description)
-    .filter(word => word.size > 1 and not word.bytes.all(byte => byte.is_digit()))
-    .map(word => stem(word))
-  stems.retain(word => not filler.has(word))
+  var stems = spelling.words(description).filter(word => is_telling(word)).map(word => stem(word))
   stems.sort()
   stems.dedup()
   Wording { stems }
 }
 
-// Gives a singular and its plural the same ending, as in batteri for battery and batteries.
+// A Chinese or Japanese character, which is two columns wide, is often a whole word.
+fn is_telling(word: Str) -> Bool {
+  (word.char_count() > 1 or unicode.display_width(word) > 1)
+    and not word.chars.all(c => unicode.is_digit(c))
+    and not filler.has(word)
+}
+
+// Gives a singular and its plural the same ending, as in batteri for battery and batteries. The s
+// of a singular can't be told from a plural's, so lens and lenses both become len.
 fn stem(word: Str) -> Text {
-  singular = if word.size > 2 and not word.ends_with("ss") { word.trim_suffix("s") } else { word }
-  if singular.strip_suffix("y") is some(root) { return "{root}i" }
-  if singular.size > 3 { singular.trim_suffix("e") } else { singular }
+  var root: Str = irregular_plurals.get(word) else word
+  while root.size > 2
+      and (root.ends_with("e") or root.ends_with("s"))
+      and not root.ends_with("ss") {
+    root = root[..root.size - 1]
+  }
+
+  if root.strip_suffix("y") is some(rest) { "{rest}i" } else { root }
 }
 
 // The share of both descriptions' words that the other has too, rounded down. Two descriptions

@@ -50,6 +50,10 @@ test "numbering the pieces or naming the month doesn't disguise a purchase" {
   expect similarity("Cleaning for January 2026", "Cleaning Feb") == 100
 }
 
+test "a word isn't taken for filler because it has the same stem" {
+  expect similarity(each("Nose", "Mare", "Ore"), "Parts 2 and 3, final batches") == 0
+}
+
 test "the score is the share of words in common" {
   expect similarity("Laptops", "Laptop docks") == 66
   expect similarity("Office chairs", "Office desks") == 50
