@@ -87,3 +87,13 @@ test "a relation needs two suppliers, but no reason" {
     problem: "related_to is blank",
   }
 }
+
+test "two columns that aren't used may have the same name" {
+  header = "id,date,supplier,Note,project,description,amount,approver,note\n"
+  expect read_orders(header + "1,2026-02-03,S,x,P,D,1,Ann,y").size == 1
+}
+
+test "a blank row is ignored, whatever its length" {
+  expect orders_problem("1,2026-02-03,S,P,D,1,Ann\n" + each(" \n", ",,\n", "\u{a0},,,,,,\n"))
+    == "accepted"
+}
