@@ -42,4 +42,4 @@ SPEC.md is a short brief, so these were decided without the owner.
 - Cleared groups are listed from the earliest on. One whose first order is already listed is skipped, and its other orders are tried as groups of their own.
 - Each part of the report has the largest totals first.
 - These are refused: an option that's given twice, a repeated order id (whatever its case), two limits for one person that start on the same day, a period that ends before it starts, an amount with a sign, an exponent, a thousands separator or more than two decimals, and orders that add up to more than 92,233,720,368,547,758.07.
-- Rows whose cells are all blank are ignored.
+- Rows whose cells are all blank are ignored, whatever their length. Two columns may have the same name only if it isn't one that's used.

@@ -6,33 +6,52 @@ import ./records { Money }
 
 pub data BadRow { line: Int, problem: Text }
 
-pub type Row { reader: read csv.Reader }
+pub type Row { header: [Text], cells: [Text], line: Int }
 
 // Fails unless the header has all of `columns`, even those whose cells may be blank. Otherwise a
 // misspelled "until" would quietly make every limit permanent.
 pub fn each_row(text: Str, columns: [Str], handle: fn(Row) fails BadRow) {
-  {
-    var reader = csv.named_reader(text, ',')
-    reader.rename_columns(name => unicode.name_key(name))
-    for column in columns {
-      if not reader.names.any(name => name == column) {
-        fail BadRow { line: 1, problem: "there's no column named {column}" }
-      }
+  // A named reader would refuse a name that two unused columns share, and a short blank row.
+  var reader = csv.reader(text, ',')
+  has_header = next_filled_row(edit reader)
+  header = if has_header { reader.row.map(name => unicode.name_key(name)) } else { [] }
+  line = if has_header { reader.line } else { 1 }
+  for column in columns {
+    count = header.count(name => name == column)
+    if count == 0 {
+      fail BadRow { line, problem: "there's no column named {column}" }
     }
 
-    while reader.next() {
-      // Spreadsheets export an empty row as a line of commas.
-      if not reader.row.all(cell => cell.is_blank()) { handle(Row { reader }) }
+    if count > 1 {
+      fail BadRow { line, problem: "two columns are named {column}" }
     }
-  } catch csv.ParseError(e) {
-    fail BadRow { line: e.line, problem: "{e.kind.message()}" }
+  }
+
+  while next_filled_row(edit reader) {
+    row = Row { header, cells: reader.row, line: reader.line }
+    if row.cells.size != header.size {
+      fail row.refusal("a row has a different number of cells than the header")
+    }
+
+    handle(row)
   }
 }
 
-pub fn Row.refusal(self, problem: Str) -> BadRow { BadRow { line: @reader.line, problem } }
+// Spreadsheets export an empty row as a line of commas.
+fn next_filled_row(edit reader: csv.Reader) -> Bool {
+  loop {
+    has_row = reader.next() catch e { fail BadRow { line: e.line, problem: "{e.kind.message()}" } }
+    if not has_row { return false }
+    if not reader.row.all(cell => cell.is_blank()) { return true }
+  }
+}
+
+pub fn Row.refusal(self, problem: Str) -> BadRow { BadRow { line: @line, problem } }
 
 pub fn Row.text_or_blank(self, column: Str) -> Text {
-  unicode.trim(@reader.get(column) else panic("the header was checked for this column"))
+  at = @header.find_where(name => name == column)
+    else panic("the header was checked for this column")
+  unicode.trim(@cells[at])
 }
 
 pub fn Row.is_blank(self, column: Str) -> Bool { @text_or_blank(column).is_empty() }
