@@ -90,6 +90,11 @@ pub fn prepare(orders: [Order], powers: Powers, suppliers: Suppliers) -> List<En
     })
   }
 
+  // The sort is stable, so this order of dates survives within each project and family.
+  prove every k in 0..entries.size {
+    every i in 0..k { days_apart(entries[i], entries[k]) >= 0 }
+  }
+
   entries.sort_by(entry => (entry.order.project.key[..], entry.family[..]))
   entries
 }
