@@ -3,13 +3,18 @@
 ## Open questions
 SPEC.md is a short brief, so these were decided without the owner.
 
-1. **Does one senior signature clear a group that several people approved?** Here it does, since such a group is "never flagged". But then a small senior order can shelter a junior's large ones, so the report lists the group as cleared, with every signature, for the auditor to judge.
+1. **Does one senior signature clear a group that several people approved?** Here it does, since such a group is "never flagged". But then a small senior order can shelter a junior's large ones, so the report lists the group as cleared, with every signature, for the auditor to judge. An order for 1.00 is enough, and the exit code is then 0. The alternative is to flag a group unless a senior signed most of its value.
 2. **Must a group's suppliers be the same or related?** Here they must. A purchase that's divided among suppliers with no known tie isn't found.
 3. **May delegated authority be delegated again?** Here it may, and it can only shrink along the way.
-4. **What follows a limit that ends?** Of a person's limits that cover a day, the one that started last applies. So when a short one ends, an older one with no end applies again.
+4. **What follows a limit that ends?** Of a person's limits that cover a day, the one that started last applies. So when a short one ends, an older one with no end applies again. If that one is higher, a split within it isn't in the report at all. The alternative is for each new limit to end the one before.
 5. **Are credits and canceled orders netted off?** No. A negative amount is refused, since netting it could hide a split.
 6. **May a pattern take an order that's really part of a split?** Here it does if the order has the pattern's words and about its amount, and is on time. That can happen before the first order, after the last, in a pause, in place of one that's further from the beat, or between two orders at a pace under a week. If the split had only two parts, the other is then alone, and isn't flagged.
 7. **Is a split that's repeated every month, in different words, two patterns?** Here it is, if "Laptops" and "Laptop docks" each keep a steady pace, since two honest standing orders look the same. Both are listed as recurring.
+8. **Are steady installments a pattern?** Here they are, however near the limit each is. So 4,900 a day for eight weeks is set aside, and so is 4,900 on the 1st, 8th and 15th of every month. The alternative is to flag a pattern whose orders within one window exceed their approvers' authority, which would flag many honest ones.
+9. **Should one extra order beside a pattern be reported?** Here it's in no part of the report, even on the same day as one of the pattern's. So four of twelve monthly orders can be doubled unseen. The alternative is to list extra orders with their pattern, or to group each with the pattern's nearest order.
+10. **Are two regular orders for the same thing a pattern?** Here they're flagged unless they're about evenly spaced, since they look just like a repeated split. That goes for deliveries every Tuesday and Thursday, and for monthly rents of "Unit 1" and "Unit 2". The alternative is for the auditor to supply a list of standing orders.
+11. **Should a flagged group reach past its first order's window?** Here it doesn't. With 200 on day 0 and 4,900 on days 14 and 15, the first two are flagged, and the third is in no part of the report. A senior's order can be taken in the same way, and then clears nothing that comes after it. The alternative is to prefer the group with the largest total.
+12. **Should a description that says little match any other?** Here it doesn't, so "Laptops" isn't grouped with "Part 2" or with a blank. Codes such as "pt2" count as words, and a run of Chinese or Japanese counts as one. A blank project is as strict. The alternative is to let blanks match anything, and `--similarity 0` does that for descriptions.
 
 ## Rules that must always hold
 1. A group's total is the sum of its orders, exact to the cent.

@@ -20,14 +20,14 @@ They're UTF-8 CSV with a header, and other columns are ignored. Dates look like 
 
 ## How it decides
 1. **Authority** on a day is a person's own limit or their best delegation, whichever is more. A delegation gives the lesser of its limit and what its giver had that day.
-2. **Recurring patterns** are set aside and listed. A pattern is four or more orders for the same thing, over at least eight weeks, at a steady pace, each within 20% of the last one's amount.
+2. **Recurring patterns** are set aside and listed. A pattern is four or more orders for the same thing, over at least eight weeks, at a steady pace, each within 20% of the last one's amount. A pair of orders that's repeated after a longer wait isn't one.
 3. **A group** is an order and all the later ones that have the same project, the same or a related supplier and a like description, within 14 days of it (`--window DAYS`). Descriptions are alike if they share 50% of their words (`--similarity PERCENT`, where 0 ignores them).
-4. **A group of two or more is flagged** unless one of its approvers had authority for the whole total on the day they signed, or it's part of a larger group that had such a signature. Groups are tried from the earliest order on, and an order goes to the first one that flags it.
+4. **A group of two or more is flagged** unless one of its approvers had authority for the whole total on the day they signed, or it's part of a larger group that had such a signature. Groups are tried from the earliest order on, and an order goes to the first one that flags it. It then counts in no later group, and nor does its signature.
 5. **A group is listed as cleared** if it wasn't flagged, but its total is above the own limit of one of its approvers.
 
 NOTES.md has the finer rules and the open questions.
 
-A million orders take about 7 seconds and 1 GB. Time grows with the square of the orders that share a project, a supplier and a window: 20,000 of those take about 8 seconds.
+A million orders take about 7 seconds and 1 GB. Time grows with the square of the orders that share a project, a supplier and a window: 20,000 of those take about 8 seconds, and a year's 100,000 orders from one supplier with no project about 20. Delegations are worked out again for each day, so 20,000 that are all in force for three years take about 40.
 
 ## What's proved and what's tested
 The proofs start from the records as they were read, and end at the values that go into the report. They cover a run that finishes, and don't say that it will.
@@ -36,7 +36,7 @@ The proofs start from the records as they were read, and end at the values that 
 - Each group's total is exactly the sum of its orders.
 - No order is in two groups, whether flagged, cleared or recurring. For recurring patterns, that's because it's checked at run time as each is added.
 - A flagged or cleared group has two or more orders. Each has the first one's project and supplier family, is within the window of it, and shares enough of its words. Any later order like that is in the group, or in another one.
-- A split is found. Take any two or more orders that are close and alike in that way. At least one is flagged or recurring, unless they're all or part of such a group that one of its approvers had authority for.
+- A split is found. Take any two or more orders that are close and alike in that way. At least one is flagged or recurring, unless they're all or part of such a group that one of its approvers had authority for. The proof would let that be any such group, and it's only tested that the signature has to cover every order that joins it.
 - A split can't vanish behind a signature. If those orders exceed the own limit of any of their approvers, then at least one is in a flagged, cleared or recurring group. It's "at least one" because an earlier group or a pattern may take part of a split.
 - No flagged group has an order whose approver had authority, that day, for the group's total.
 - A cleared group is above the own limit of one of its approvers, and the signature that it names had authority for a group that held all of its orders.
@@ -55,5 +55,5 @@ The proofs start from the records as they were read, and end at the values that 
 - Turning those values into text: the figures, the sentences, putting a group's table in its section, and sorting and joining the sections. The reports of 200 drawn offices are read back, line by line, against a plain model.
 - Which group gets an order that could join two, which signature is named if there are several, that what's left of a larger approved group isn't flagged, and that a recurring order's signature clears nothing. Flagged and cleared groups are compared with the model, and known splits are looked for among 135,000 orders.
 - That regular orders are recognized, that a pattern's pace is its median, that it begins and ends on time, and that two patterns for one thing keep apart. These are tried on drawn orders, some with a split planted among them. NOTES.md says where a pattern can still take part of a split.
-- Reading the files, and refusing each kind of bad row.
+- Reading the files and the options, handing them to the audit, and refusing each kind of bad row.
 - Which spellings are one name, which words of a description count, and which suppliers are one family. The proofs take those as given.
