@@ -305,3 +305,99 @@ test "one bad cell stops the audit, in any row and column of any file" with scen
     }
   })
 }
+
+const junior_and_senior =
+  "approver,limit,from,until\nAnn,5000.00,2025-01-01,\nBea,50000.00,2025-01-01,\n"
+
+test "an extra order beside a pattern is reported" with scenarios {
+  rows = """
+    M1,2026-01-01,Acme,Refit,Laptops,4900.00,Ann
+    M2,2026-02-01,Acme,Refit,Laptops,4900.00,Ann
+    M3,2026-03-01,Acme,Refit,Laptops,4900.00,Ann
+    M4,2026-04-01,Acme,Refit,Laptops,4900.00,Ann
+    M5,2026-05-01,Acme,Refit,Laptops,4900.00,Ann
+    M6,2026-06-01,Acme,Refit,Laptops,4900.00,Ann
+    X1,2026-03-01,Acme,Refit,Laptops,4900.00,Ann
+
+    """
+  expected = """
+    Checked 7 orders.
+    Groups flagged: 0
+    Groups cleared by a delegation or a senior signature: 0
+    Recurring patterns set aside: 1
+    Leftover groups: 1 (1 needed higher approval)
+
+    LEFTOVER 1: 1 order totaling 4,900.00
+      Beside M3 of RECURRING 1: 4,900.00 on 2026-03-01, approved by Ann with authority for 5,000.00.
+      Together they total 9,800.00, which is 4,800.00 more than any of their approvers could approve.
+        Order  Date          Amount  Approver  Authority  Supplier  Description
+        X1     2026-03-01  4,900.00  Ann        5,000.00  Acme      Laptops
+      Authority held that day:
+        X1: Ann's own limit of 5,000.00 (from 2025-01-01)
+      Grouped because:
+        Time: the same day (the window is 14 days)
+        Project: Refit, for every order
+        Description: each is at least 100% like that of M3 (50% is needed)
+        Supplier: Acme, for every order
+
+    RECURRING 1: 6 orders totaling 29,400.00
+      About every 31 days from 2026-01-01 to 2026-06-01
+      Like M1: Laptops, from Acme, for 4,900.00
+      Project: Refit
+      Orders: M1, M2, M3, M4, M5, M6
+
+    """
+  with_orders(rows, () => {
+    write_file("limits.csv", junior_and_senior)
+    expect run_command("orders.csv --limits limits.csv")
+      == CommandResult { exit_code: 1, stdout: expected }
+  })
+}
+
+test "an order just past a flagged group's window is reported" with scenarios {
+  rows = """
+    P1,2026-03-01,Acme,Refit,Laptops,200.00,Ann
+    P2,2026-03-15,Acme,Refit,Laptops,4900.00,Ann
+    P3,2026-03-16,Acme,Refit,Laptops,4900.00,Ann
+
+    """
+  expected = """
+    Checked 3 orders.
+    Groups flagged: 1
+    Groups cleared by a delegation or a senior signature: 0
+    Recurring patterns set aside: 0
+    Leftover groups: 1 (1 needed higher approval)
+
+    FLAGGED 1: 2 orders totaling 5,100.00
+      That is 100.00 more than any of its approvers could approve.
+        Order  Date          Amount  Approver  Authority  Supplier  Description
+        P1     2026-03-01    200.00  Ann        5,000.00  Acme      Laptops
+        P2     2026-03-15  4,900.00  Ann        5,000.00  Acme      Laptops
+      Authority held that day:
+        P1, P2: Ann's own limit of 5,000.00 (from 2025-01-01)
+      Grouped because:
+        Time: 14 days from first to last (the window is 14 days)
+        Project: Refit, for every order
+        Description: each is at least 100% like that of P1 (50% is needed)
+        Supplier: Acme, for every order
+
+    LEFTOVER 1: 1 order totaling 4,900.00
+      Beside P2 of FLAGGED 1: 4,900.00 on 2026-03-15, approved by Ann with authority for 5,000.00.
+      Together they total 9,800.00, which is 4,800.00 more than any of their approvers could approve.
+        Order  Date          Amount  Approver  Authority  Supplier  Description
+        P3     2026-03-16  4,900.00  Ann        5,000.00  Acme      Laptops
+      Authority held that day:
+        P3: Ann's own limit of 5,000.00 (from 2025-01-01)
+      Grouped because:
+        Time: at most 1 day from P2 (the window is 14 days)
+        Project: Refit, for every order
+        Description: each is at least 100% like that of P2 (50% is needed)
+        Supplier: Acme, for every order
+
+    """
+  with_orders(rows, () => {
+    write_file("limits.csv", junior_and_senior)
+    expect run_command("orders.csv --limits limits.csv")
+      == CommandResult { exit_code: 1, stdout: expected }
+  })
+}
