@@ -8,7 +8,7 @@ import ./regularity { only_patterns_are_set_aside }
 import ./splits {
   belongs, clearances_are_true, exceeds_an_own_limit, groups_are_clusters, groups_are_whole,
   is_approved, is_cluster, is_excused, is_part_of, is_shown_if_needed, is_signed_for,
-  splits_are_flagged,
+  no_remainder_is_hidden, splits_are_flagged,
 }
 import ./suppliers { Suppliers }
 
@@ -40,6 +40,9 @@ pub fn run(
   // No split vanishes: if close, like orders exceed the own limit of any of their approvers, then
   // one of them is in the report, whoever else signed.
   claim every split: List<Size> { is_shown_if_needed(split, result, closeness) }
+
+  // Nor does the rest of a split vanish when a pattern or a flagged group takes part of it.
+  claim no_remainder_is_hidden(result, closeness)
 
   // A group is only listed as cleared if it needed clearing, and the signature that's named did it.
   claim clearances_are_true(result, closeness)

@@ -36,6 +36,12 @@ pub spec fn Closeness.is_near_and_alike(self, first: Entry, later: Entry) -> Boo
   @is_near(first, later) and shared_percent(first.wording, later.wording) >= @min_similarity
 }
 
+// `entry` is like `other`, and within the window before or after it.
+pub spec fn Closeness.is_beside(self, other: Entry, entry: Entry) -> Bool {
+  (@is_near(other, entry) or @is_near(entry, other))
+    and shared_percent(other.wording, entry.wording) >= @min_similarity
+}
+
 // The orders of each project and supplier family are side by side, and in order of date.
 pub spec fn is_arranged(all: [Entry]) -> Bool {
   every k in 0..all.size {

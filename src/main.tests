@@ -223,16 +223,26 @@ test "the report says what the model finds" with scenarios {
       office.drop_rival_grades()
       for (name, text) in read_back.files(office) { write_file(name, text) }
       run = run_command("{all_files} --window {office.window}")
-      read_back.check(run.stdout, office)
-      expect run.exit_code == (if run.stdout.contains("\nFLAGGED 1") { 1 } else { 0 })
-        and run.stderr == ""
+      exit_code = read_back.check(run.stdout, office)
+      expect run.exit_code == exit_code and run.stderr == ""
       reports.add(run.stdout)
     }
   })
 
-  for phrase in ["FLAGGED 2", "CLEARED 2", "RECURRING 2", "in full", "up to", "had no limit"] {
-    expect reports.count(phrase) >= 10
-  }
+  phrases = [
+    "FLAGGED 2",
+    "CLEARED 2",
+    "RECURRING 2",
+    "in full",
+    "up to",
+    "had no limit",
+    "LEFTOVER 2",
+    "of FLAGGED 2",
+    "of RECURRING 2",
+    "which one of their",
+    "more than any of their",
+  ]
+  for phrase in phrases { expect reports.count(phrase) >= 10 }
 }
 
 // For each column of a file, a valid cell and some that can't be read. A # is the row's number.

@@ -121,6 +121,48 @@ pub fn expected_groups(office: Office, recurring: [Int]) -> List<Cluster> {
   reported
 }
 
+// `members` are by date and id, and don't include the partner.
+pub data Leftover { members: List<Int>, partner: Int, needed_higher_approval: Bool }
+
+// In the order of the report.
+pub fn expected_leftovers(office: Office, recurring: [Int]) -> List<Leftover> {
+  all = office.purchases
+  groups = expected_groups(office, recurring)
+  flagged = groups.filter(group => group.signer is none).flat_map(group => group.members)
+  left = List
+    .filled_by(all.size, index => Int(index))
+    .filter(index => not recurring.has(index) and not groups.any(group => group.members.has(index)))
+    .sorted_by(index => all[index].day)
+  partners = flagged + recurring
+
+  var leftovers = List<Leftover>()
+  for partner in partners {
+    members = left.filter(index => partner_of(all[index], partners, office) == partner)
+    if members.is_empty() { continue }
+    together = members + [partner]
+    total = office.total(together)
+    if together.any(index => own_limit(office, all[index].approver, all[index].day) < total) {
+      needed_higher_approval = office.signer(together) is none
+      leftovers.push(Leftover { members, partner, needed_higher_approval })
+    }
+  }
+
+  leftovers.sorted_by(
+    group => (-office.total(group.members), all[group.members[0]].day, group.members[0])
+  )
+}
+
+fn partner_of(purchase: Purchase, partners: [Int], office: Office) -> Int? {
+  all = office.purchases
+  partners
+    .filter(index => is_alike(all[index], purchase, office.window))
+    .filter(index => is_alike(purchase, all[index], office.window))
+    .sorted_by(index => (all[index].day, index))
+    .sorted_by(index => (all[index].day - purchase.day).abs())
+    .sorted_by(index => -all[index].cents.value)
+    .first()
+}
+
 fn Cents.money(self) -> Money { Money.units(@value) }
 
 // The program refuses two limits for one person that start on the same day.

@@ -1,6 +1,6 @@
 // Writes an office as the auditor's files, and reads the printed report back against the model. It
 // formats numbers itself, and uses nothing of report.stet.
-import ./model { Loan, Office, Person }
+import ./model { Leftover, Loan, Office, Person }
 import ./samples
 
 fn date(day: Int) -> Text { "{samples.day(day)}" }
@@ -50,23 +50,38 @@ fn read_ids(text: Str) -> List<Int> {
 }
 
 fn headline(title: Str, number: Int, members: [Int], office: Office) -> Text {
-  "{title} {number}: {members.size} orders totaling {money(office.total(members))}"
+  "{title} {number}: {members.size.with_noun("order", "orders")} totaling {money(office.total(members))}"
 }
 
-pub fn check(report: Str, office: Office) {
-  sections: List<Section> = report.split_text("\n\n").map(text => read_section(text))
+// Returns the exit code that goes with the report.
+pub fn check(report: Str, office: Office) -> Int {
+  var sections: List<Section> = report.split_text("\n\n").map(text => read_section(text))
   recurring = sections.filter(section => section[0].starts_with("RECURRING"))
   patterns = recurring.map(section => read_ids(section[4].trim_prefix("Orders: ")))
   groups = model.expected_groups(office, patterns.flat_map(members => members))
   flagged = groups.count(group => group.signer is none)
+  leftovers = model.expected_leftovers(office, patterns.flat_map(members => members))
+  needed = leftovers.count(group => group.needed_higher_approval)
 
-  expect sections[0] == [
+  var summary: List<Text> = [
     "Checked {office.purchases.size} orders.",
     "Groups flagged: {flagged}",
     "Groups cleared by a delegation or a senior signature: {groups.size - flagged}",
     "Recurring patterns set aside: {patterns.size}",
   ]
-  expect sections.size == 1 + groups.size + patterns.size
+  if leftovers.size > 0 {
+    summary.push("Leftover groups: {leftovers.size} ({needed} needed higher approval)")
+  }
+
+  expect sections[0] == summary
+  expect sections.size == 1 + groups.size + leftovers.size + patterns.size
+
+  // The leftover sections follow the flagged ones, and are taken out once they've been read.
+  for at, group in leftovers {
+    section = sections.remove(1 + flagged)
+    expect section[0] == headline("LEFTOVER", at + 1, group.members, office)
+    check_leftover(section, group, title_of(group.partner, sections), office)
+  }
 
   // Equal totals may come in any order, so each section's first order says which group it is.
   var unseen = copy groups, ranks = List<(Bool, Int)>()
@@ -87,13 +102,53 @@ pub fn check(report: Str, office: Office) {
         == "That is {money(group.total - highest)} more than any of its approvers could approve."
     }
 
-    check_evidence(section[2..], group.members, office)
+    check_evidence(section[2..], group.members, reasons(group.members, office), office)
   }
 
   expect ranks.is_sorted() and patterns.map(members => -office.total(members)).is_sorted()
   for at, members in patterns {
     expect sections[1 + groups.size + at][..4] == pattern_lines(at + 1, members, office)
   }
+
+  if flagged + needed > 0 { 1 } else { 0 }
+}
+
+// The title of the section that has this order in its table or in its list.
+fn title_of(index: Int, sections: [Section]) -> Text {
+  home = sections.first_where(section => section.any(line => {
+    line.starts_with("{id(index)}  ")
+      or (line.strip_prefix("Orders: ") is some(ids) and read_ids(ids).has(index))
+  })) else panic("no section has {id(index)}")
+
+  home[0].cut(':').0
+}
+
+fn check_leftover(section: Section, group: Leftover, home: Str, office: Office) {
+  p = office.purchases[group.partner]
+  expect section[1]
+    == "Beside {id(group.partner)} of {home}: {money(p.cents.value)} on {date(p.day)}, approved by {p.approver.name} with authority for {money(office.authority(group.partner))}."
+
+  together = [group.partner] + group.members
+  total = office.total(together)
+  highest = together.map(index => office.authority(index)).max() else panic("a group has orders")
+  expect section[2]
+    == if group.needed_higher_approval {
+      "Together they total {money(total)}, which is {money(total - highest)} more than any of their approvers could approve."
+    } else {
+      "Together they total {money(total)}, which one of their approvers could approve."
+    }
+
+  furthest = together.map(index => (office.purchases[index].day - p.day).abs()).max()
+    else panic("a group has orders")
+  var why = reasons(together, office)
+  timing = if furthest == 0 {
+    "the same day"
+  } else {
+    "at most {furthest.with_noun("day", "days")} from {id(group.partner)}"
+  }
+
+  why[1] = "Time: {timing} (the window is {office.window.with_noun("day", "days")})"
+  check_evidence(section[3..], group.members, why, office)
 }
 
 fn pattern_lines(number: Int, members: [Int], office: Office) -> List<Text> {
@@ -108,7 +163,7 @@ fn pattern_lines(number: Int, members: [Int], office: Office) -> List<Text> {
   ]
 }
 
-fn check_evidence(lines: [Text], members: [Int], office: Office) {
+fn check_evidence(lines: [Text], members: [Int], why: [Text], office: Office) {
   expect lines[0] == "Order  Date  Amount  Approver  Authority  Supplier  Description"
   for at, index in members {
     p = office.purchases[index]
@@ -134,7 +189,7 @@ fn check_evidence(lines: [Text], members: [Int], office: Office) {
   }
 
   expect explained.sorted() == members.sorted()
-  expect lines[lines.size - 5..] == reasons(members, office)
+  expect lines[lines.size - 5..] == why
 }
 
 // The source is the limit that someone held that day, and then delegations in force that lead from

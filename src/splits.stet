@@ -102,3 +102,17 @@ pub spec fn groups_are_whole(findings: Findings, closeness: Closeness) -> Bool {
     }
   }
 }
+
+// An order is in a group if it and any one flagged or recurring order beside it exceed the own
+// limit of its approver.
+pub spec fn no_remainder_is_hidden(findings: Findings, closeness: Closeness) -> Bool {
+  every position, entry in findings.entries {
+    every at, other in findings.entries {
+      if findings.is_flagged_or_recurring(at)
+          and closeness.is_beside(other, entry)
+          and entry.own_limit.units < entry.order.amount.units + other.order.amount.units {
+        findings.is_grouped[position]
+      }
+    }
+  }
+}
