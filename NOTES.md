@@ -18,11 +18,13 @@ SPEC.md is a short brief, so these were decided without the owner.
 
 ## Rules that must always hold
 1. A group's total is the sum of its orders, exact to the cent.
-2. No order is in two reported groups.
+2. No order is in two reported groups, leftover ones included.
 3. A delegation never gives anyone more authority than its giver had that day.
 4. A group that someone approved with authority for its full total is never flagged.
-5. Close, like orders that together exceed the authority of all who approved them are flagged, unless they're regular repeats.
+5. Close, like orders that together exceed the authority of all who approved them are flagged, unless they're regular repeats, or a pattern or an earlier group takes part of them.
 6. A row that can't be read stops the audit. It's never skipped or guessed at.
+7. If an order and any one close, like order that's flagged or recurring together exceed its own approver's own limit, that order is in the report.
+8. A leftover group is never said to have needed higher approval if one of its approvers, or its partner's approver, had authority for the combined total.
 
 ## Other rules
 - A single order above its approver's authority isn't reported, since it's no split.
@@ -42,9 +44,10 @@ SPEC.md is a short brief, so these were decided without the owner.
 - A pause of one and a half paces or more starts a new stretch, and a pattern needs three orders for each stretch. So two orders for the same thing every month are grouped, and not set aside, unless they're about evenly spaced, as on the 1st and the 13th or 15th.
 - Of two orders that are on time for one beat, the one nearer the pace is the pattern's, and then the one nearer in amount. So at a pace under six days, uneven repeat orders can leave extra ones that are flagged.
 - The next pattern for the same thing can't start sooner than an order would be on time at the faster of the two paces.
-- Extra orders beside a pattern are grouped with each other, and never with the pattern's. So one extra order alone isn't flagged.
+- Extra orders beside a pattern are flagged or cleared with each other, and never with the pattern's. Any that are left may be in a leftover group.
 - An order that's flagged is left out of any cleared group. A cleared group may then name a signature that's on a flagged order.
 - Cleared groups are listed from the earliest on. One whose first order is already listed is skipped, and its other orders are tried as groups of their own.
-- Each part of the report has the largest totals first.
+- A leftover group's heading and table have just its own orders, by date and id. Its reasons treat the partner as the first order, and give the furthest order's distance from it.
+- The report has the flagged groups, then the leftover, the cleared and the recurring. Each part has the largest totals first, and leftover groups with equal totals go by their first order's date and id. The summary counts leftover groups only if there are some.
 - These are refused: an option that's given twice, a repeated order id (whatever its case), two limits for one person that start on the same day, a period that ends before it starts, an amount with a sign, an exponent, a thousands separator or more than two decimals, and orders that add up to more than 92,233,720,368,547,758.07.
 - Rows whose cells are all blank are ignored, whatever their length. Two columns may have the same name only if it isn't one that's used.

@@ -6,7 +6,7 @@ Finds purchase orders that may have been divided to stay under an approval limit
     tmp/main example/orders.csv --limits example/limits.csv \
       --delegations example/delegations.csv --related example/related.csv
 
-That prints [example/report.txt](example/report.txt). The exit code is 0 if nothing is flagged, 1 if something is, 2 for bad input or options, and 3 if the report couldn't be written.
+That prints [example/report.txt](example/report.txt). The exit code is 1 if a group is flagged or a leftover group needed higher approval, and otherwise 0. It's 2 for bad input or options, and 3 if the report couldn't be written.
 
 ## The files
 They're UTF-8 CSV with a header, and other columns are ignored. Dates look like 2026-03-31, and both ends of a period count. Amounts look like 1234.50, all in one currency.
@@ -24,6 +24,8 @@ They're UTF-8 CSV with a header, and other columns are ignored. Dates look like 
 3. **A group** is an order and all the later ones that have the same project, the same or a related supplier and a like description, within 14 days of it (`--window DAYS`). Descriptions are alike if they share 50% of their words (`--similarity PERCENT`, where 0 ignores them).
 4. **A group of two or more is flagged** unless one of its approvers had authority for the whole total on the day they signed, or it's part of a larger group that had such a signature. Groups are tried from the earliest order on, and an order goes to the first one that flags it. It then counts in no later group, and nor does its signature.
 5. **A group is listed as cleared** if it wasn't flagged, but its total is above the own limit of one of its approvers.
+6. **An order that's in none of those is given a partner**, if a flagged or recurring order has the same project, the same or a related supplier and a like description, within the window before or after it. Of several, that's the largest, then the nearest in days, then the first by date and id. The partner stays in its own group.
+7. **A leftover group** is all the orders with the same partner, even if there's just one. It's listed if they and the partner together exceed the own limit of any of their approvers. It needed higher approval if none of those approvers had authority for that combined total on the day they signed.
 
 NOTES.md has the finer rules and the open questions.
 

@@ -2,6 +2,7 @@
 import ./authority { Powers }
 import ./entries { Closeness, Entry, is_arranged }
 import ./findings { Findings, cents, is_selection, nobody_could_approve }
+import ./leftovers
 import ./records { Order }
 import ./recurring
 import ./regularity { only_patterns_are_set_aside }
@@ -70,6 +71,7 @@ pub fn run(
 
   clearances = flag_splits(edit findings, closeness)
   list_cleared(edit findings, clearances, closeness)
+  leftovers.list(edit findings, closeness)
   findings
 }
 

@@ -18,6 +18,8 @@ fn found(orders: [Order], take delegations: List<Delegation> = []) -> List<Text>
       :flagged => "flagged"
       :cleared(signer) => "cleared by {findings.entries[signer].order.id}:"
       :recurring(gap_days) => "every {gap_days} days"
+      :leftover(partner, true) => "over, beside {findings.entries[partner].order.id}:"
+      :leftover(partner, false) => "approved, beside {findings.entries[partner].order.id}:"
     }
 
     "{verdict} {ids} = {group.total}"
@@ -108,7 +110,7 @@ test "regular orders are set aside, and a split among them is still flagged" {
 
 test "a few weekly installments aren't an established pattern" {
   expect found(List.filled_by(4, week => order("w{week}", 7 * week, 4900)))
-    == ["flagged w0 w1 w2 = 14700.00"]
+    == ["flagged w0 w1 w2 = 14700.00", "over, beside w2: w3 = 4900.00"]
 }
 
 test "extra orders don't set a pattern's pace" {

@@ -4,7 +4,7 @@ import random { Rng }
 import ./audit
 import ./authority { Powers }
 import ./entries { Closeness }
-import ./findings { Findings }
+import ./findings { Findings, Group }
 import ./limits { Limits }
 import ./records { Money }
 import ./samples
@@ -43,6 +43,10 @@ fn audited(purchases: [Purchase]) -> Findings {
     Suppliers([samples.relation("Acme", "Apex")]),
     Closeness { window_days: 14, min_similarity: 50 },
   )
+}
+
+fn flagged(findings: Findings) -> List<Group> {
+  findings.groups.filter(group => group.verdict is :flagged)
 }
 
 fn indexes(members: [Size], findings: Findings) -> List<Int> {
@@ -196,7 +200,7 @@ test "a split that's hidden among steady orders is still flagged" (seed: Int) {
   // At a pace of six days, eight make two intervals that are on time, so one part may fit between.
   has_room = findings.groups.any(group => group.verdict == :recurring(6))
   left = if has_room { parts - 1 } else { parts }
-  expect left < 2 or findings.flagged().sum(group => group.members.size) >= left
+  expect left < 2 or flagged(findings).sum(group => group.members.size) >= left
 }
 
 // The parts are anywhere in the window, and the wait for the next split is clearly longer.
@@ -217,6 +221,6 @@ test "a split in two is flagged each time, however often it's repeated" {
       day += lag + shortest_wait + rng.below(4)
     }
 
-    expect audited(purchases).flagged().map(group => group.members.size) == List.filled(splits, 2)
+    expect flagged(audited(purchases)).map(group => group.members.size) == List.filled(splits, 2)
   }
 }

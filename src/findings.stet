@@ -6,6 +6,8 @@ pub type Verdict =
   | flagged
   | cleared(signer: Size)  // The approver of the entry at `signer` had authority for the total.
   | recurring(gap_days: Int)
+  // The orders are beside the flagged or recurring one at `partner`, which stays in its own group.
+  | leftover(partner: Size, needed_higher_approval: Bool)
 
 // `members` are positions in the entries, in rising order.
 pub data Group { members: List<Size>, total: Money, verdict: Verdict }
@@ -49,7 +51,7 @@ pub spec fn is_sound(group: Group, all: [Entry]) -> Bool {
 
 pub spec fn Findings.is_flagged_or_recurring(self, position: Int) -> Bool {
   any group in @groups {
-    group.verdict is not :cleared(_) and group.members.has(position)
+    group.verdict is :flagged | :recurring(_) and group.members.has(position)
   }
 }
 
@@ -67,7 +69,9 @@ pub fn Findings.total(self, members: [Size]) -> Money {
   members.sum(member => @entries[member].order.amount)
 }
 
-pub fn Findings.flagged(self) -> List<Group> { @groups.filter(group => group.verdict is :flagged) }
+pub fn Findings.needed_higher_approval(self) -> Bool {
+  @groups.any(group => group.verdict is :flagged | :leftover(_, true))
+}
 
 // It isn't proved that two patterns never share an order, so that's checked here.
 pub fn Findings.set_aside(edit self, take members: List<Size>, gap_days: Int) {

@@ -13,7 +13,7 @@ import ./suppliers { Suppliers }
 import ./wording { Percent }
 
 // Finds purchase orders that together exceed their approvers' authority.
-// Exits with 0 if nothing is flagged, 1 if something is, and 2 if the input can't be read.
+// Exits with 1 if a group needed higher approval, 0 if none did, and 2 if the input can't be read.
 data Options {
   orders: cli.File,          // CSV: id, date, supplier, project, description, amount, approver
   limits: cli.File,          // CSV: approver, limit, from, until
@@ -47,11 +47,11 @@ fn check(options: Options) -> u8 {
       and identical(reported, found)
   }
 
-  // The exit code is 0 only if nothing was flagged, and 1 only if something was.
+  // The exit code is 1 if a group was flagged or a leftover one needed higher approval, or else 0.
   claim if succeeds and result != 3 {
     io.write_stdout returned _
       and last audit.run returned found
-      and result == if found.groups.any(group => group.verdict is :flagged) { 1 } else { 0 }
+      and result == Int(found.groups.any(group => group.verdict is :flagged | :leftover(_, true)))
   }
 
   orders = load(options.orders, input.read_orders)
@@ -70,7 +70,7 @@ fn check(options: Options) -> u8 {
     return io.report(3, "splitcheck: the report is incomplete: {e}")
   }
 
-  if findings.flagged().is_empty() { 0 } else { 1 }
+  if findings.needed_higher_approval() { 1 } else { 0 }
 }
 
 fn main() -> u8 {

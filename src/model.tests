@@ -220,7 +220,7 @@ fn check(take office: Office) -> Int {
   patterns = findings.groups.filter(group => group.verdict is :recurring(_))
   recurring = patterns.flat_map(group => group.members.map(at => positions[at]))
   groups = findings.groups
-    .filter(group => group.verdict is not :recurring(_))
+    .filter(group => group.verdict is :flagged | :cleared(_))
     .map(group => Cluster {
       members: group.members.map(at => positions[at]),
       total: group.total.units,
@@ -229,6 +229,15 @@ fn check(take office: Office) -> Int {
 
   expect groups.sorted_by(group => group.members[0])
     == expected_groups(office, recurring).sorted_by(group => group.members[0])
+
+  leftovers = findings.groups.filter_map(group => {
+    :leftover(partner, needed_higher_approval) = group.verdict else return none
+    members = group.members.map(at => positions[at])
+    Leftover { members, partner: positions[partner], needed_higher_approval }
+  })
+
+  expect leftovers.sorted_by(group => group.partner)
+    == expected_leftovers(office, recurring).sorted_by(group => group.partner)
   for group in findings.groups {
     if group.verdict is :cleared(signer) {
       expect findings.entries[signer].authority.amount >= group.total

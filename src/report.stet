@@ -14,27 +14,43 @@ pub data Context { limits: read Limits, suppliers: read Suppliers, closeness: Cl
 pub fn write(findings: Findings, context: Context) -> Text {
   proved require clearances_are_true(findings, context.closeness)
 
-  Sections { flagged, cleared, recurring } = sections(findings, context)
-  summary = section([
+  Sections { flagged, leftover, cleared, recurring } = sections(findings, context)
+  var summary: List<Text> = [
     "Checked {findings.entries.size.with_noun("order", "orders")}.",
     "Groups flagged: {flagged.size.with_commas()}",
     "Groups cleared by a delegation or a senior signature: {cleared.size.with_commas()}",
     "Recurring patterns set aside: {recurring.size.with_commas()}",
-  ])
-  ([summary] + flagged + cleared + recurring).join("\n")
+  ]
+  if not leftover.is_empty() {
+    needed = findings.groups.count(group => group.verdict is :leftover(_, true))
+    summary.push(
+      "Leftover groups: {leftover.size.with_commas()} ({needed.with_commas()} needed higher approval)"
+    )
+  }
+
+  ([section(summary)] + flagged + leftover + cleared + recurring).join("\n")
 }
 
-data Sections { flagged: List<Text>, cleared: List<Text>, recurring: List<Text> }
+data Sections {
+  flagged: List<Text>,
+  leftover: List<Text>,
+  cleared: List<Text>,
+  recurring: List<Text>,
+}
 
 fn sections(findings: Findings, context: Context) -> Sections {
   proved require clearances_are_true(findings, context.closeness)
 
   // There's a section for each group, of its own kind.
   claim result.flagged.size == findings.groups.count(group => group.verdict is :flagged)
+  claim result.leftover.size == findings.groups.count(group => group.verdict is :leftover(_, _))
   claim result.cleared.size == findings.groups.count(group => group.verdict is :cleared(_))
   claim result.recurring.size == findings.groups.count(group => group.verdict is :recurring(_))
 
   var flagged = List<Text>(), cleared = List<Text>(), recurring = List<Text>()
+
+  // For each order that's flagged or recurring, the title of its section.
+  var homes: List<Text> = List.filled(findings.entries.size, "")
 
   // The largest sums come first.
   by_total = findings.groups.sorted_by(group => -group.total)
@@ -45,16 +61,40 @@ fn sections(findings: Findings, context: Context) -> Sections {
 
     members = group.members.map(member => findings.entries[member])
     match group.verdict {
-      :flagged => flagged.push(flagged_section(flagged.size + 1, group, members, context))
-      :cleared(signer) => cleared.push(
-        cleared_section(cleared.size + 1, group, members, findings.entries[signer], context)
-      )
-      :recurring(gap_days) =>
-        recurring.push(recurring_section(recurring.size + 1, group, members, gap_days))
+      :flagged => {
+        title = "FLAGGED {flagged.size + 1}"
+        flagged.push(flagged_section(title, group, members, context))
+        for member in group.members { homes[member] = title }
+      }
+      :cleared(signer) => {
+        title = "CLEARED {cleared.size + 1}"
+        cleared.push(cleared_section(title, group, members, findings.entries[signer], context))
+      }
+      :recurring(gap_days) => {
+        title = "RECURRING {recurring.size + 1}"
+        recurring.push(recurring_section(title, group, members, gap_days))
+        for member in group.members { homes[member] = title }
+      }
+      :leftover(_, _) => {}  // These name other sections, so they wait until all have numbers.
     }
   }
 
-  Sections { flagged, cleared, recurring }
+  Sections { flagged, leftover: leftover_sections(findings, homes, context), cleared, recurring }
+}
+
+fn leftover_sections(findings: Findings, homes: [Text], context: Context) -> List<Text> {
+  all = findings.entries
+  by_total = findings.groups.filter(group => group.verdict is :leftover(_, _)).sorted_by(group => {
+    first = all[group.members[0]].order
+    (-group.total, first.date, first.id[..])
+  })
+
+  List.filled_by(by_total.size, at => {
+    group = by_total[at]
+    :leftover(partner, _) = group.verdict else panic("only leftover groups were kept")
+    members = group.members.map(member => all[member])
+    leftover_section("LEFTOVER {at + 1}", group, members, all[partner], homes[partner], context)
+  })
 }
 
 // The count and the total in a section's heading are those of the orders that it lists.
@@ -63,21 +103,50 @@ spec fn adds_up(group: Group, members: [Entry]) -> Bool {
     and group.total.units == members.sum(entry => entry.order.amount.units)
 }
 
-fn flagged_section(number: Int, group: Group, members: [Entry], context: Context) -> Text {
+fn flagged_section(title: Str, group: Group, members: [Entry], context: Context) -> Text {
   proved require adds_up(group, members)
   proved require every entry in members { entry.authority.amount < group.total }
 
-  highest = members.map(entry => entry.authority.amount).max() else panic("a group has orders")
+  highest = highest_authority(members)
   section(
     [
-      "FLAGGED {number}: {size_and_total(group)}",
+      "{title}: {size_and_total(group)}",
       "  That is {money(group.total - highest)} more than any of its approvers could approve.",
-    ] + evidence(members, context)
+    ] + evidence(members, reasons(members, time_spanned(members), context), context)
+  )
+}
+
+// `home` is the title of the partner's section.
+fn leftover_section(
+  title: Str,
+  group: Group,
+  members: [Entry],
+  partner: Entry,
+  home: Str,
+  context: Context,
+) -> Text {
+  proved require adds_up(group, members)
+
+  order = partner.order
+  together = [partner] + members
+  total = order.amount + group.total
+  outcome = if group.verdict is :leftover(_, true) {
+    "is {money(total - highest_authority(together))} more than any of their approvers could approve"
+  } else {
+    "one of their approvers could approve"
+  }
+
+  section(
+    [
+      "{title}: {size_and_total(group)}",
+      "  Beside {order.id} of {home}: {money(order.amount)} on {order.date}, approved by {order.approver.written} with authority for {money(partner.authority.amount)}.",
+      "  Together they total {money(total)}, which {outcome}.",
+    ] + evidence(members, reasons(together, time_from(partner, members), context), context)
   )
 }
 
 fn cleared_section(
-  number: Int,
+  title: Str,
   group: Group,
   members: [Entry],
   signer: Entry,
@@ -88,19 +157,19 @@ fn cleared_section(
   order = signer.order
   section(
     [
-      "CLEARED {number}: {size_and_total(group)}",
+      "{title}: {size_and_total(group)}",
       "  {order.approver.written} approved {order.id} on {order.date} with authority for {money(signer.authority.amount)}.",
-    ] + evidence(members, context)
+    ] + evidence(members, reasons(members, time_spanned(members), context), context)
   )
 }
 
-fn recurring_section(number: Int, group: Group, members: [Entry], gap_days: Int) -> Text {
+fn recurring_section(title: Str, group: Group, members: [Entry], gap_days: Int) -> Text {
   proved require adds_up(group, members)
 
   first = members[0].order
   last = members[members.size - 1].order
   section([
-    "RECURRING {number}: {size_and_total(group)}",
+    "{title}: {size_and_total(group)}",
     "  About every {gap_days.with_noun("day", "days")} from {first.date} to {last.date}",
     "  Like {first.id}: {first.description}, from {first.supplier}, for {money(first.amount)}",
     "  Project: {project_name(first)}",
@@ -125,7 +194,11 @@ fn size_and_total(group: Group) -> Text {
   "{group.members.size.with_noun("order", "orders")} totaling {money(group.total)}"
 }
 
-fn evidence(members: [Entry], context: Context) -> List<Text> {
+fn highest_authority(members: [Entry]) -> Money {
+  members.map(entry => entry.authority.amount).max() else panic("a group has orders")
+}
+
+fn evidence(members: [Entry], why: [Text], context: Context) -> List<Text> {
   var lines = order_table(members)
   lines.push("  Authority held that day:")
   for source, holders in members.group_by(entry => authority_source(entry, context.limits)) {
@@ -133,7 +206,7 @@ fn evidence(members: [Entry], context: Context) -> List<Text> {
   }
 
   lines.push("  Grouped because:")
-  for reason in reasons(members, context) { lines.push("    {reason}") }
+  for reason in why { lines.push("    {reason}") }
   lines
 }
 
@@ -191,15 +264,21 @@ fn describe_delegation(link: Delegation) -> Text {
   "delegated to {link.receiver.written} {extent} ({link.from} to {link.until})"
 }
 
-fn reasons(members: [Entry], context: Context) -> List<Text> {
-  first = members[0]
-  span = first.days_until(members[members.size - 1])
-  timing = if span == 0 {
-    "the same day"
-  } else {
-    "{span.with_noun("day", "days")} from first to last"
-  }
+fn time_spanned(members: [Entry]) -> Text {
+  span = members[0].days_until(members[members.size - 1])
+  if span == 0 { "the same day" } else { "{span.with_noun("day", "days")} from first to last" }
+}
 
+fn time_from(partner: Entry, members: [Entry]) -> Text {
+  furthest =
+    members.map(entry => partner.days_until(entry).abs()).max() else panic("a group has orders")
+  if furthest == 0 { return "the same day" }
+  "at most {furthest.with_noun("day", "days")} from {partner.order.id}"
+}
+
+// Each of `members` was compared with the first.
+fn reasons(members: [Entry], timing: Str, context: Context) -> List<Text> {
+  first = members[0]
   similarity = members[1..].map(entry => first.wording.similarity(entry.wording)).min()
     else panic("a group has two orders or more")
   [

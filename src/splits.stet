@@ -96,7 +96,7 @@ pub spec fn groups_are_whole(findings: Findings, closeness: Closeness) -> Bool {
         match group.verdict {
           :flagged => findings.is_flagged_or_recurring(position)
           :cleared(_) => findings.is_grouped[position]
-          :recurring(_) => true
+          :recurring(_) | :leftover(_, _) => true
         }
       }
     }
