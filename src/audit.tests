@@ -166,3 +166,47 @@ test "a split isn't hidden by a plural, or by lettering its parts" {
   expect found([order("a", 0, 4900, description: one), order("b", 1, 4900, description: other)])
     == ["flagged a b = 9800.00"]
 }
+
+// Ann's orders of 4,000 on days 0, 28, 56 and so on, which are set aside.
+fn standing_orders() -> List<Order> { List.filled_by(7, beat => order("m{beat}", 28 * beat, 4000)) }
+
+fn leftovers_among(orders: [Order]) -> List<Text> {
+  found(orders).filter(line => line.contains("beside"))
+}
+
+test "a leftover group is listed for its partner's own limit too" {
+  expect leftovers_among(standing_orders() + [order("x", 30, 1000, "Bea")]) == []
+  expect leftovers_among(standing_orders() + [order("x", 30, 1000.01, "Bea")])
+    == ["approved, beside m1: x = 1000.01"]
+}
+
+test "orders that are each too small to list add up beside their partner" {
+  extras = [order("x", 18, 500), order("y", 38, 500.01)]
+  expect leftovers_among(standing_orders() + extras[..1]) == []
+  expect leftovers_among(standing_orders() + extras[1..]) == []
+  expect leftovers_among(standing_orders() + extras) == ["over, beside m1: x y = 1000.01"]
+}
+
+test "a cleared or leftover order is nobody's partner" {
+  cleared = [order("s", 0, 4900, "Bea"), order("a", 14, 4900)]
+  expect found(cleared + [order("x", 15, 100)]) == ["cleared by s: s a = 9800.00"]
+
+  flagged = [order("a", 0, 4900), order("b", 14, 4900)]
+  expect leftovers_among(flagged + [order("x", 28, 4900), order("y", 29, 100)])
+    == ["over, beside b: x = 4900.00"]
+}
+
+test "of a flagged group's signatures, only the partner's counts for a leftover group" {
+  flagged = [order("s", 0, 19_000, "Bea"), order("a", 14, 4900)]
+  expect leftovers_among(flagged + [order("x", 15, 4900)]) == ["over, beside a: x = 4900.00"]
+
+  signed_late = [order("a", 0, 4900), order("b", 14, 4900), order("s", 14, 15_000, "Bea")]
+  expect leftovers_among(signed_late + [order("x", 15, 5000)])
+    == ["approved, beside s: x = 5000.00"]
+  expect leftovers_among(signed_late + [order("x", 15, 5000.01)]) == ["over, beside s: x = 5000.01"]
+}
+
+test "of equal partners on one day, the first by id is taken" {
+  orders = [order("a", 0, 1), order("9", 14, 4900), order("10", 14, 4900), order("x", 15, 4900)]
+  expect leftovers_among(orders) == ["over, beside 10: x = 4900.00"]
+}
