@@ -210,3 +210,12 @@ test "of equal partners on one day, the first by id is taken" {
   orders = [order("a", 0, 1), order("9", 14, 4900), order("10", 14, 4900), order("x", 15, 4900)]
   expect leftovers_among(orders) == ["over, beside 10: x = 4900.00"]
 }
+
+test "a larger order that isn't alike doesn't hide a partner on the same day" {
+  flagged = [
+    order("a", 0, 1, description: "Laptops and docks"),
+    order("b", 14, 4900, description: each("Docks", "Laptop docks, cables and bags")),
+    order("c", 14, 4000, description: "Laptop docks"),
+  ]
+  expect leftovers_among(flagged + [order("x", 15, 4900)]) == ["over, beside c: x = 4900.00"]
+}

@@ -69,6 +69,14 @@ pub fn Findings.total(self, members: [Size]) -> Money {
   members.sum(member => @entries[member].order.amount)
 }
 
+// The positions of those orders, in rising order.
+pub fn Findings.flagged_or_recurring(self) -> List<Size> {
+  @groups
+    .filter(group => group.verdict is :flagged | :recurring(_))
+    .flat_map(group => group.members)
+    .sorted()
+}
+
 pub fn Findings.needed_higher_approval(self) -> Bool {
   @groups.any(group => group.verdict is :flagged | :leftover(_, true))
 }

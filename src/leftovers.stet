@@ -1,4 +1,5 @@
 // Finds the orders that are left beside a pattern or a flagged group, which took part of a split.
+import time { Date }
 import ./entries { Closeness, Entry }
 import ./findings { Findings }
 
@@ -42,12 +43,34 @@ fn by_partner(findings: Findings, closeness: Closeness) -> Map<Size, List<Size>>
   found
 }
 
-// The positions of the flagged and recurring orders, in rising order.
+// The project, the supplier family, the date, the number of words, and those of them that an
+// ungrouped order has too. No ungrouped order is nearer to, or more like, one order than another
+// with the same profile.
+type Profile = (Text, Text, Date, Int, List<Text>)
+
+// The positions of the flagged and recurring orders that could be chosen, in rising order. That's
+// just the first of the largest with each profile. Otherwise every order beside a huge group would
+// be compared with all of it.
 fn possible_partners(findings: Findings) -> List<Size> {
-  findings.groups
-    .filter(group => group.verdict is :flagged | :recurring(_))
-    .flat_map(group => group.members)
-    .sorted()
+  all = findings.entries
+  var wanted = Set<Text>()
+  for position, entry in all {
+    if not findings.is_grouped[position] { wanted.extend(entry.wording.stems) }
+  }
+
+  var best = Map<Profile, Size>()
+  for position in findings.flagged_or_recurring() {
+    edit rival = best.get_or_insert(profile(all[position], wanted), position)
+    if all[position].order.amount > all[rival].order.amount { rival = position }
+  }
+
+  best.values().sorted()
+}
+
+fn profile(entry: Entry, wanted: Set<Text>) -> Profile {
+  stems = entry.wording.stems
+  shared = stems.filter(stem => wanted.has(stem))
+  (entry.order.project.key, entry.family, entry.order.date, stems.size, shared)
 }
 
 // The largest like order, then the nearest, and then the first by date and id.
