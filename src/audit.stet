@@ -9,7 +9,7 @@ import ./regularity { only_patterns_are_set_aside }
 import ./splits {
   belongs, clearances_are_true, exceeds_an_own_limit, groups_are_clusters, groups_are_whole,
   is_approved, is_cluster, is_excused, is_part_of, is_shown_if_needed, is_signed_for,
-  no_remainder_is_hidden, splits_are_flagged,
+  leftovers_are_true, no_remainder_is_hidden, splits_are_flagged,
 }
 import ./suppliers { Suppliers }
 
@@ -45,6 +45,9 @@ pub fn run(
   // Nor does the rest of a split vanish when a pattern or a flagged group takes part of it.
   claim no_remainder_is_hidden(result, closeness)
 
+  // Each leftover group is all the orders with one partner, and is only listed if it has to be.
+  claim leftovers_are_true(result, closeness)
+
   // A group is only listed as cleared if it needed clearing, and the signature that's named did it.
   claim clearances_are_true(result, closeness)
 
@@ -61,6 +64,17 @@ pub fn run(
     }
   }
 
+  // Nor is a leftover group, if its partner's approver or one of its own had authority for both.
+  claim every group in result.groups {
+    if group.verdict is :leftover(partner, true) {
+      every member in [partner] + group.members {
+        order = result.entries[member].order
+        powers.authority(order.approver.key, order.date).amount.units
+          < group.total.units + result.entries[partner].order.amount.units
+      }
+    }
+  }
+
   var findings = Findings(entries.prepare(orders, powers, suppliers))
   for pattern in recurring.patterns(findings.entries) {
     invariant only_patterns_are_set_aside(findings)
@@ -71,7 +85,9 @@ pub fn run(
 
   clearances = flag_splits(edit findings, closeness)
   list_cleared(edit findings, clearances, closeness)
+  spec before = findings
   leftovers.list(edit findings, closeness)
+  proof leftovers_change_nothing(before, findings, closeness)
   findings
 }
 
@@ -125,7 +141,7 @@ fn list_cleared(edit findings: Findings, clearances: [Clearance], closeness: Clo
   claim every split: List<Size> { is_shown_if_needed(split, findings, closeness) }
 
   for at, clearance in clearances {
-    invariant clearances_are_true(findings, closeness)
+    invariant is_in_good_order(findings, closeness), clearances_are_true(findings, closeness)
     invariant every each in clearances { each.holds(findings, closeness) }
     invariant is_tried(findings.entries.size, findings, clearances, closeness)
     invariant every done in clearances[..at] { is_listed(done.first, findings, closeness) }

@@ -43,16 +43,38 @@ pub spec fn nobody_could_approve(members: [Size], all: [Entry]) -> Bool {
   }
 }
 
+// What the verdict says about authority is true.
+pub spec fn is_fair(verdict: Verdict, members: [Size], all: [Entry]) -> Bool {
+  match verdict {
+    :flagged => nobody_could_approve(members, all)
+    :leftover(partner, needed_higher_approval) => partner < all.size
+      and members.size > 0
+      and needed_higher_approval == nobody_could_approve([partner] + members, all)
+    :cleared(_) | :recurring(_) => true
+  }
+}
+
 pub spec fn is_sound(group: Group, all: [Entry]) -> Bool {
   is_selection(group.members, all.size)
     and group.total.units == cents(group.members, all)
-    and (group.verdict is not :flagged or nobody_could_approve(group.members, all))
+    and is_fair(group.verdict, group.members, all)
 }
 
 pub spec fn Findings.is_flagged_or_recurring(self, position: Int) -> Bool {
   any group in @groups {
     group.verdict is :flagged | :recurring(_) and group.members.has(position)
   }
+}
+
+// The order is flagged, cleared or recurring.
+pub spec fn Findings.is_in_main_group(self, position: Int) -> Bool {
+  0 <= position < @entries.size and @is_grouped[position] and not any group in @groups {
+    group.verdict is :leftover(_, _) and group.members.has(position)
+  }
+}
+
+pub spec fn Findings.has_no_leftovers(self) -> Bool {
+  every group in @groups { group.verdict is not :leftover(_, _) }
 }
 
 pub fn Findings.new(take entries: List<Entry>) -> Findings {
@@ -71,6 +93,15 @@ pub fn Findings.total(self, members: [Size]) -> Money {
 
 // The positions of those orders, in rising order.
 pub fn Findings.flagged_or_recurring(self) -> List<Size> {
+  claim result.is_sorted()
+  claim every position in result {
+    position < @entries.size and @is_flagged_or_recurring(position)
+  }
+
+  claim every position in 0..@entries.size {
+    if @is_flagged_or_recurring(position) { result.has(position) }
+  }
+
   @groups
     .filter(group => group.verdict is :flagged | :recurring(_))
     .flat_map(group => group.members)
@@ -93,7 +124,7 @@ pub fn Findings.set_aside(edit self, take members: List<Size>, gap_days: Int) {
 pub fn Findings.add(edit self, take members: List<Size>, verdict: Verdict) {
   proved require is_selection(members, @entries.size)
   proved require every member in members { not @is_grouped[member] }
-  proved require verdict is not :flagged or nobody_could_approve(members, @entries)
+  proved require is_fair(verdict, members, @entries)
   claim @entries == old @entries
   claim @groups.size == old @groups.size + 1 and (old @groups).is_prefix_of(@groups)
   claim @groups[@groups.size - 1].members == old members

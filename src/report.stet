@@ -83,18 +83,26 @@ fn sections(findings: Findings, context: Context) -> Sections {
 }
 
 fn leftover_sections(findings: Findings, homes: [Text], context: Context) -> List<Text> {
+  claim result.size == findings.groups.count(group => group.verdict is :leftover(_, _))
+
   all = findings.entries
   by_total = findings.groups.filter(group => group.verdict is :leftover(_, _)).sorted_by(group => {
     first = all[group.members[0]].order
     (-group.total, first.date, first.id[..])
   })
 
-  List.filled_by(by_total.size, at => {
-    group = by_total[at]
+  var written = List<Text>()
+  for at, group in by_total {
+    invariant written.size == at
+
     :leftover(partner, _) = group.verdict else panic("only leftover groups were kept")
     members = group.members.map(member => all[member])
-    leftover_section("LEFTOVER {at + 1}", group, members, all[partner], homes[partner], context)
-  })
+    written.push(
+      leftover_section("LEFTOVER {at + 1}", group, members, all[partner], homes[partner], context)
+    )
+  }
+
+  written
 }
 
 // The count and the total in a section's heading are those of the orders that it lists.
@@ -126,6 +134,9 @@ fn leftover_section(
   context: Context,
 ) -> Text {
   proved require adds_up(group, members)
+  proved require (group.verdict is :leftover(_, true)) == every entry in [partner] + members {
+    entry.authority.amount.units < partner.order.amount.units + group.total.units
+  }
 
   order = partner.order
   together = [partner] + members

@@ -1,5 +1,5 @@
 // The terms in which the audit's claims say what a split is, and what may excuse one.
-import ./entries { Closeness, Entry }
+import ./entries { Closeness, Entry, days_apart }
 import ./findings { Findings, cents, is_selection }
 
 // The order at `position` is the one at `first`, or a later one that's close to it and like it.
@@ -36,7 +36,9 @@ pub spec fn is_excused(members: [Size], all: [Entry], closeness: Closeness) -> B
 
 pub spec fn groups_are_clusters(findings: Findings, closeness: Closeness) -> Bool {
   every group in findings.groups {
-    group.verdict is :recurring(_) or is_cluster(group.members, findings.entries, closeness)
+    if group.verdict is :flagged | :cleared(_) {
+      is_cluster(group.members, findings.entries, closeness)
+    }
   }
 }
 
@@ -78,11 +80,12 @@ pub spec fn clearances_are_true(findings: Findings, closeness: Closeness) -> Boo
   }
 }
 
-// If these close, like orders exceed an approver's own limit, then at least one is in a group.
+// If these close, like orders exceed an approver's own limit, then at least one is flagged, cleared
+// or recurring.
 pub spec fn is_shown_if_needed(split: [Size], findings: Findings, closeness: Closeness) -> Bool {
   if is_cluster(split, findings.entries, closeness)
       and exceeds_an_own_limit(split, findings.entries) {
-    any member in split { findings.is_grouped[member] }
+    any member in split { findings.is_in_main_group(member) }
   }
 }
 
@@ -95,7 +98,7 @@ pub spec fn groups_are_whole(findings: Findings, closeness: Closeness) -> Bool {
           and belongs(position, group.members[0], findings.entries, closeness) {
         match group.verdict {
           :flagged => findings.is_flagged_or_recurring(position)
-          :cleared(_) => findings.is_grouped[position]
+          :cleared(_) => findings.is_in_main_group(position)
           :recurring(_) | :leftover(_, _) => true
         }
       }
@@ -113,6 +116,64 @@ pub spec fn no_remainder_is_hidden(findings: Findings, closeness: Closeness) -> 
           and entry.own_limit.units < entry.order.amount.units + other.order.amount.units {
         findings.is_grouped[position]
       }
+    }
+  }
+}
+
+// For the order at `position`, the one at `one` is as good a partner as the one at `other`: it's
+// larger, or as large and nearer, or as near and no later in the entries.
+pub spec fn ranks_first(one: Int, other: Int, position: Int, all: [Entry]) -> Bool {
+  if not (0 <= one < all.size and 0 <= other < all.size and 0 <= position < all.size) {
+    return false
+  }
+
+  if all[one].order.amount != all[other].order.amount {
+    return all[one].order.amount > all[other].order.amount
+  }
+
+  distance = days_apart(all[one], all[position]).abs()
+  other_distance = days_apart(all[other], all[position]).abs()
+  if distance != other_distance { distance < other_distance } else { one <= other }
+}
+
+pub spec fn could_partner(
+  other: Int,
+  position: Int,
+  findings: Findings,
+  closeness: Closeness,
+) -> Bool {
+  all = findings.entries
+  0 <= other < all.size
+    and 0 <= position < all.size
+    and findings.is_flagged_or_recurring(other)
+    and closeness.is_beside(all[other], all[position])
+}
+
+pub spec fn is_partner(
+  partner: Int,
+  position: Int,
+  findings: Findings,
+  closeness: Closeness,
+) -> Bool {
+  could_partner(partner, position, findings, closeness)
+    and every other in 0..findings.entries.size {
+      if could_partner(other, position, findings, closeness) {
+        ranks_first(partner, other, position, findings.entries)
+      }
+    }
+}
+
+// A leftover group is just the orders that have its partner and are in no other kind of group. With
+// the partner, they exceed an own limit.
+pub spec fn leftovers_are_true(findings: Findings, closeness: Closeness) -> Bool {
+  every group in findings.groups {
+    if group.verdict is :leftover(partner, _) {
+      exceeds_an_own_limit([partner] + group.members, findings.entries)
+        and every position in 0..findings.entries.size {
+          group.members.has(position)
+            == (not findings.is_in_main_group(position)
+              and is_partner(partner, position, findings, closeness))
+        }
     }
   }
 }

@@ -3,6 +3,7 @@ part of audit
 
 spec fn is_in_good_order(findings: Findings, closeness: Closeness) -> Bool {
   is_arranged(findings.entries)
+    and findings.has_no_leftovers()
     and only_patterns_are_set_aside(findings)
     and groups_are_clusters(findings, closeness)
     and groups_are_whole(findings, closeness)
@@ -18,7 +19,8 @@ spec fn could_join(position: Int, first: Int, findings: Findings, closeness: Clo
 }
 
 spec fn Clearance.holds(self, findings: Findings, closeness: Closeness) -> Bool {
-  is_approved(@approved, @signer, findings.entries, closeness)
+  @first < findings.entries.size
+    and is_approved(@approved, @signer, findings.entries, closeness)
     and every position in 0..findings.entries.size {
       if could_join(position, @first, findings, closeness) { @approved.has(position) }
     }
@@ -65,7 +67,7 @@ proof fn free_cluster_was_cleared(
 proof fn every_split_was_tried(findings: Findings, clearances: [Clearance], closeness: Closeness) {
   require is_tried(findings.entries.size, findings, clearances, closeness)
   require every clearance in clearances { clearance.holds(findings, closeness) }
-  require has_none_cleared(findings)
+  require has_none_cleared(findings), findings.has_no_leftovers()
   claim splits_are_flagged(findings, closeness)
 
   prove every split: List<Size> {
@@ -92,6 +94,7 @@ proof fn small_group_needs_no_listing(
   closeness: Closeness,
 ) {
   require is_selection(members, findings.entries.size), first < findings.entries.size
+  require findings.has_no_leftovers()
   require findings.is_grouped[first] or every position in 0..findings.entries.size {
     if could_join(position, first, findings, closeness) { members.has(position) }
   }
@@ -141,4 +144,17 @@ proof fn part_is_no_more(part: [Size], whole: [Size], all: [Entry]) {
       part_is_no_more(part, whole[..whole.size - 1], all)
     }
   }
+}
+
+proof fn leftovers_change_nothing(before: Findings, after: Findings, closeness: Closeness) {
+  require leftovers.only_adds_leftovers(before, after)
+  require is_in_good_order(before, closeness), clearances_are_true(before, closeness)
+  require splits_are_flagged(before, closeness)
+  require every split: List<Size> { is_shown_if_needed(split, before, closeness) }
+  claim groups_are_clusters(after, closeness), groups_are_whole(after, closeness)
+  claim only_patterns_are_set_aside(after), clearances_are_true(after, closeness)
+  claim splits_are_flagged(after, closeness)
+  claim every split: List<Size> { is_shown_if_needed(split, after, closeness) }
+
+  leftovers.main_groups_stay(before, after)
 }
