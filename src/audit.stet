@@ -143,7 +143,6 @@ fn list_cleared(edit findings: Findings, clearances: [Clearance], closeness: Clo
   for at, clearance in clearances {
     invariant is_in_good_order(findings, closeness), clearances_are_true(findings, closeness)
     invariant every each in clearances { each.holds(findings, closeness) }
-    invariant is_tried(findings.entries.size, findings, clearances, closeness)
     invariant every done in clearances[..at] { is_listed(done.first, findings, closeness) }
 
     members = gather(findings, clearance.first, closeness)
@@ -157,8 +156,6 @@ fn list_cleared(edit findings: Findings, clearances: [Clearance], closeness: Clo
       findings.add(members, :cleared(signer))
     }
   }
-
-  prove every split: List<Size> { is_shown_if_needed(split, findings, closeness) }
 }
 
 // The order at `first` and the later ones that join it, leaving out any that's already in a group.

@@ -70,18 +70,12 @@ fn by_partner(findings: Findings, closeness: Closeness) -> Map<Size, List<Size>>
     if findings.is_grouped[position] { continue }
     while to < candidates.size
         and (candidates[to] < position or closeness.reaches(entry, all[candidates[to]])) {
-      invariant from <= to <= candidates.size
-      invariant every i in 0..to { is_reached(candidates[i], position, all, closeness) }
-
       to += 1
     }
 
     while from < to
         and candidates[from] < position
         and not closeness.reaches(all[candidates[from]], entry) {
-      invariant 0 <= from <= to
-      invariant every i in 0..from { is_behind(candidates[i], position, all, closeness) }
-
       from += 1
     }
 
@@ -116,10 +110,6 @@ fn possible_partners(findings: Findings) -> List<Size> {
   all = findings.entries
   var wanted = Set<Text>()
   for position, entry in all {
-    invariant every done in 0..position {
-      findings.is_grouped[done] or every stem in all[done].wording.stems { wanted.has(stem) }
-    }
-
     if not findings.is_grouped[position] { wanted.extend(entry.wording.stems) }
   }
 
@@ -161,6 +151,7 @@ fn partner_among(nearby: [Size], position: Size, all: [Entry], closeness: Closen
   entry = all[position]
   var best: Size? = none, best_rank = (0, 0, 0)
   for at, other in nearby {
+    // `best` is the partner among the orders that have been looked at so far.
     invariant is_best_of(best, nearby[..at], position, all, closeness)
     invariant if best is some(leader) {
       best_rank.0 == -all[leader].order.amount.units

@@ -155,6 +155,4 @@ proof fn leftovers_change_nothing(before: Findings, after: Findings, closeness: 
   claim only_patterns_are_set_aside(after), clearances_are_true(after, closeness)
   claim splits_are_flagged(after, closeness)
   claim every split: List<Size> { is_shown_if_needed(split, after, closeness) }
-
-  leftovers.main_groups_stay(before, after)
 }

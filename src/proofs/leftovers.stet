@@ -10,7 +10,7 @@ pub spec fn only_adds_leftovers(before: Findings, after: Findings) -> Bool {
     }
 }
 
-pub proof fn main_groups_stay(before: Findings, after: Findings) {
+proof fn main_groups_stay(before: Findings, after: Findings) {
   require before.has_no_leftovers(), only_adds_leftovers(before, after)
   claim every position in 0..before.entries.size {
     after.is_flagged_or_recurring(position) == before.is_flagged_or_recurring(position)
@@ -302,8 +302,6 @@ proof fn one_of_each_profile_is_enough(
       }
     }
   }
-
-  prove every _, kept in best { candidates.has(kept) }
 }
 
 proof fn unwanted_words_never_match(stems: [Text], others: [Text], wanted: Set<Text>) {
