@@ -1,20 +1,7 @@
 # Notes
 
 ## Open questions
-SPEC.md is a short brief, so these were decided without the owner.
-
-1. **Does one senior signature clear a group that several people approved?** Here it does, since such a group is "never flagged". But then a small senior order can shelter a junior's large ones, so the report lists the group as cleared, with every signature, for the auditor to judge. An order for 1.00 is enough, and the exit code is then 0. The alternative is to flag a group unless a senior signed most of its value.
-2. **Must a group's suppliers be the same or related?** Here they must. A purchase that's divided among suppliers with no known tie isn't found.
-3. **May delegated authority be delegated again?** Here it may, and it can only shrink along the way.
-4. **What follows a limit that ends?** Of a person's limits that cover a day, the one that started last applies. So when a short one ends, an older one with no end applies again. If that one is higher, a split within it isn't in the report at all. The alternative is for each new limit to end the one before.
-5. **Are credits and canceled orders netted off?** No. A negative amount is refused, since netting it could hide a split.
-6. **May a pattern take an order that's really part of a split?** Here it does if the order has the pattern's words and about its amount, and is on time. That can happen before the first order, after the last, in a pause, in place of one that's further from the beat, or between two orders at a pace under a week. If the split had only two parts, the other is then alone, and isn't flagged.
-7. **Is a split that's repeated every month, in different words, two patterns?** Here it is, if "Laptops" and "Laptop docks" each keep a steady pace, since two honest standing orders look the same. Both are listed as recurring.
-8. **Are steady installments a pattern?** Here they are, however near the limit each is. So 4,900 a day for eight weeks is set aside, and so is 4,900 on the 1st, 8th and 15th of every month. The alternative is to flag a pattern whose orders within one window exceed their approvers' authority, which would flag many honest ones.
-9. **Should one extra order beside a pattern be reported?** Here it's in no part of the report, even on the same day as one of the pattern's. So four of twelve monthly orders can be doubled unseen. The alternative is to list extra orders with their pattern, or to group each with the pattern's nearest order.
-10. **Are two regular orders for the same thing a pattern?** Here they're flagged unless they're about evenly spaced, since they look just like a repeated split. That goes for deliveries every Tuesday and Thursday, and for monthly rents of "Unit 1" and "Unit 2". The alternative is for the auditor to supply a list of standing orders.
-11. **Should a flagged group reach past its first order's window?** Here it doesn't. With 200 on day 0 and 4,900 on days 14 and 15, the first two are flagged, and the third is in no part of the report. A senior's order can be taken in the same way, and then clears nothing that comes after it. The alternative is to prefer the group with the largest total.
-12. **Should a description that says little match any other?** Here it doesn't, so "Laptops" isn't grouped with "Part 2" or with a blank. Codes such as "pt2" count as words, and a run of Chinese or Japanese counts as one. A blank project is as strict. The alternative is to let blanks match anything, and `--similarity 0` does that for descriptions.
+There are none.
 
 ## Rules that must always hold
 1. A group's total is the sum of its orders, exact to the cent.
@@ -26,8 +13,22 @@ SPEC.md is a short brief, so these were decided without the owner.
 7. If an order and any one close, like order that's flagged or recurring together exceed its own approver's own limit, that order is in the report.
 8. A leftover group is never said to have needed higher approval if one of its approvers, or its partner's approver, had authority for the combined total.
 
+## Rules that the owner has settled
+1. **One senior signature clears a group that several people approved,** even on an order for 1.00. The group is listed as cleared, with every signature, for the auditor to judge, and doesn't make the exit code 1.
+2. **A group's suppliers must be the same or related.** A purchase that's divided among suppliers with no known tie isn't found.
+3. **Delegated authority may be delegated again,** and can only shrink along the way.
+4. **Of a person's limits that cover a day, the one that started last applies.** So when a short one ends, an older one with no end applies again. If that one is higher, a split within it isn't in the report at all.
+5. **Credits and canceled orders aren't netted off.** A negative amount is refused, since netting it could hide a split.
+6. **A pattern may take an order that's really part of a split,** if the order has the pattern's words and about its amount, and is on time. That can happen before the first order, after the last, in a pause, in place of one that's further from the beat, or between two orders at a pace under a week. Parts that no other group takes are reported by the rules for leftover groups.
+7. **A split that's repeated every month, in different words, is two patterns,** if "Laptops" and "Laptop docks" each keep a steady pace, since two honest standing orders look the same. Both are listed as recurring.
+8. **Steady installments are a pattern,** however near the limit each is. So 4,900 a day for eight weeks is set aside, and so is 4,900 on the 1st, 8th and 15th of every month.
+9. **One extra order beside a pattern is a leftover group,** which is listed if it and its partner together exceed the own limit of either approver.
+10. **Two regular orders for the same thing are flagged unless they're about evenly spaced,** since they look just like a repeated split. That goes for deliveries every Tuesday and Thursday, and for monthly rents of "Unit 1" and "Unit 2".
+11. **A flagged group doesn't reach past its first order's window.** With 200 on day 0 and 4,900 on days 14 and 15, the first two are flagged, and the third is a leftover group beside the second. A senior's order can be taken in the same way, and then clears no later group, though its signature counts for a leftover group whose partner it is.
+12. **A description that says little doesn't match any other.** So "Laptops" isn't grouped with "Part 2" or with a blank, unless `--similarity 0` is given. Codes such as "pt2" count as words, and a run of Chinese or Japanese counts as one. A blank project is as strict.
+
 ## Other rules
-- A single order above its approver's authority isn't reported, since it's no split.
+- A single order above its approver's authority isn't reported unless it has a partner, since it's no split.
 - Someone with no limit in force and no delegation has no authority. The report says so, which also shows up a misspelled name.
 - Delegations don't add to each other or to a limit, and the giver keeps their own authority.
 - People and projects are compared without regard to case or extra spaces. Suppliers also ignore accents, spaces, punctuation and signs such as ™.
@@ -47,6 +48,7 @@ SPEC.md is a short brief, so these were decided without the owner.
 - Extra orders beside a pattern are flagged or cleared with each other, and never with the pattern's. Any that are left may be in a leftover group.
 - An order that's flagged is left out of any cleared group. A cleared group may then name a signature that's on a flagged order.
 - Cleared groups are listed from the earliest on. One whose first order is already listed is skipped, and its other orders are tried as groups of their own.
+- Only a leftover group's own signatures and its partner's count for it, and not others in the partner's group. The partner is chosen without regard to who signed it, so a senior's larger order can keep the group from needing higher approval, though a junior's is beside it too.
 - A leftover group's heading and table have just its own orders, by date and id. Its reasons treat the partner as the first order, and give the furthest order's distance from it.
 - The report has the flagged groups, then the leftover, the cleared and the recurring. Each part has the largest totals first, and leftover groups with equal totals go by their first order's date and id. The summary counts leftover groups only if there are some.
 - These are refused: an option that's given twice, a repeated order id (whatever its case), two limits for one person that start on the same day, a period that ends before it starts, an amount with a sign, an exponent, a thousands separator or more than two decimals, and orders that add up to more than 92,233,720,368,547,758.07.
