@@ -8,10 +8,12 @@ There are none.
 2. No order is in two reported groups, leftover ones included.
 3. A delegation never gives anyone more authority than its giver had that day.
 4. A group that someone approved with authority for its full total is never flagged.
-5. Close, like orders that together exceed the authority of all who approved them are flagged, unless they're regular repeats, or a pattern or an earlier group takes part of them.
+5. Close, like orders that together exceed the authority of all who approved them are flagged, unless they're regular repeats or covered by a contract, or a contract, a pattern or an earlier group takes part of them.
 6. A row that can't be read stops the audit. It's never skipped or guessed at.
-7. If an order and any one close, like order that's flagged or recurring together exceed its own approver's own limit, that order is in the report.
+7. If an order and any one close, like order that's flagged, recurring or covered together exceed its own approver's own limit, that order is in the report.
 8. A leftover group is never said to have needed higher approval if one of its approvers, or its partner's approver, had authority for the combined total.
+9. The orders that a contract covers never total more than its ceiling, or than its approver could approve on the day they signed.
+10. An order that cites a contract is either covered by it, and in no other group, or named as not covered and audited like any other.
 
 ## Rules that the owner has settled
 1. **One senior signature clears a group that several people approved,** even on an order for 1.00. The group is listed as cleared, with every signature, for the auditor to judge, and doesn't make the exit code 1.
@@ -34,14 +36,14 @@ There are none.
 - People and projects are compared without regard to case or extra spaces. Suppliers also ignore accents, spaces, punctuation and signs such as ™.
 - Characters that can't be seen, such as a zero-width space, are ignored when ids, names and descriptions are compared.
 - Supplier relations hold both ways, and through other suppliers.
-- A blank project matches only another blank one.
+- An order's blank project matches only another blank one, so a contract that names a project doesn't cover it.
 - Descriptions ignore case, accents, numbers, single letters, month names and English filler such as "part" and "phase". They ignore regular English plurals and a few others, such as shelves and mice, so words that differ only in a final e or s count as one. Two that have no other words are alike.
 - Orders on the same day are taken in the order of their ids, as text.
 - Each order is compared with the first of its group, so two members may be less like each other.
 - A pattern's orders have the same project, the same or related suppliers, and the same words, apart from words with digits in them. Who approved them doesn't matter.
 - A pattern's pace is the median of its first nine intervals, or the longer of the middle two. An order is on time within two days or a fifth of that pace, whichever is more, and a pause may miss up to two orders.
 - A pattern begins and ends with an interval that's on time. The search starts from the pace of the next ten orders for the same thing, so extra orders early on can make a pattern start later, or go unrecognized.
-- A pattern may have one pause or extra order for every three of its own. An extra order is one for the same thing, between its first and its last.
+- A pattern may have one pause or extra order for every three of its own. An extra order is one for the same thing, between its first and its last, that no contract covers.
 - A pause of one and a half paces or more starts a new stretch, and a pattern needs three orders for each stretch. So two orders for the same thing every month are grouped, and not set aside, unless they're about evenly spaced, as on the 1st and the 13th or 15th.
 - Of two orders that are on time for one beat, the one nearer the pace is the pattern's, and then the one nearer in amount. So at a pace under six days, uneven repeat orders can leave extra ones that are flagged.
 - The next pattern for the same thing can't start sooner than an order would be on time at the faster of the two paces.
@@ -50,6 +52,10 @@ There are none.
 - Cleared groups are listed from the earliest on. One whose first order is already listed is skipped, and its other orders are tried as groups of their own.
 - Only a leftover group's own signatures and its partner's count for it, and not others in the partner's group. The partner is chosen without regard to who signed it, so a senior's larger order can keep the group from needing higher approval, though a junior's is beside it too.
 - A leftover group's heading and table have just its own orders, by date and id. Its reasons treat the partner as the first order, and give the furthest order's distance from it.
-- The report has the flagged groups, then the leftover, the cleared and the recurring. Each part has the largest totals first, and leftover groups with equal totals go by their first order's date and id. The summary counts leftover groups only if there are some.
-- These are refused: an option that's given twice, a repeated order id (whatever its case), two limits for one person that start on the same day, a period that ends before it starts, an amount with a sign, an exponent, a thousands separator or more than two decimals, and orders that add up to more than 92,233,720,368,547,758.07.
+- The report has the flagged groups, then the leftover, the cleared and the recurring, and then the contracts. Each kind of group has the largest totals first, and leftover groups with equal totals go by their first order's date and id. The summary counts leftover groups only if there are some.
+- Contracts that aren't honored or have an order not covered come first, and then the rest, each by id as text. A contract's heading counts and totals just its covered orders, and its lists are by date and id. With `--contracts`, the summary counts contracts even if there are none.
+- Each contract is added to those in its own window, so of three that are signed ten days apart, only the middle one is added to both others. Each approver's authority is that of the day they signed their own contract.
+- A covered order's signature clears no group. It counts for a leftover group whose partner it is, and the contract's own signature doesn't.
+- Contract ids are compared as order ids are. One that has only characters that can't be seen is blank. Without `--contracts`, a `contract` column is ignored.
+- These are refused: an option that's given twice, a repeated order or contract id (whatever its case), an order that cites an unknown contract, two limits for one person that start on the same day, a period that ends before it starts, an amount with a sign, an exponent, a thousands separator or more than two decimals, and orders or ceilings that add up to more than 92,233,720,368,547,758.07.
 - Rows whose cells are all blank are ignored, whatever their length. Two columns may have the same name only if it isn't one that's used.
