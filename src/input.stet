@@ -1,13 +1,24 @@
 // Turns the auditor's CSV files into records. Any row that can't be read fails the whole file.
 import time { Date }
 import unicode
-import ./records { Delegation, Limit, Money, Name, Order, Relation }
-import ./sheet
+import ./records { Contract, Delegation, Limit, Money, Name, Order, Relation }
+import ./sheet { Row }
 import ./spelling
 
-pub fn read_orders(text: Str) -> List<Order> {
+fn id_key(id: Str) -> Text { unicode.name_key(spelling.visible(id)) }
+
+// If there's no table of contracts, then a `contract` column is ignored like any other.
+pub fn read_orders(text: Str, contracts: [Contract]? = none) -> List<Order> {
   var orders = List<Order>(), ids = Set<Text>(), grand_total: Money = 0
-  columns = ["id", "date", "supplier", "project", "description", "amount", "approver"]
+  var columns: List<Str> = [
+    "id", "date", "supplier", "project", "description", "amount", "approver",
+  ]
+  var positions = Map<Text, Size>()
+  if contracts is some(known) {
+    columns.push("contract")
+    for at, contract in known { positions[id_key(contract.id)] = at }
+  }
+
   sheet.each_row(text, columns, row => {
     order = Order {
       id: row.text("id"),
@@ -17,11 +28,10 @@ pub fn read_orders(text: Str) -> List<Order> {
       description: row.text_or_blank("description"),
       amount: row.money("amount"),
       approver: Name(row.text("approver")),
+      contract: if contracts is none { none } else { cited_contract(row, positions) },
     }
 
-    if not ids.add(unicode.name_key(spelling.visible(order.id))) {
-      fail row.refusal("order {order.id} is listed twice")
-    }
+    if not ids.add(id_key(order.id)) { fail row.refusal("order {order.id} is listed twice") }
 
     // No amount is negative, so if this total fits, then so does any group's.
     grand_total = grand_total.checked_add(order.amount)
@@ -30,6 +40,43 @@ pub fn read_orders(text: Str) -> List<Order> {
   })
 
   orders
+}
+
+fn cited_contract(row: Row, positions: Map<Text, Size>) -> Size? {
+  id = row.text_or_blank("contract")
+  key = id_key(id)
+  if key.is_empty() { return none }
+  position = positions.get(key) else fail row.refusal("there's no contract {id}")
+  position
+}
+
+// The contracts come out by id, which is how the report lists them.
+pub fn read_contracts(text: Str) -> List<Contract> {
+  var contracts = List<Contract>(), ids = Set<Text>(), grand_total: Money = 0
+  columns = ["id", "supplier", "project", "ceiling", "from", "until", "approver", "signed"]
+  sheet.each_row(text, columns, row => {
+    contract = Contract {
+      id: row.text("id"),
+      supplier: row.text("supplier"),
+      project: Name(row.text_or_blank("project")),
+      ceiling: row.money("ceiling"),
+      from: row.date("from"),
+      until: row.date("until"),
+      approver: Name(row.text("approver")),
+      signed: row.date("signed"),
+    }
+
+    key = id_key(contract.id)
+    if key.is_empty() { fail row.refusal("id is blank") }
+    if not ids.add(key) { fail row.refusal("contract {contract.id} is listed twice") }
+    if contract.until < contract.from { fail row.refusal("until is before from") }
+    grand_total = grand_total.checked_add(contract.ceiling)
+      else fail row.refusal("the ceilings add up to more than can be counted exactly")
+    contracts.push(contract)
+  })
+
+  contracts.sort_by(contract => contract.id[..])
+  contracts
 }
 
 pub fn read_limits(text: Str) -> List<Limit> {

@@ -97,3 +97,54 @@ test "a blank row is ignored, whatever its length" {
   expect orders_problem("1,2026-02-03,S,P,D,1,Ann\n" + each(" \n", ",,\n", "\u{a0},,,,,,\n"))
     == "accepted"
 }
+
+const contract_header = "id,supplier,project,ceiling,from,until,approver,signed\n"
+
+fn contract_row(id: Str, ceiling: Str = "100", until: Str = "2026-01-01") -> Text {
+  "{id},Acme,,{ceiling},2026-01-01,{until},Bea,2025-12-01\n"
+}
+
+fn contracts_problem(rows: Str) -> Text {
+  _ = read_contracts(contract_header + rows) catch e { return "{e.line}: {e.problem}" }
+  "accepted"
+}
+
+test "a contract needs an id of its own, and a period that isn't backward" {
+  expect contracts_problem(contract_row("C1") + contract_row("C2")) == "accepted"
+  twin = each("C1", "c1", "C\u{200b}1")
+  expect contracts_problem(contract_row("C1") + contract_row(twin))
+    == "3: contract {twin} is listed twice"
+  expect contracts_problem(contract_row(each("", "\u{200b}"))) == "2: id is blank"
+  expect contracts_problem(contract_row("C1", until: "2025-12-31")) == "2: until is before from"
+}
+
+test "ceilings whose total couldn't be exact are refused" {
+  largest = contract_row("C1", "92233720368547758.07")
+  expect contracts_problem(largest) == "accepted"
+  expect contracts_problem(largest + contract_row("C2", "0.01"))
+    == "3: the ceilings add up to more than can be counted exactly"
+}
+
+// The id of the contract that an order with this cell cites, among C2 and C10.
+fn cited(cell: Str) -> Text? {
+  contracts = read_contracts(contract_header + contract_row("C2") + contract_row("C10"))
+  orders = read_orders("contract,{order_header}{cell},1,2026-02-03,S,P,D,1,Ann", contracts[..])
+  contracts[try orders[0].contract].id
+}
+
+test "an order cites a known contract, however its id is written, or none" {
+  expect cited(each("C2", " c2 ", "\u{feff}C2")) == "C2"
+  expect cited("C10") == "C10"
+  expect cited(each("", " ", "\u{200b}")) is none
+  expect cited("C1") fails BadRow { line: 2, problem: "there's no contract C1" }
+}
+
+test "the contract column is needed with a table of contracts, and ignored without one" {
+  expect read_orders(order_header, List<Contract>()[..]) fails BadRow {
+    line: 1,
+    problem: "there's no column named contract",
+  }
+
+  orders = read_orders("contract,contract,{order_header}C1,C2,1,2026-02-03,S,P,D,1,Ann")
+  expect orders[0].contract is none
+}

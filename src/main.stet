@@ -19,6 +19,7 @@ data Options {
   limits: cli.File,          // CSV: approver, limit, from, until
   delegations: cli.File?,    // CSV: giver, receiver, limit, from, until
   related: cli.File?,        // CSV: supplier, related_to, reason
+  contracts: cli.File?,      // CSV: id, supplier, project, ceiling, from, until, approver, signed
   window: Days = 14,         // the most days from a group's first order to its last
   similarity: Percent = 50,  // the share of words that descriptions must have in common
 }
@@ -54,7 +55,12 @@ fn check(options: Options) -> u8 {
       and result == Int(found.groups.any(group => group.verdict is :flagged | :leftover(_, true)))
   }
 
-  orders = load(options.orders, input.read_orders)
+  has_contracts = options.contracts is not none
+  contracts = load(options.contracts, input.read_contracts)
+  orders = load(options.orders, text => {
+    input.read_orders(text, if has_contracts { contracts[..] } else { none })
+  })
+
   powers = Powers {
     limits: Limits(load(options.limits, input.read_limits)),
     delegations: load(options.delegations, input.read_delegations),

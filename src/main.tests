@@ -738,3 +738,98 @@ test "the similarity that's asked for decides what's like a partner" with scenar
       .contains("Description: each is at least 0% like that of 2 (0% is needed)")
   })
 }
+
+const contract_header = "id,supplier,project,ceiling,from,until,approver,signed\n"
+const under_contracts = "orders.csv --limits limits.csv --contracts contracts.csv"
+
+// The orders have a contract column. Ann and Cy may approve 5,000, and Bea 50,000.
+fn with_contracts(orders: Str, contracts: Str, scene: fn()) {
+  with_orders("", () => {
+    write_file("orders.csv", order_header.replace("\n", ",contract\n") + orders)
+    write_file("contracts.csv", contract_header + contracts)
+    write_file("limits.csv", junior_and_senior + "Cy,5000.00,2025-01-01,\n")
+    scene()
+  })
+}
+
+test "without --contracts, the contract column changes nothing" with scenarios {
+  orders = """
+    P1,2026-03-02,Dale Dairy,Canteen,Milk,2600.00,Ann,C1
+    P2,2026-03-03,DALE DAIRY,Canteen,Milk,2600.00,Ann,c1
+    P3,2026-03-09,Dale Dairy,Canteen,Milk,2600.00,Ann,C1
+    P4,2026-03-10,Dale Dairy,Nursery,Milk,2600.00,Ann,C1
+
+    """
+  expected = """
+    Checked 4 orders.
+    Groups flagged: 1
+    Groups cleared by a delegation or a senior signature: 0
+    Recurring patterns set aside: 0
+
+    FLAGGED 1: 3 orders totaling 7,800.00
+      That is 2,800.00 more than any of its approvers could approve.
+        Order  Date          Amount  Approver  Authority  Supplier    Description
+        P1     2026-03-02  2,600.00  Ann        5,000.00  Dale Dairy  Milk
+        P2     2026-03-03  2,600.00  Ann        5,000.00  DALE DAIRY  Milk
+        P3     2026-03-09  2,600.00  Ann        5,000.00  Dale Dairy  Milk
+      Authority held that day:
+        P1, P2, P3: Ann's own limit of 5,000.00 (from 2025-01-01)
+      Grouped because:
+        Time: 7 days from first to last (the window is 14 days)
+        Project: Canteen, for every order
+        Description: each is at least 100% like that of P1 (50% is needed)
+        Supplier: Dale Dairy, for every order
+
+    """
+  with_contracts(orders, "", () => {
+    expect run_command("orders.csv --limits limits.csv")
+      == CommandResult { exit_code: 1, stdout: expected }
+  })
+}
+
+test "an order that cites an unknown contract stops the audit" with scenarios {
+  orders = """
+    P1,2026-03-02,Acme,Refit,Laptops,4900.00,Ann,C1
+    P2,2026-03-03,Acme,Refit,Laptops,4900.00,Ann,C9
+
+    """
+  contracts = """
+    C1,Acme,Refit,10000.00,2026-01-01,2026-12-31,Bea,2026-01-01
+
+    """
+  with_contracts(orders, contracts, () => {
+    expect run_command(under_contracts) == CommandResult {
+      exit_code: 2,
+      stderr: "splitcheck: orders.csv, line 3: there's no contract C9\n",
+    }
+  })
+}
+
+test "a contract's cells can't be blank or unreadable, apart from a blank project" with scenarios {
+  good: List<Text> = ["C1", "Acme", "Refit", "100", "2026-01-01", "2026-12-31", "Bea", "2026-01-01"]
+  (column, cell) = each(
+    (0, ""),
+    (1, ""),
+    (3, ""),
+    (3, "-1"),
+    (4, ""),
+    (5, ""),
+    (5, "never"),
+    (6, ""),
+    (7, ""),
+    (7, "1/1/2026"),
+  )
+  with_contracts("", (good[..column] + ["{cell}"] + good[column + 1..]).join(","), () => {
+    run = run_command(under_contracts)
+    expect run.exit_code == 2 and run.stdout == ""
+    name = contract_header.trim().split(',').list()[column]
+    expect run.stderr.starts_with("splitcheck: contracts.csv, line 2: {name} ")
+  })
+}
+
+test "two tables of contracts are refused" with scenarios {
+  with_contracts("", "", () => {
+    expect run_command("{under_contracts} --contracts contracts.csv")
+      == refusal("--contracts was given twice (see --help)")
+  })
+}

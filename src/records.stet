@@ -20,7 +20,20 @@ pub data Order {
   description: Text,
   amount: Money,
   approver: Name,
+  contract: Size?,  // The position, among the contracts, of the one that it cites.
 } where amount >= 0  // A negative one could hide a split, since a part could exceed the whole.
+
+// Both ends of the period are included, and a blank project means any.
+pub data Contract {
+  id: Text,
+  supplier: Text,
+  project: Name,
+  ceiling: Money,
+  from: Date,
+  until: Date,
+  approver: Name,
+  signed: Date,
+} where ceiling >= 0
 
 // The most that a person may approve in their own right. Both dates are included.
 pub data Limit { holder: Name, amount: Money, from: Date, until: Date? }

@@ -38,6 +38,7 @@ pub fn order(
   description: Str = "Laptops",
   supplier: Str = "Acme",
   project: Str = "Refit",
+  contract: Size? = none,
 ) -> Order {
   Order {
     id,
@@ -47,5 +48,6 @@ pub fn order(
     description,
     amount,
     approver: Name(approver),
+    contract,
   }
 }
