@@ -1,9 +1,10 @@
 // Finds the groups of orders whose total needed higher approval.
 import ./authority { Powers }
+import ./contracts { review }
 import ./entries { Closeness, Entry, is_arranged }
 import ./findings { Findings, cents, is_selection, nobody_could_approve }
 import ./leftovers
-import ./records { Order }
+import ./records { Contract, Order }
 import ./recurring
 import ./regularity { only_patterns_are_set_aside }
 import ./splits {
@@ -17,6 +18,7 @@ part proofs/audit
 
 pub fn run(
   orders: [Order],
+  contracts: [Contract],
   powers: Powers,
   suppliers: Suppliers,
   closeness: Closeness,
@@ -75,7 +77,8 @@ pub fn run(
     }
   }
 
-  var findings = Findings(entries.prepare(orders, powers, suppliers))
+  standings = review(contracts, powers, suppliers, closeness.window_days)
+  var findings = Findings(entries.prepare(orders, powers, suppliers), standings)
   for pattern in recurring.patterns(findings.entries) {
     invariant only_patterns_are_set_aside(findings)
 

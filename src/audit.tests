@@ -8,6 +8,7 @@ fn found(orders: [Order], take delegations: List<Delegation> = []) -> List<Text>
   limits = Limits([limit("Ann", 5000), limit("Cy", 5000), limit("Bea", 20_000)])
   findings = run(
     orders,
+    [],
     Powers { limits, delegations },
     Suppliers([relation("Acme", "Apex")]),
     Closeness { window_days: 14, min_similarity: 50 },

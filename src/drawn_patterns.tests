@@ -39,6 +39,7 @@ fn audited(purchases: [Purchase]) -> Findings {
 
   audit.run(
     orders,
+    [],
     Powers { limits: Limits([samples.limit("Ann", 5000)]), delegations: [] },
     Suppliers([samples.relation("Acme", "Apex")]),
     Closeness { window_days: 14, min_similarity: 50 },

@@ -1,4 +1,5 @@
 // The groups that will be reported. Every group is added here, so the rules about them are too.
+import ./contracts { Standing }
 import ./entries { Entry }
 import ./records { Money }
 
@@ -14,6 +15,7 @@ pub data Group { members: List<Size>, total: Money, verdict: Verdict }
 
 pub type Findings {
   pub readonly entries: List<Entry>,
+  pub readonly contracts: List<Standing>,
   pub readonly groups: List<Group>,
   pub readonly is_grouped: List<Bool>,
 }
@@ -77,11 +79,11 @@ pub spec fn Findings.has_no_leftovers(self) -> Bool {
   every group in @groups { group.verdict is not :leftover(_, _) }
 }
 
-pub fn Findings.new(take entries: List<Entry>) -> Findings {
-  claim result.entries == old entries
+pub fn Findings.new(take entries: List<Entry>, take contracts: List<Standing>) -> Findings {
+  claim result.entries == old entries, result.contracts == old contracts
 
   is_grouped = List.filled(entries.size, false)
-  Findings { entries, groups: [], is_grouped }
+  Findings { entries, contracts, groups: [], is_grouped }
 }
 
 // This can't overflow, since the input is refused unless the total of all orders fits.
@@ -108,8 +110,9 @@ pub fn Findings.flagged_or_recurring(self) -> List<Size> {
     .sorted()
 }
 
-pub fn Findings.needed_higher_approval(self) -> Bool {
+pub fn Findings.needs_attention(self) -> Bool {
   @groups.any(group => group.verdict is :flagged | :leftover(_, true))
+    or @contracts.any(standing => not standing.is_honored())
 }
 
 // It isn't proved that two patterns never share an order, so that's checked here.

@@ -13,7 +13,8 @@ import ./suppliers { Suppliers }
 import ./wording { Percent }
 
 // Finds purchase orders that together exceed their approvers' authority.
-// Exits with 1 if a group needed higher approval, 0 if none did, and 2 if the input can't be read.
+// Exits with 1 if a group needed higher approval, a contract isn't honored or an order isn't
+// covered by the one that it cites, 0 if none of those is so, and 2 if the input can't be read.
 data Options {
   orders: cli.File,          // CSV: id, date, supplier, project, description, amount, approver
   limits: cli.File,          // CSV: approver, limit, from, until
@@ -48,11 +49,15 @@ fn check(options: Options) -> u8 {
       and identical(reported, found)
   }
 
-  // The exit code is 1 if a group was flagged or a leftover one needed higher approval, or else 0.
+  // The exit code is 1 if a group was flagged, a leftover one needed higher approval or a contract
+  // isn't honored, or else 0.
   claim if succeeds and result != 3 {
     io.write_stdout returned _
       and last audit.run returned found
-      and result == Int(found.groups.any(group => group.verdict is :flagged | :leftover(_, true)))
+      and result == Int(
+        found.groups.any(group => group.verdict is :flagged | :leftover(_, true))
+          or found.contracts.any(standing => not standing.is_honored())
+      )
   }
 
   has_contracts = options.contracts is not none
@@ -69,14 +74,14 @@ fn check(options: Options) -> u8 {
   related = Suppliers(load(options.related, input.read_relations))
   closeness = Closeness { window_days: options.window, min_similarity: options.similarity }
 
-  findings = audit.run(orders, powers, related, closeness)
-  text =
-    report.write(findings, report.Context { limits: powers.limits, suppliers: related, closeness })
+  findings = audit.run(orders, contracts, powers, related, closeness)
+  context = report.Context { limits: powers.limits, suppliers: related, closeness, has_contracts }
+  text = report.write(findings, context)
   io.write_stdout(text) catch e {
     return io.report(3, "splitcheck: the report is incomplete: {e}")
   }
 
-  if findings.needed_higher_approval() { 1 } else { 0 }
+  if findings.needs_attention() { 1 } else { 0 }
 }
 
 fn main() -> u8 {

@@ -833,3 +833,20 @@ test "two tables of contracts are refused" with scenarios {
       == refusal("--contracts was given twice (see --help)")
   })
 }
+
+test "a contract that isn't honored is listed first, and is a finding" with scenarios {
+  signed = "C1,Acme,,5000,2026-01-01,2026-12-31,Ann,2026-01-01\n"
+  with_contracts("", signed, () => {
+    expect run_command(under_contracts).exit_code == 0
+
+    unsigned = "C2,Bolt,,5000.01,2026-01-01,2026-12-31,Ann,2026-01-01\n"
+    write_file("contracts.csv", contract_header + signed + unsigned)
+    run = run_command(under_contracts)
+    expect run.exit_code == 1 and run.stdout.contains("\nContracts: 2 (1 not honored")
+    (first, some(second)) =
+      run.stdout.cut_text("CONTRACT 2") else panic("there's no second section")
+    expect first.contains("\n  C2 with Bolt, up to 5,000.01 ")
+      and first.ends_with("  Not honored.\n\n")
+    expect second.contains("\n  C1 with Acme, up to 5,000.00 ") and second.contains("\n  Honored")
+  })
+}

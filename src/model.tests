@@ -209,8 +209,10 @@ fn check(take office: Office) -> Int {
   }
 
   related = Suppliers([samples.relation("acme", "apex")])
-  findings =
-    audit.run(orders, powers, related, Closeness { window_days: office.window, min_similarity: 50 })
+  findings = audit.run(orders, [], powers, related, Closeness {
+    window_days: office.window,
+    min_similarity: 50,
+  })
 
   positions = findings.entries.map(entry => entry.order.id.to_int() else panic("ids are numbers"))
   for at, entry in findings.entries {

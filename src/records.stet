@@ -35,6 +35,8 @@ pub data Contract {
   signed: Date,
 } where ceiling >= 0
 
+pub fn Contract.is_for_any_project(self) -> Bool { @project.key.is_empty() }
+
 // The most that a person may approve in their own right. Both dates are included.
 pub data Limit { holder: Name, amount: Money, from: Date, until: Date? }
 

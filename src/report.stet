@@ -1,20 +1,29 @@
 // Writes the findings for the auditor to read.
 import printf
+import time { Date }
 import unicode
+import ./authority { Authority }
+import ./contracts { Standing }
 import ./entries { Closeness, Entry }
 import ./findings { Findings, Group }
 import ./limits { Limits }
-import ./records { Delegation, Money, Order, Relation }
+import ./records { Delegation, Money, Name, Order, Relation }
 import ./splits { clearances_are_true }
 import ./suppliers { Suppliers }
 
-// What the report needs to explain a group.
-pub data Context { limits: read Limits, suppliers: read Suppliers, closeness: Closeness }
+// What the report needs to explain a group. `has_contracts` is true even for an empty table of
+// them.
+pub data Context {
+  limits: read Limits,
+  suppliers: read Suppliers,
+  closeness: Closeness,
+  has_contracts: Bool,
+}
 
 pub fn write(findings: Findings, context: Context) -> Text {
   proved require clearances_are_true(findings, context.closeness)
 
-  Sections { flagged, leftover, cleared, recurring } = sections(findings, context)
+  Sections { flagged, leftover, cleared, recurring, contracts } = sections(findings, context)
   var summary: List<Text> = [
     "Checked {findings.entries.size.with_noun("order", "orders")}.",
     "Groups flagged: {flagged.size.with_commas()}",
@@ -28,7 +37,14 @@ pub fn write(findings: Findings, context: Context) -> Text {
     )
   }
 
-  ([section(summary)] + flagged + leftover + cleared + recurring).join("\n")
+  if context.has_contracts {
+    not_honored = findings.contracts.count(standing => not standing.is_honored())
+    summary.push(
+      "Contracts: {contracts.size.with_commas()} ({not_honored.with_commas()} not honored)"
+    )
+  }
+
+  ([section(summary)] + flagged + leftover + cleared + recurring + contracts).join("\n")
 }
 
 data Sections {
@@ -36,6 +52,7 @@ data Sections {
   leftover: List<Text>,
   cleared: List<Text>,
   recurring: List<Text>,
+  contracts: List<Text>,
 }
 
 fn sections(findings: Findings, context: Context) -> Sections {
@@ -46,6 +63,7 @@ fn sections(findings: Findings, context: Context) -> Sections {
   claim result.leftover.size == findings.groups.count(group => group.verdict is :leftover(_, _))
   claim result.cleared.size == findings.groups.count(group => group.verdict is :cleared(_))
   claim result.recurring.size == findings.groups.count(group => group.verdict is :recurring(_))
+  claim result.contracts.size == findings.contracts.size
 
   var flagged = List<Text>(), cleared = List<Text>(), recurring = List<Text>()
 
@@ -79,7 +97,27 @@ fn sections(findings: Findings, context: Context) -> Sections {
     }
   }
 
-  Sections { flagged, leftover: leftover_sections(findings, homes, context), cleared, recurring }
+  contracts = contract_sections(findings, context)
+  leftover = leftover_sections(findings, homes, context)
+  Sections { flagged, leftover, cleared, recurring, contracts }
+}
+
+fn contract_sections(findings: Findings, context: Context) -> List<Text> {
+  claim result.size == findings.contracts.size
+
+  // The contracts are by id already, and the sort is stable.
+  all = findings.contracts
+  in_order = List.filled_by(all.size, at => at).sorted_by(at => all[at].is_honored())
+
+  var written = List<Text>()
+  for number, at in in_order {
+    invariant written.size == number
+
+    title = "CONTRACT {number + 1}"
+    written.push(section([title] + contract_lines(all[at], all, context.limits)))
+  }
+
+  written
 }
 
 fn leftover_sections(findings: Findings, homes: [Text], context: Context) -> List<Text> {
@@ -141,17 +179,11 @@ fn leftover_section(
   order = partner.order
   together = [partner] + members
   total = order.amount + group.total
-  outcome = if group.verdict is :leftover(_, true) {
-    "is {money(total - highest_authority(together))} more than any of their approvers could approve"
-  } else {
-    "one of their approvers could approve"
-  }
-
   section(
     [
       "{title}: {size_and_total(group)}",
       "  Beside {order.id} of {home}: {money(order.amount)} on {order.date}, approved by {order.approver.written} with authority for {money(partner.authority.amount)}.",
-      "  Together they total {money(total)}, which {outcome}.",
+      "  Together they total {money(total)}, which {outcome(total, highest_authority(together))}.",
     ] + evidence(members, reasons(together, time_from(partner, members), context), context)
   )
 }
@@ -188,6 +220,30 @@ fn recurring_section(title: Str, group: Group, members: [Entry], gap_days: Int) 
   ])
 }
 
+fn contract_lines(standing: Standing, all: [Standing], limits: Limits) -> List<Text> {
+  Standing { contract, authority, others, combined_ceiling, .. } = standing
+  var lines: List<Text> = [
+    "  {contract.id} with {contract.supplier}, up to {money(contract.ceiling)} ({contract.from} to {contract.until})",
+    "  Project: {if contract.is_for_any_project() { "any" } else { contract.project.written }}",
+    "  {contract.approver.written} signed it on {contract.signed} with authority for {money(authority.amount)}.",
+    "  Authority held that day: {authority_source(authority, contract.approver, contract.signed, limits)}",
+  ]
+  if not others.is_empty() {
+    names = others.map(other => all[other].contract.id[..]).join(", ")
+    lines.push(
+      "  With {names} it totals {money(combined_ceiling)}, which {outcome(combined_ceiling, standing.highest_authority)}."
+    )
+  }
+
+  lines.push(if standing.is_honored() { "  Honored." } else { "  Not honored." })
+  lines
+}
+
+fn outcome(total: Money, highest: Money) -> Text {
+  if total <= highest { return "one of their approvers could approve" }
+  "is {money(total - highest)} more than any of their approvers could approve"
+}
+
 fn section(lines: [Text]) -> Text {
   // Names and descriptions come from the people being audited, who mustn't be able to forge a line.
   lines.map(line => printf.replace_control_chars(line) + "\n").join("")
@@ -212,9 +268,11 @@ fn highest_authority(members: [Entry]) -> Money {
 fn evidence(members: [Entry], why: [Text], context: Context) -> List<Text> {
   var lines = order_table(members)
   lines.push("  Authority held that day:")
-  for source, holders in members.group_by(entry => authority_source(entry, context.limits)) {
-    lines.push("    {ids(holders)}: {source}")
-  }
+  by_source = members.group_by(entry => {
+    authority_source(entry.authority, entry.order.approver, entry.order.date, context.limits)
+  })
+
+  for source, holders in by_source { lines.push("    {ids(holders)}: {source}") }
 
   lines.push("  Grouped because:")
   for reason in why { lines.push("    {reason}") }
@@ -260,11 +318,10 @@ spec fn fits(cell: Text, heading: Text, entry: Entry) -> Bool {
     and (if heading == "Authority" { cell == money(entry.authority.amount) })
 }
 
-fn authority_source(entry: Entry, limits: Limits) -> Text {
-  chain = entry.authority.chain
-  origin = if chain.first() is some(link) { link.giver } else { entry.order.approver }
-  limit = limits.in_force(origin.key, entry.order.date)
-    else return "{origin.written} had no limit in force"
+fn authority_source(authority: Authority, holder: Name, day: Date, limits: Limits) -> Text {
+  chain = authority.chain
+  origin = if chain.first() is some(link) { link.giver } else { holder }
+  limit = limits.in_force(origin.key, day) else return "{origin.written} had no limit in force"
   var source = "{limit.holder.written}'s own limit of {money(limit.amount)} (from {limit.from})"
   for link in chain { source.add(", {describe_delegation(link)}") }
   source

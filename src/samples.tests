@@ -1,6 +1,6 @@
 // Short ways to write records in tests. Days are counted from 2026-01-01, which is day 0.
 import time { Date }
-import ./records { Delegation, Limit, Money, Name, Order, Relation }
+import ./records { Contract, Delegation, Limit, Money, Name, Order, Relation }
 
 pub fn day(number: Int) -> Date {
   Date { year: 2026, month: 1, day: 1 }.plus_days(number) else panic("the day is in range")
@@ -49,5 +49,27 @@ pub fn order(
     amount,
     approver: Name(approver),
     contract,
+  }
+}
+
+pub fn contract(
+  id: Str,
+  signed: Int,
+  ceiling: Money,
+  approver: Str = "Bea",
+  supplier: Str = "Acme",
+  project: Str = "Refit",
+  from: Int = 0,
+  until: Int = 999,
+) -> Contract {
+  Contract {
+    id,
+    supplier,
+    project: Name(project),
+    ceiling,
+    from: day(from),
+    until: day(until),
+    approver: Name(approver),
+    signed: day(signed),
   }
 }
