@@ -78,7 +78,7 @@ pub fn run(
   }
 
   standings = review(contracts, powers, suppliers, closeness.window_days)
-  var findings = Findings(entries.prepare(orders, powers, suppliers), standings)
+  var findings = Findings(entries.prepare(orders, standings, powers, suppliers), standings)
   for pattern in recurring.patterns(findings.entries) {
     invariant only_patterns_are_set_aside(findings)
 

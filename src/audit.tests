@@ -1,14 +1,18 @@
 import ./limits { Limits }
-import ./records { Delegation }
-import ./samples { delegation, limit, order, relation }
+import ./records { Contract, Delegation }
+import ./samples { contract, delegation, limit, order, relation }
 
 // Audits an office where Ann and Cy may approve 5,000 and Bea 20,000, and returns a line for each
 // group.
-fn found(orders: [Order], take delegations: List<Delegation> = []) -> List<Text> {
+fn found(
+  orders: [Order],
+  take delegations: List<Delegation> = [],
+  contracts: [Contract] = [],
+) -> List<Text> {
   limits = Limits([limit("Ann", 5000), limit("Cy", 5000), limit("Bea", 20_000)])
   findings = run(
     orders,
-    [],
+    contracts,
     Powers { limits, delegations },
     Suppliers([relation("Acme", "Apex")]),
     Closeness { window_days: 14, min_similarity: 50 },
@@ -219,4 +223,28 @@ test "a larger order that isn't alike doesn't hide a partner on the same day" {
     order("c", 14, 4000, description: "Laptop docks"),
   ]
   expect leftovers_among(flagged + [order("x", 15, 4900)]) == ["over, beside c: x = 4900.00"]
+}
+
+// The same, where orders may cite one contract with Acme for 20,000.
+fn found_under_contract(orders: [Order]) -> List<Text> {
+  found(orders, contracts: [contract("c", 0, 20_000)])
+}
+
+test "a covered order joins no group, and its signature clears none" {
+  split = [order("a", 1, 4900), order("b", 3, 4900)]
+  expect found_under_contract(split + [order("s", each(0, 2, 4), 4900, "Bea", contract: 0)])
+    == ["flagged a b = 9800.00"]
+}
+
+test "covered orders are neither part of a pattern nor extra orders in it" {
+  covered = List.filled_by(20, beat => order("c{beat}", 7 * beat, 1000, contract: 0))
+  expect found_under_contract(covered) == []
+
+  monthly = List.filled_by(4, beat => order("m{beat}", 28 * beat + 1, 1000))
+  expect found_under_contract(covered + monthly) == ["every 28 days m0 m1 m2 m3 = 4000.00"]
+}
+
+test "orders that aren't covered can be a pattern" {
+  late = List.filled_by(4, beat => order("m{beat}", 1000 + 28 * beat, 1000, contract: 0))
+  expect found_under_contract(late) == ["every 28 days m0 m1 m2 m3 = 4000.00"]
 }

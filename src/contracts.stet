@@ -2,7 +2,6 @@
 // aren't themselves parts of a split.
 import time
 import ./authority { Authority, Powers }
-import ./entries { Days }
 import ./records { Contract, Money }
 import ./suppliers { Suppliers }
 
@@ -26,7 +25,7 @@ pub fn review(
   contracts: [Contract],
   powers: Powers,
   suppliers: Suppliers,
-  window_days: Days,
+  window_days: Int,
 ) -> List<Standing> {
   authorities = authorities_of(contracts, powers)
   families = contracts.map(contract => suppliers.family(contract.supplier))
@@ -68,7 +67,7 @@ fn authorities_of(contracts: [Contract], powers: Powers) -> List<Authority> {
 }
 
 // Whether the two were signed within the window, and could be for the same project.
-fn overlaps(one: Contract, other: Contract, window_days: Days) -> Bool {
+fn overlaps(one: Contract, other: Contract, window_days: Int) -> Bool {
   (one.project.key == other.project.key or one.is_for_any_project() or other.is_for_any_project())
     and time.days_between(one.signed, other.signed).abs() <= window_days
 }

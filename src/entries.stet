@@ -1,6 +1,8 @@
 // Puts beside each order the facts that the audit compares, and says which orders belong together.
 import time
 import ./authority { Authority, Powers, Raised }
+import ./contracts { Standing }
+import ./coverage { Cover }
 import ./records { Money, Order }
 import ./suppliers { Suppliers }
 import ./wording { Percent, Wording, shared_percent }
@@ -13,7 +15,10 @@ pub data Entry {
   wording: Wording,
   own_limit: Money,
   authority: Authority,
+  cover: Cover,
 }
+
+pub fn Entry.is_covered(self) -> Bool { @cover is :covered }
 
 pub type Days = Int where it >= 0
 
@@ -61,7 +66,12 @@ pub spec fn Entry.is_true_to(self, powers: Powers, suppliers: Suppliers) -> Bool
 }
 
 // The orders of each project and supplier family come out side by side, by date and then by id.
-pub fn prepare(orders: [Order], powers: Powers, suppliers: Suppliers) -> List<Entry> {
+pub fn prepare(
+  orders: [Order],
+  standings: [Standing],
+  powers: Powers,
+  suppliers: Suppliers,
+) -> List<Entry> {
   claim is_permutation(result.map(entry => entry.order), orders)
   claim every entry in result {
     entry.authority == powers.authority(entry.order.approver.key, entry.order.date)
@@ -73,6 +83,7 @@ pub fn prepare(orders: [Order], powers: Powers, suppliers: Suppliers) -> List<En
   var entries = List<Entry>()
   var day: time.Date? = none, raised = Raised()
   by_date = orders.sorted_by(order => (order.date, order.id[..]))
+  covers = coverage.decide(by_date, standings)
   for at, order in by_date {
     invariant entries.map(entry => entry.order) == by_date[..at]
     invariant if day is some(known) { identical(raised, powers.raised_on(known)) }
@@ -93,6 +104,7 @@ pub fn prepare(orders: [Order], powers: Powers, suppliers: Suppliers) -> List<En
       wording: Wording(order.description),
       own_limit: powers.limits.amount(order.approver.key, order.date),
       authority: powers.held(raised, order.approver.key, order.date),
+      cover: covers[at],
     })
   }
 

@@ -7,7 +7,7 @@ fn prepared(orders: [Order]) -> List<Entry> {
     delegations: [delegation("Bea", "Ann", none, 5, 5)],
   }
 
-  prepare(orders, powers, Suppliers([relation("Acme", "Apex")]))
+  prepare(orders, [], powers, Suppliers([relation("Acme", "Apex")]))
 }
 
 test "orders are sorted by project, family and date, each with its own day's authority" {

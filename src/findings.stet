@@ -13,6 +13,7 @@ pub type Verdict =
 // `members` are positions in the entries, in rising order.
 pub data Group { members: List<Size>, total: Money, verdict: Verdict }
 
+// A covered order is in none of `groups`. It counts as grouped, with its contract, from the start.
 pub type Findings {
   pub readonly entries: List<Entry>,
   pub readonly contracts: List<Standing>,
@@ -21,12 +22,14 @@ pub type Findings {
 }
   claim @is_grouped.size == @entries.size
   claim every group in @groups { is_sound(group, @entries) }
-  // No order is in two groups.
+  // No order is in two groups, and a covered one is in none.
   claim every position in 0..@entries.size {
-    @groups.count(group => group.members.has(position)) == if @is_grouped[position] { 1 } else { 0 }
+    @groups.count(group => group.members.has(position))
+      == if @is_grouped[position] and not @entries[position].is_covered() { 1 } else { 0 }
   }
   claim every position in 0..@entries.size {
-    @is_grouped[position] == any group in @groups { group.members.has(position) }
+    @is_grouped[position]
+      == (@entries[position].is_covered() or any group in @groups { group.members.has(position) })
   }
 
 // The positions exist, and none comes twice.
@@ -68,7 +71,7 @@ pub spec fn Findings.is_flagged_or_recurring(self, position: Int) -> Bool {
   }
 }
 
-// The order is flagged, cleared or recurring.
+// The order is flagged, cleared, recurring or covered.
 pub spec fn Findings.is_in_main_group(self, position: Int) -> Bool {
   0 <= position < @entries.size and @is_grouped[position] and not any group in @groups {
     group.verdict is :leftover(_, _) and group.members.has(position)
@@ -82,7 +85,7 @@ pub spec fn Findings.has_no_leftovers(self) -> Bool {
 pub fn Findings.new(take entries: List<Entry>, take contracts: List<Standing>) -> Findings {
   claim result.entries == old entries, result.contracts == old contracts
 
-  is_grouped = List.filled(entries.size, false)
+  is_grouped = entries.map(entry => entry.is_covered())
   Findings { entries, contracts, groups: [], is_grouped }
 }
 
@@ -113,6 +116,7 @@ pub fn Findings.flagged_or_recurring(self) -> List<Size> {
 pub fn Findings.needs_attention(self) -> Bool {
   @groups.any(group => group.verdict is :flagged | :leftover(_, true))
     or @contracts.any(standing => not standing.is_honored())
+    or @entries.any(entry => entry.cover is :not_covered(_))
 }
 
 // It isn't proved that two patterns never share an order, so that's checked here.

@@ -49,14 +49,15 @@ fn check(options: Options) -> u8 {
       and identical(reported, found)
   }
 
-  // The exit code is 1 if a group was flagged, a leftover one needed higher approval or a contract
-  // isn't honored, or else 0.
+  // The exit code is 1 if a group was flagged, a leftover one needed higher approval, a contract
+  // isn't honored or an order isn't covered by the one that it cites, or else 0.
   claim if succeeds and result != 3 {
     io.write_stdout returned _
       and last audit.run returned found
       and result == Int(
         found.groups.any(group => group.verdict is :flagged | :leftover(_, true))
           or found.contracts.any(standing => not standing.is_honored())
+          or found.entries.any(entry => entry.cover is :not_covered(_))
       )
   }
 

@@ -850,3 +850,155 @@ test "a contract that isn't honored is listed first, and is a finding" with scen
     expect second.contains("\n  C1 with Acme, up to 5,000.00 ") and second.contains("\n  Honored")
   })
 }
+
+test "covered orders aren't a split" with scenarios {
+  orders = """
+    P1,2026-03-02,Dale Dairy,Canteen,Milk,2600.00,Ann,C1
+    P2,2026-03-03,DALE DAIRY,Canteen,Milk,2600.00,Ann,c1
+    P3,2026-03-09,Dale Dairy,Canteen,Milk,2600.00,Ann,C1
+    P4,2026-03-10,Dale Dairy,Nursery,Milk,2600.00,Ann,C1
+
+    """
+  contracts = """
+    C1,Dale Dairy,,10400.00,2026-03-02,2026-03-10,Bea,2026-03-02
+
+    """
+  expected = """
+    Checked 4 orders.
+    Groups flagged: 0
+    Groups cleared by a delegation or a senior signature: 0
+    Recurring patterns set aside: 0
+    Contracts: 1 (0 not honored, 0 orders not covered)
+
+    CONTRACT 1: 4 orders totaling 10,400.00
+      C1 with Dale Dairy, up to 10,400.00 (2026-03-02 to 2026-03-10)
+      Project: any
+      Bea signed it on 2026-03-02 with authority for 50,000.00.
+      Authority held that day: Bea's own limit of 50,000.00 (from 2025-01-01)
+      Honored, with 0.00 left.
+      Orders: P1, P2, P3, P4
+
+    """
+  with_contracts(orders, contracts, () => {
+    expect run_command(under_contracts) == CommandResult { stdout: expected }
+  })
+}
+
+test "orders that aren't covered are named, and audited like any others" with scenarios {
+  orders = """
+    P1,2026-01-15,Acme,Refit,Laptops,700.00,Ann,C1
+    P2,2026-02-09,Acme,Refit,Laptops,800.00,Ann,C1
+    P3,2026-04-01,Apex,Refit,Laptops,4900.00,Ann,C1
+    P4,2026-04-02,Acme,Refit,Laptops,1000.00,Bea,C1
+    P5,2026-04-03,Acme,Refit,Laptops,4800.00,Ann,
+    P6,2026-07-01,Acme,Plant,Laptops,900.00,Ann,C1
+
+    """
+  contracts = """
+    C1,Acme,Refit,30000.00,2026-02-01,2026-06-30,Bea,2026-02-10
+
+    """
+  expected = """
+    Checked 6 orders.
+    Groups flagged: 1
+    Groups cleared by a delegation or a senior signature: 0
+    Recurring patterns set aside: 0
+    Contracts: 1 (0 not honored, 4 orders not covered)
+
+    FLAGGED 1: 2 orders totaling 9,700.00
+      That is 4,700.00 more than any of its approvers could approve.
+        Order  Date          Amount  Approver  Authority  Supplier  Description
+        P3     2026-04-01  4,900.00  Ann        5,000.00  Apex      Laptops
+        P5     2026-04-03  4,800.00  Ann        5,000.00  Acme      Laptops
+      Authority held that day:
+        P3, P5: Ann's own limit of 5,000.00 (from 2025-01-01)
+      Grouped because:
+        Time: 2 days from first to last (the window is 14 days)
+        Project: Refit, for every order
+        Description: each is at least 100% like that of P3 (50% is needed)
+        Supplier: Acme is related to Apex (same owner)
+
+    CONTRACT 1: 1 order totaling 1,000.00
+      C1 with Acme, up to 30,000.00 (2026-02-01 to 2026-06-30)
+      Project: Refit
+      Bea signed it on 2026-02-10 with authority for 50,000.00.
+      Authority held that day: Bea's own limit of 50,000.00 (from 2025-01-01)
+      Honored, with 29,000.00 left.
+      Orders: P4
+      Not covered:
+        P1: 700.00 on 2026-01-15, outside its period
+        P2: 800.00 on 2026-02-09, before it was signed
+        P3: 4,900.00 on 2026-04-01, another supplier
+        P6: 900.00 on 2026-07-01, another project
+
+    """
+  with_contracts(orders, contracts, () => {
+    write_file("related.csv", "supplier,related_to,reason\nAcme,Apex,same owner\n")
+    expect run_command(
+      "orders.csv --limits limits.csv --related related.csv --contracts contracts.csv"
+    ) == CommandResult { exit_code: 1, stdout: expected }
+  })
+}
+
+test "a delegation counts for a contract, up to what its giver had" with scenarios {
+  orders = """
+    P1,2026-03-02,Acme,Refit,Laptops,12000.00,Ann,C1
+    P2,2026-03-03,Acme,Refit,Laptops,4900.00,Ann,C1
+    P3,2026-05-04,Bolt,Refit,Desks,4900.00,Ann,C2
+    P4,2026-05-05,Bolt,Refit,Desks,4900.00,Ann,C2
+
+    """
+  contracts = """
+    C1,Acme,Refit,50000.00,2026-01-01,2026-12-31,Cy,2026-01-09
+    C2,Bolt,Refit,50000.01,2026-01-01,2026-12-31,Cy,2026-01-09
+
+    """
+  expected = """
+    Checked 4 orders.
+    Groups flagged: 1
+    Groups cleared by a delegation or a senior signature: 0
+    Recurring patterns set aside: 0
+    Contracts: 2 (1 not honored, 2 orders not covered)
+
+    FLAGGED 1: 2 orders totaling 9,800.00
+      That is 4,800.00 more than any of its approvers could approve.
+        Order  Date          Amount  Approver  Authority  Supplier  Description
+        P3     2026-05-04  4,900.00  Ann        5,000.00  Bolt      Desks
+        P4     2026-05-05  4,900.00  Ann        5,000.00  Bolt      Desks
+      Authority held that day:
+        P3, P4: Ann's own limit of 5,000.00 (from 2025-01-01)
+      Grouped because:
+        Time: 1 day from first to last (the window is 14 days)
+        Project: Refit, for every order
+        Description: each is at least 100% like that of P3 (50% is needed)
+        Supplier: Bolt, for every order
+
+    CONTRACT 1: 0 orders totaling 0.00
+      C2 with Bolt, up to 50,000.01 (2026-01-01 to 2026-12-31)
+      Project: Refit
+      Cy signed it on 2026-01-09 with authority for 50,000.00.
+      Authority held that day: Bea's own limit of 50,000.00 (from 2025-01-01), delegated to Cy up to 80,000.00 (2026-01-05 to 2026-01-09)
+      Not honored.
+      Not covered:
+        P3: 4,900.00 on 2026-05-04, contract not honored
+        P4: 4,900.00 on 2026-05-05, contract not honored
+
+    CONTRACT 2: 2 orders totaling 16,900.00
+      C1 with Acme, up to 50,000.00 (2026-01-01 to 2026-12-31)
+      Project: Refit
+      Cy signed it on 2026-01-09 with authority for 50,000.00.
+      Authority held that day: Bea's own limit of 50,000.00 (from 2025-01-01), delegated to Cy up to 80,000.00 (2026-01-05 to 2026-01-09)
+      Honored, with 33,100.00 left.
+      Orders: P1, P2
+
+    """
+  with_contracts(orders, contracts, () => {
+    write_file(
+      "delegations.csv",
+      "giver,receiver,limit,from,until\nBea,Cy,80000.00,2026-01-05,2026-01-09\n",
+    )
+    expect run_command(
+      "orders.csv --limits limits.csv --delegations delegations.csv --contracts contracts.csv"
+    ) == CommandResult { exit_code: 1, stdout: expected }
+  })
+}

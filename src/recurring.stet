@@ -54,8 +54,10 @@ fn series_by_thing(all: [Entry]) -> Map<Thing, List<Size>> {
   for position, entry in all {
     invariant every thing, series in found { lists_all(series, thing, all, position) }
     invariant every earlier in 0..position {
-      any thing, _ in found { is_for(all[earlier], thing) }
+      all[earlier].is_covered() or any thing, _ in found { is_for(all[earlier], thing) }
     }
+
+    if entry.is_covered() { continue }
 
     // A word with a digit in it is often a reference that changes each time.
     words = entry.wording.stems.filter(stem => not stem.bytes.any(byte => byte.is_digit()))
@@ -66,7 +68,7 @@ fn series_by_thing(all: [Entry]) -> Map<Thing, List<Size>> {
   found
 }
 
-// `series` is all the orders for one thing.
+// `series` is all the orders for one thing that no contract covers.
 fn patterns_in(all: [Entry], series: [Size]) -> List<Pattern> {
   proved require is_series(series, all)
   claim every pattern in result { is_pattern(pattern.members, pattern.gap_days, all) }

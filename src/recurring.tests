@@ -14,7 +14,7 @@ fn beats(count: Size, gap: Int, from: Int = 0) -> List<Int> {
 // The days of each pattern's orders.
 fn found(orders: [Order]) -> List<List<Int>> {
   powers = Powers { limits: Limits([]), delegations: [] }
-  all = entries.prepare(orders, powers, Suppliers([relation("Acme", "Apex")]))
+  all = entries.prepare(orders, [], powers, Suppliers([relation("Acme", "Apex")]))
   patterns(all)
     .map(pattern => pattern.members.map(at => time.days_between(day(0), all[at].order.date)))
 }

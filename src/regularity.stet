@@ -7,8 +7,12 @@ pub spec fn plain_words(entry: Entry) -> [Text] {
   entry.wording.stems.filter(stem => not stem.bytes.any(byte => byte.is_digit()))
 }
 
+// A covered order has been set aside already, so it's no repeat of any other.
 pub spec fn is_same_thing(one: Entry, other: Entry) -> Bool {
-  is_same_account(one, other) and plain_words(one) == plain_words(other)
+  is_same_account(one, other)
+    and plain_words(one) == plain_words(other)
+    and not one.is_covered()
+    and not other.is_covered()
 }
 
 pub spec fn leeway(pace: Int) -> Int { max(2, pace / 5) }

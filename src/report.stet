@@ -39,8 +39,9 @@ pub fn write(findings: Findings, context: Context) -> Text {
 
   if context.has_contracts {
     not_honored = findings.contracts.count(standing => not standing.is_honored())
+    not_covered = findings.entries.count(entry => entry.cover is :not_covered(_))
     summary.push(
-      "Contracts: {contracts.size.with_commas()} ({not_honored.with_commas()} not honored)"
+      "Contracts: {contracts.size.with_commas()} ({not_honored.with_commas()} not honored, {not_covered.with_noun("order", "orders")} not covered)"
     )
   }
 
@@ -105,19 +106,41 @@ fn sections(findings: Findings, context: Context) -> Sections {
 fn contract_sections(findings: Findings, context: Context) -> List<Text> {
   claim result.size == findings.contracts.size
 
-  // The contracts are by id already, and the sort is stable.
   all = findings.contracts
-  in_order = List.filled_by(all.size, at => at).sorted_by(at => all[at].is_honored())
+  citing = citing_orders(findings)
+
+  // Those with something wrong come first. They're by id already, and the sort is stable.
+  is_clean = List.filled_by(all.size, at => {
+    all[at].is_honored() and citing[at].all(position => findings.entries[position].is_covered())
+  })
+
+  in_order = List.filled_by(all.size, at => at).sorted_by(at => is_clean[at])
 
   var written = List<Text>()
   for number, at in in_order {
     invariant written.size == number
 
     title = "CONTRACT {number + 1}"
-    written.push(section([title] + contract_lines(all[at], all, context.limits)))
+    orders = citing[at].map(position => findings.entries[position])
+    written.push(contract_section(title, all[at], orders, all, context.limits))
   }
 
   written
+}
+
+// For each contract, the positions of the orders that cite it, by date and then by id.
+fn citing_orders(findings: Findings) -> List<List<Size>> {
+  all = findings.entries
+  var citing = List.filled(findings.contracts.size, List<Size>())
+  for position, entry in all {
+    if entry.order.contract is some(cited) { citing[cited].push(position) }
+  }
+
+  for edit positions in citing {
+    positions.sort_by(position => (all[position].order.date, all[position].order.id[..]))
+  }
+
+  citing
 }
 
 fn leftover_sections(findings: Findings, homes: [Text], context: Context) -> List<Text> {
@@ -220,7 +243,39 @@ fn recurring_section(title: Str, group: Group, members: [Entry], gap_days: Int) 
   ])
 }
 
-fn contract_lines(standing: Standing, all: [Standing], limits: Limits) -> List<Text> {
+// `citing` are the orders that cite the contract, whether or not it covers them.
+fn contract_section(
+  title: Str,
+  standing: Standing,
+  citing: [Entry],
+  all: [Standing],
+  limits: Limits,
+) -> Text {
+  covered = citing.filter(entry => entry.is_covered())
+  total = covered.sum(entry => entry.order.amount)
+  var lines: List<Text> = [
+    "{title}: {covered.size.with_noun("order", "orders")} totaling {money(total)}",
+  ]
+  lines.append(contract_terms(standing, all, limits))
+  if standing.is_honored() {
+    lines.push("  Honored, with {money(standing.contract.ceiling - total)} left.")
+  } else {
+    lines.push("  Not honored.")
+  }
+
+  if not covered.is_empty() { lines.push("  Orders: {ids(covered)}") }
+  if covered.size < citing.size { lines.push("  Not covered:") }
+  for entry in citing {
+    if entry.cover is :not_covered(reason) {
+      order = entry.order
+      lines.push("    {order.id}: {money(order.amount)} on {order.date}, {reason.text}")
+    }
+  }
+
+  section(lines)
+}
+
+fn contract_terms(standing: Standing, all: [Standing], limits: Limits) -> List<Text> {
   Standing { contract, authority, others, combined_ceiling, .. } = standing
   var lines: List<Text> = [
     "  {contract.id} with {contract.supplier}, up to {money(contract.ceiling)} ({contract.from} to {contract.until})",
@@ -235,7 +290,6 @@ fn contract_lines(standing: Standing, all: [Standing], limits: Limits) -> List<T
     )
   }
 
-  lines.push(if standing.is_honored() { "  Honored." } else { "  Not honored." })
   lines
 }
 

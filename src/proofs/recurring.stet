@@ -26,7 +26,10 @@ proof fn repeats_are_steps(series: [Size], at: Int, last: Int, all: [Entry]) {
 }
 
 spec fn is_for(entry: Entry, thing: Thing) -> Bool {
-  entry.order.project.key == thing.0 and entry.family == thing.1 and plain_words(entry) == thing.2
+  entry.order.project.key == thing.0
+    and entry.family == thing.1
+    and plain_words(entry) == thing.2
+    and not entry.is_covered()
 }
 
 // `series` has just the orders before `end` that are for `thing`.
