@@ -36,15 +36,16 @@ pub fn run(
   claim groups_are_clusters(result, closeness)
   claim groups_are_whole(result, closeness)
 
-  // A split is found: of any close, like orders, one is flagged or recurring, unless a signature
-  // covers them all.
+  // A split is found: of any close, like orders, one is flagged, recurring or covered, unless a
+  // signature covers them all.
   claim splits_are_flagged(result, closeness)
 
   // No split vanishes: if close, like orders exceed the own limit of any of their approvers, then
   // one of them is in the report, whoever else signed.
   claim every split: List<Size> { is_shown_if_needed(split, result, closeness) }
 
-  // Nor does the rest of a split vanish when a pattern or a flagged group takes part of it.
+  // Nor does the rest of a split vanish when a contract, a pattern or a flagged group takes part of
+  // it.
   claim no_remainder_is_hidden(result, closeness)
 
   // Each leftover group is all the orders with one partner, and is only listed if it has to be.

@@ -248,3 +248,12 @@ test "orders that aren't covered can be a pattern" {
   late = List.filled_by(4, beat => order("m{beat}", 1000 + 28 * beat, 1000, contract: 0))
   expect found_under_contract(late) == ["every 28 days m0 m1 m2 m3 = 4000.00"]
 }
+
+test "a covered partner's own signature counts for a leftover group, and the contract's doesn't" {
+  expect found_under_contract([order("c", 0, 4900, contract: 0), order("x", 14, 100)]) == []
+  expect found_under_contract([order("c", 0, 4900, contract: 0), order("x", 14, 100.01)])
+    == ["over, beside c: x = 100.01"]
+  expect found_under_contract([order("c", 0, 4900, "Bea", contract: 0), order("x", 14, 100.01)])
+    == ["approved, beside c: x = 100.01"]
+  expect found_under_contract([order("c", 0, 4900, contract: 0), order("x", 15, 4900)]) == []
+}

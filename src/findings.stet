@@ -7,7 +7,8 @@ pub type Verdict =
   | flagged
   | cleared(signer: Size)  // The approver of the entry at `signer` had authority for the total.
   | recurring(gap_days: Int)
-  // The orders are beside the flagged or recurring one at `partner`, which stays in its own group.
+  // The orders are beside the flagged, recurring or covered one at `partner`, which stays where it
+  // is.
   | leftover(partner: Size, needed_higher_approval: Bool)
 
 // `members` are positions in the entries, in rising order.
@@ -65,8 +66,9 @@ pub spec fn is_sound(group: Group, all: [Entry]) -> Bool {
     and is_fair(group.verdict, group.members, all)
 }
 
-pub spec fn Findings.is_flagged_or_recurring(self, position: Int) -> Bool {
-  any group in @groups {
+// The order is flagged, recurring or covered.
+pub spec fn Findings.is_flagged_or_set_aside(self, position: Int) -> Bool {
+  (0 <= position < @entries.size and @entries[position].is_covered()) or any group in @groups {
     group.verdict is :flagged | :recurring(_) and group.members.has(position)
   }
 }
@@ -97,20 +99,24 @@ pub fn Findings.total(self, members: [Size]) -> Money {
 }
 
 // The positions of those orders, in rising order.
-pub fn Findings.flagged_or_recurring(self) -> List<Size> {
+pub fn Findings.flagged_or_set_aside(self) -> List<Size> {
   claim result.is_sorted()
   claim every position in result {
-    position < @entries.size and @is_flagged_or_recurring(position)
+    position < @entries.size and @is_flagged_or_set_aside(position)
   }
 
   claim every position in 0..@entries.size {
-    if @is_flagged_or_recurring(position) { result.has(position) }
+    if @is_flagged_or_set_aside(position) { result.has(position) }
   }
 
-  @groups
+  var positions = @groups
     .filter(group => group.verdict is :flagged | :recurring(_))
     .flat_map(group => group.members)
-    .sorted()
+  for position, entry in @entries {
+    if entry.is_covered() { positions.push(position) }
+  }
+
+  positions.sorted()
 }
 
 pub fn Findings.needs_attention(self) -> Bool {

@@ -1,4 +1,5 @@
-// Finds the orders that are left beside a pattern or a flagged group, which took part of a split.
+// Finds the orders that are left beside a contract, a pattern or a flagged group, which took part
+// of a split.
 import time { Date }
 import ./entries { Closeness, Entry, days_apart, is_arranged, is_same_account }
 import ./findings { Findings, cents, is_selection }
@@ -101,9 +102,9 @@ fn by_partner(findings: Findings, closeness: Closeness) -> Map<Size, List<Size>>
 // with the same profile.
 type Profile = (Text, Text, Date, Int, List<Text>)
 
-// The positions of the flagged and recurring orders that could be chosen, in rising order. That's
-// just the first of the largest with each profile. Otherwise every order beside a huge group would
-// be compared with all of it.
+// The positions of the flagged, recurring and covered orders that could be chosen, in rising order.
+// That's just the first of the largest with each profile. Otherwise every order beside a huge group
+// would be compared with all of it.
 fn possible_partners(findings: Findings) -> List<Size> {
   claim result.is_sorted(), are_enough(result, findings)
 
@@ -114,7 +115,7 @@ fn possible_partners(findings: Findings) -> List<Size> {
   }
 
   var best = Map<Profile, Size>()
-  positions = findings.flagged_or_recurring()
+  positions = findings.flagged_or_set_aside()
   for at, position in positions {
     invariant every key, kept in best {
       positions[..at].has(kept) and has_profile(all[kept], key, wanted)

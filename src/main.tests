@@ -1002,3 +1002,182 @@ test "a delegation counts for a contract, up to what its giver had" with scenari
     ) == CommandResult { exit_code: 1, stdout: expected }
   })
 }
+
+test "an order over the ceiling is a leftover beside a covered one" with scenarios {
+  orders = """
+    P3,2026-03-03,Acme,Refit,Laptops,4900.00,Ann,C1
+    P1,2026-03-02,Acme,Refit,Laptops,4900.00,Ann,C1
+    P2,2026-03-03,Acme,Refit,Laptops,4900.00,Ann,C1
+    P4,2026-03-05,Acme,Refit,Laptops,150.00,Ann,C1
+
+    """
+  contracts = """
+    C1,Acme,Refit,10000.00,2026-01-01,2026-12-31,Bea,2026-01-01
+
+    """
+  expected = """
+    Checked 4 orders.
+    Groups flagged: 0
+    Groups cleared by a delegation or a senior signature: 0
+    Recurring patterns set aside: 0
+    Leftover groups: 1 (1 needed higher approval)
+    Contracts: 1 (0 not honored, 1 order not covered)
+
+    LEFTOVER 1: 1 order totaling 4,900.00
+      Beside P2 of CONTRACT 1: 4,900.00 on 2026-03-03, approved by Ann with authority for 5,000.00.
+      Together they total 9,800.00, which is 4,800.00 more than any of their approvers could approve.
+        Order  Date          Amount  Approver  Authority  Supplier  Description
+        P3     2026-03-03  4,900.00  Ann        5,000.00  Acme      Laptops
+      Authority held that day:
+        P3: Ann's own limit of 5,000.00 (from 2025-01-01)
+      Grouped because:
+        Time: the same day (the window is 14 days)
+        Project: Refit, for every order
+        Description: each is at least 100% like that of P2 (50% is needed)
+        Supplier: Acme, for every order
+
+    CONTRACT 1: 3 orders totaling 9,950.00
+      C1 with Acme, up to 10,000.00 (2026-01-01 to 2026-12-31)
+      Project: Refit
+      Bea signed it on 2026-01-01 with authority for 50,000.00.
+      Authority held that day: Bea's own limit of 50,000.00 (from 2025-01-01)
+      Honored, with 50.00 left.
+      Orders: P1, P2, P4
+      Not covered:
+        P3: 4,900.00 on 2026-03-03, over the ceiling
+
+    """
+  with_contracts(orders, contracts, () => {
+    expect run_command(under_contracts) == CommandResult { exit_code: 1, stdout: expected }
+  })
+}
+
+test "contracts that are themselves a split aren't honored" with scenarios {
+  orders = """
+    P1,2026-04-01,Acme,Refit,Laptops,4900.00,Ann,C1
+    P2,2026-04-01,Apex,Refit,Laptops,4900.00,Cy,C2
+
+    """
+  contracts = """
+    C1,Acme,Refit,4900.00,2026-01-01,2026-12-31,Ann,2026-03-01
+    C2,Apex,,4900.00,2026-01-01,2026-12-31,Cy,2026-03-15
+    C3,Acme,Refit,4900.00,2026-01-01,2026-12-31,Ann,2026-03-30
+
+    """
+  expected = """
+    Checked 2 orders.
+    Groups flagged: 1
+    Groups cleared by a delegation or a senior signature: 0
+    Recurring patterns set aside: 0
+    Contracts: 3 (2 not honored, 2 orders not covered)
+
+    FLAGGED 1: 2 orders totaling 9,800.00
+      That is 4,800.00 more than any of its approvers could approve.
+        Order  Date          Amount  Approver  Authority  Supplier  Description
+        P1     2026-04-01  4,900.00  Ann        5,000.00  Acme      Laptops
+        P2     2026-04-01  4,900.00  Cy         5,000.00  Apex      Laptops
+      Authority held that day:
+        P1: Ann's own limit of 5,000.00 (from 2025-01-01)
+        P2: Cy's own limit of 5,000.00 (from 2025-01-01)
+      Grouped because:
+        Time: the same day (the window is 14 days)
+        Project: Refit, for every order
+        Description: each is at least 100% like that of P1 (50% is needed)
+        Supplier: Acme is related to Apex (same owner)
+
+    CONTRACT 1: 0 orders totaling 0.00
+      C1 with Acme, up to 4,900.00 (2026-01-01 to 2026-12-31)
+      Project: Refit
+      Ann signed it on 2026-03-01 with authority for 5,000.00.
+      Authority held that day: Ann's own limit of 5,000.00 (from 2025-01-01)
+      With C2 it totals 9,800.00, which is 4,800.00 more than any of their approvers could approve.
+      Not honored.
+      Not covered:
+        P1: 4,900.00 on 2026-04-01, contract not honored
+
+    CONTRACT 2: 0 orders totaling 0.00
+      C2 with Apex, up to 4,900.00 (2026-01-01 to 2026-12-31)
+      Project: any
+      Cy signed it on 2026-03-15 with authority for 5,000.00.
+      Authority held that day: Cy's own limit of 5,000.00 (from 2025-01-01)
+      With C1 it totals 9,800.00, which is 4,800.00 more than any of their approvers could approve.
+      Not honored.
+      Not covered:
+        P2: 4,900.00 on 2026-04-01, contract not honored
+
+    CONTRACT 3: 0 orders totaling 0.00
+      C3 with Acme, up to 4,900.00 (2026-01-01 to 2026-12-31)
+      Project: Refit
+      Ann signed it on 2026-03-30 with authority for 5,000.00.
+      Authority held that day: Ann's own limit of 5,000.00 (from 2025-01-01)
+      Honored, with 4,900.00 left.
+
+    """
+  with_contracts(orders, contracts, () => {
+    write_file("related.csv", "supplier,related_to,reason\nAcme,Apex,same owner\n")
+    expect run_command(
+      "orders.csv --limits limits.csv --related related.csv --contracts contracts.csv"
+    ) == CommandResult { exit_code: 1, stdout: expected }
+  })
+}
+
+test "contracts follow the patterns, and a senior's signature answers for their sum"
+    with scenarios {
+  orders = """
+    R1,2026-01-05,Bright,Site,Cleaning,2800.00,Ann,
+    R2,2026-02-02,Bright,Site,Cleaning,2800.00,Ann,
+    R3,2026-03-02,Bright,Site,Cleaning,2800.00,Ann,
+    R4,2026-03-30,Bright,Site,Cleaning,2800.00,Ann,
+    P1,2026-03-02,Acme,Refit,Laptops,3000.00,Ann,C2
+    P2,2026-03-02,Acme,Refit,Laptops,4900.00,Ann,C1
+
+    """
+  contracts = """
+    C2,Acme,Refit,3000.00,2026-01-01,2026-12-31,Ann,2026-01-06
+    C1,Acme,Refit,40000.00,2026-01-01,2026-12-31,Bea,2026-01-02
+    C3,Acme,Plant,45000.00,2026-01-01,2026-12-31,Bea,2026-01-02
+
+    """
+  expected = """
+    Checked 6 orders.
+    Groups flagged: 0
+    Groups cleared by a delegation or a senior signature: 0
+    Recurring patterns set aside: 1
+    Contracts: 3 (0 not honored, 0 orders not covered)
+
+    RECURRING 1: 4 orders totaling 11,200.00
+      About every 28 days from 2026-01-05 to 2026-03-30
+      Like R1: Cleaning, from Bright, for 2,800.00
+      Project: Site
+      Orders: R1, R2, R3, R4
+
+    CONTRACT 1: 1 order totaling 4,900.00
+      C1 with Acme, up to 40,000.00 (2026-01-01 to 2026-12-31)
+      Project: Refit
+      Bea signed it on 2026-01-02 with authority for 50,000.00.
+      Authority held that day: Bea's own limit of 50,000.00 (from 2025-01-01)
+      With C2 it totals 43,000.00, which one of their approvers could approve.
+      Honored, with 35,100.00 left.
+      Orders: P2
+
+    CONTRACT 2: 1 order totaling 3,000.00
+      C2 with Acme, up to 3,000.00 (2026-01-01 to 2026-12-31)
+      Project: Refit
+      Ann signed it on 2026-01-06 with authority for 5,000.00.
+      Authority held that day: Ann's own limit of 5,000.00 (from 2025-01-01)
+      With C1 it totals 43,000.00, which one of their approvers could approve.
+      Honored, with 0.00 left.
+      Orders: P1
+
+    CONTRACT 3: 0 orders totaling 0.00
+      C3 with Acme, up to 45,000.00 (2026-01-01 to 2026-12-31)
+      Project: Plant
+      Bea signed it on 2026-01-02 with authority for 50,000.00.
+      Authority held that day: Bea's own limit of 50,000.00 (from 2025-01-01)
+      Honored, with 45,000.00 left.
+
+    """
+  with_contracts(orders, contracts, () => {
+    expect run_command(under_contracts) == CommandResult { stdout: expected }
+  })
+}

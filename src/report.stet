@@ -68,7 +68,7 @@ fn sections(findings: Findings, context: Context) -> Sections {
 
   var flagged = List<Text>(), cleared = List<Text>(), recurring = List<Text>()
 
-  // For each order that's flagged or recurring, the title of its section.
+  // For each order that's flagged, recurring or covered, the title of its section.
   var homes: List<Text> = List.filled(findings.entries.size, "")
 
   // The largest sums come first.
@@ -98,12 +98,12 @@ fn sections(findings: Findings, context: Context) -> Sections {
     }
   }
 
-  contracts = contract_sections(findings, context)
+  contracts = contract_sections(findings, edit homes, context)
   leftover = leftover_sections(findings, homes, context)
   Sections { flagged, leftover, cleared, recurring, contracts }
 }
 
-fn contract_sections(findings: Findings, context: Context) -> List<Text> {
+fn contract_sections(findings: Findings, edit homes: [Text], context: Context) -> List<Text> {
   claim result.size == findings.contracts.size
 
   all = findings.contracts
@@ -123,6 +123,9 @@ fn contract_sections(findings: Findings, context: Context) -> List<Text> {
     title = "CONTRACT {number + 1}"
     orders = citing[at].map(position => findings.entries[position])
     written.push(contract_section(title, all[at], orders, all, context.limits))
+    for position in citing[at] {
+      if findings.entries[position].is_covered() { homes[position] = title }
+    }
   }
 
   written

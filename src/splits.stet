@@ -45,7 +45,7 @@ pub spec fn groups_are_clusters(findings: Findings, closeness: Closeness) -> Boo
 pub spec fn splits_are_flagged(findings: Findings, closeness: Closeness) -> Bool {
   every split: List<Size> {
     if is_cluster(split, findings.entries, closeness) {
-      (any member in split { findings.is_flagged_or_recurring(member) })
+      (any member in split { findings.is_flagged_or_set_aside(member) })
         or is_excused(split, findings.entries, closeness)
     }
   }
@@ -80,8 +80,8 @@ pub spec fn clearances_are_true(findings: Findings, closeness: Closeness) -> Boo
   }
 }
 
-// If these close, like orders exceed an approver's own limit, then at least one is flagged, cleared
-// or recurring.
+// If these close, like orders exceed an approver's own limit, then at least one is flagged,
+// cleared, recurring or covered.
 pub spec fn is_shown_if_needed(split: [Size], findings: Findings, closeness: Closeness) -> Bool {
   if is_cluster(split, findings.entries, closeness)
       and exceeds_an_own_limit(split, findings.entries) {
@@ -97,7 +97,7 @@ pub spec fn groups_are_whole(findings: Findings, closeness: Closeness) -> Bool {
       if group.members.size > 0
           and belongs(position, group.members[0], findings.entries, closeness) {
         match group.verdict {
-          :flagged => findings.is_flagged_or_recurring(position)
+          :flagged => findings.is_flagged_or_set_aside(position)
           :cleared(_) => findings.is_in_main_group(position)
           :recurring(_) | :leftover(_, _) => true
         }
@@ -106,12 +106,12 @@ pub spec fn groups_are_whole(findings: Findings, closeness: Closeness) -> Bool {
   }
 }
 
-// An order is in a group if it and any one flagged or recurring order beside it exceed the own
-// limit of its approver.
+// An order is in a group if it and any one flagged, recurring or covered order beside it exceed the
+// own limit of its approver.
 pub spec fn no_remainder_is_hidden(findings: Findings, closeness: Closeness) -> Bool {
   every position, entry in findings.entries {
     every at, other in findings.entries {
-      if findings.is_flagged_or_recurring(at)
+      if findings.is_flagged_or_set_aside(at)
           and closeness.is_beside(other, entry)
           and entry.own_limit.units < entry.order.amount.units + other.order.amount.units {
         findings.is_grouped[position]
@@ -145,7 +145,7 @@ pub spec fn could_partner(
   all = findings.entries
   0 <= other < all.size
     and 0 <= position < all.size
-    and findings.is_flagged_or_recurring(other)
+    and findings.is_flagged_or_set_aside(other)
     and closeness.is_beside(all[other], all[position])
 }
 

@@ -72,7 +72,7 @@ proof fn every_split_was_tried(findings: Findings, clearances: [Clearance], clos
 
   prove every split: List<Size> {
     if is_cluster(split, findings.entries, closeness) {
-      (any member in split { findings.is_flagged_or_recurring(member) })
+      (any member in split { findings.is_flagged_or_set_aside(member) })
         or is_excused(split, findings.entries, closeness)
     }
   } by {

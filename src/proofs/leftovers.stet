@@ -13,7 +13,7 @@ pub spec fn only_adds_leftovers(before: Findings, after: Findings) -> Bool {
 proof fn main_groups_stay(before: Findings, after: Findings) {
   require before.has_no_leftovers(), only_adds_leftovers(before, after)
   claim every position in 0..before.entries.size {
-    after.is_flagged_or_recurring(position) == before.is_flagged_or_recurring(position)
+    after.is_flagged_or_set_aside(position) == before.is_flagged_or_set_aside(position)
       and after.is_in_main_group(position) == before.is_grouped[position]
   }
 }
@@ -244,10 +244,10 @@ spec fn stands_in(one: Int, other: Int, findings: Findings) -> Bool {
 
 spec fn are_enough(candidates: [Size], findings: Findings) -> Bool {
   (every one in candidates {
-    one < findings.entries.size and findings.is_flagged_or_recurring(one)
+    one < findings.entries.size and findings.is_flagged_or_set_aside(one)
   })
     and every other in 0..findings.entries.size {
-      if findings.is_flagged_or_recurring(other) {
+      if findings.is_flagged_or_set_aside(other) {
         any one in candidates { stands_in(one, other, findings) }
       }
     }
@@ -268,12 +268,12 @@ proof fn one_of_each_profile_is_enough(
 
   require every key, kept in best {
     kept < all.size
-      and findings.is_flagged_or_recurring(kept)
+      and findings.is_flagged_or_set_aside(kept)
       and has_profile(all[kept], key, wanted)
   }
 
   require every other in 0..all.size {
-    if findings.is_flagged_or_recurring(other) {
+    if findings.is_flagged_or_set_aside(other) {
       any key, kept in best {
         has_profile(all[other], key, wanted) and outweighs(kept, other, all)
       }
