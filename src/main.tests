@@ -1181,3 +1181,51 @@ test "contracts follow the patterns, and a senior's signature answers for their 
     expect run_command(under_contracts) == CommandResult { stdout: expected }
   })
 }
+
+test "the report says what the model finds of contracts" with scenarios {
+  var rng = random.new(2027), reports = ""
+  with_orders("", () => {
+    for _ in 0..200 {
+      var office = model.draw_with_deals(edit rng)
+      office.drop_rival_grades()
+      for (name, text) in read_back.files(office) { write_file(name, text) }
+      run = run_command("{all_files} --contracts contracts.csv --window {office.window}")
+      expect run.exit_code == read_back.check(run.stdout, office) and run.stderr == ""
+      reports.add(run.stdout)
+    }
+  })
+
+  phrases = [
+    "of CONTRACT 2",
+    "With C10, C",
+    "Project: any",
+    "Honored, with",
+    "contract not honored",
+    "another supplier",
+    "another project",
+    "outside its period",
+    "before it was signed",
+    "over the ceiling",
+  ]
+  for phrase in phrases { expect reports.count(phrase) >= 10 }
+}
+
+test "an empty table of contracts is still counted" with scenarios {
+  with_contracts("", "", () => {
+    run = run_command(under_contracts)
+    expect run.exit_code == 0
+    expect run.stdout.ends_with("aside: 0\nContracts: 0 (0 not honored, 0 orders not covered)\n")
+  })
+}
+
+test "contracts are exact at the extremes, and no cell of theirs can forge a line" with scenarios {
+  orders = "1,9999-12-31,Acme,P,Desks,92233720368547758.07,Ann,C1\n"
+  contracts = "C1,Acme,,0.01,0001-01-01,9999-12-31,Bea,9999-12-31\n"
+    + "\"C\nCONTRACT 9\",Acme,P,92233720368547758.06,0001-01-01,0001-01-01,Bea,0001-01-01\n"
+  with_contracts(orders, contracts, () => {
+    expect run_command(under_contracts).stdout.contains(" on 9999-12-31, over the ceiling\n")
+    run = run_command("{under_contracts} --window 9223372036854775807")
+    expect run.exit_code == 1 and not run.stdout.contains("\nCONTRACT 9")
+    expect run.stdout.contains("With C1 it totals 92,233,720,368,547,758.07, which is")
+  })
+}

@@ -4,8 +4,9 @@ import random { Rng }
 import ./audit
 import ./authority { Powers }
 import ./entries { Closeness }
+import ./findings { Findings }
 import ./limits { Limits }
-import ./records { Money }
+import ./records { Money, Order }
 import ./samples
 import ./suppliers { Suppliers }
 
@@ -35,11 +36,30 @@ pub data Purchase {
   goods: Goods,
   vendor: Vendor,
   is_refit: Bool,
+  cites: u8? = none,  // This counts round and round the office's deals.
+}
+
+// A contract. It's for any project if `is_refit` is none.
+pub data Deal {
+  vendor: Vendor,
+  is_refit: Bool?,
+  ceiling: Cents,
+  from: Day,
+  days: Day,
+  approver: Person,
+  signed: Day,
 }
 
 pub data Grade { holder: Person, cents: Cents, from: Day, days: Day? }
 pub data Loan { giver: Person, receiver: Person, cap: Cents?, from: Day, days: Day }
-pub data Office { purchases: List<Purchase>, grades: List<Grade>, loans: List<Loan>, window: Day }
+
+pub data Office {
+  purchases: List<Purchase>,
+  grades: List<Grade>,
+  loans: List<Loan>,
+  window: Day,
+  deals: List<Deal> = [],
+}
 
 pub fn own_limit(office: Office, person: Person, day: Int) -> Int {
   for start in reverse 0..day + 1 {
@@ -85,15 +105,77 @@ fn Office.signer(self, group: [Int]) -> Int? {
   group.first_where(index => @authority(index) >= @total(group))
 }
 
+// The position of the deal that a purchase cites.
+pub fn Office.cited(self, index: Int) -> Int? {
+  if @deals.is_empty() { return none }
+  Int(try @purchases[index].cites) % @deals.size
+}
+
+pub fn Office.deal_authority(self, at: Int) -> Int {
+  deal = @deals[at]
+  held(self, deal.approver, deal.signed, [deal.approver])
+}
+
+// The deal at `at`, and those that are added to it.
+pub fn Office.deals_with(self, at: Int) -> List<Int> {
+  deal = @deals[at]
+  List.filled_by(@deals.size, index => Int(index)).filter(index => {
+    other = @deals[index]
+    (deal.vendor == :bolt) == (other.vendor == :bolt)
+      and (deal.is_refit is none or other.is_refit is none or deal.is_refit == other.is_refit)
+      and deal.signed - @window <= other.signed <= deal.signed + @window
+  })
+}
+
+pub fn Office.is_honored(self, at: Int) -> Bool {
+  together = @deals_with(at)
+  sum = together.sum(each => @deals[each].ceiling.value)
+  @deal_authority(at) >= @deals[at].ceiling.value
+    and together.any(each => @deal_authority(each) >= sum)
+}
+
+// The purchases that cite a deal, by date and id, and the reason for each that isn't covered.
+pub data Use { covered: List<Int>, refused: List<(Int, Text)> }
+
+pub fn Office.use_of(self, at: Int) -> Use {
+  deal = @deals[at]
+  citing = List
+    .filled_by(@purchases.size, index => Int(index))
+    .filter(index => @cited(index) == at)
+    .sorted_by(index => @purchases[index].day)
+  var use = Use { covered: [], refused: [] }
+  for index in citing {
+    p = @purchases[index]
+    reasons = [
+      (not @is_honored(at), "contract not honored"),
+      (p.vendor != deal.vendor, "another supplier"),
+      (deal.is_refit == (not p.is_refit), "another project"),
+      (not (0 <= p.day - deal.from <= deal.days), "outside its period"),
+      (p.day < deal.signed, "before it was signed"),
+      (@total(use.covered + [index]) > deal.ceiling.value, "over the ceiling"),
+    ]
+    if reasons.first_where(reason => reason.0) is some(first) {
+      use.refused.push((index, "{first.1}"))
+    } else {
+      use.covered.push(index)
+    }
+  }
+
+  use
+}
+
+pub fn Office.uses(self) -> List<Use> { List.filled_by(@deals.size, at => @use_of(at)) }
+
 // A group's purchases, by their positions, and its total in cents. It's flagged if it has no
 // signer, and otherwise cleared.
 pub data Cluster { members: List<Int>, total: Int, signer: Int? }
 
-pub fn expected_groups(office: Office, recurring: [Int]) -> List<Cluster> {
+// `set_aside` are the covered and the recurring purchases.
+pub fn expected_groups(office: Office, set_aside: [Int]) -> List<Cluster> {
   all = office.purchases
   by_date = List
     .filled_by(all.size, index => Int(index))
-    .filter(index => not recurring.has(index))
+    .filter(index => not set_aside.has(index))
     .sorted_by(index => all[index].day)
   var reported = List<Cluster>(), approved = List<Cluster>()
   for at, first in by_date {
@@ -125,15 +207,15 @@ pub fn expected_groups(office: Office, recurring: [Int]) -> List<Cluster> {
 pub data Leftover { members: List<Int>, partner: Int, needed_higher_approval: Bool }
 
 // In the order of the report.
-pub fn expected_leftovers(office: Office, recurring: [Int]) -> List<Leftover> {
+pub fn expected_leftovers(office: Office, set_aside: [Int]) -> List<Leftover> {
   all = office.purchases
-  groups = expected_groups(office, recurring)
+  groups = expected_groups(office, set_aside)
   flagged = groups.filter(group => group.signer is none).flat_map(group => group.members)
   left = List
     .filled_by(all.size, index => Int(index))
-    .filter(index => not recurring.has(index) and not groups.any(group => group.members.has(index)))
+    .filter(index => not set_aside.has(index) and not groups.any(group => group.members.has(index)))
     .sorted_by(index => all[index].day)
-  partners = flagged + recurring
+  partners = flagged + set_aside
 
   var leftovers = List<Leftover>()
   for partner in partners {
@@ -171,6 +253,13 @@ pub fn Office.drop_rival_grades(edit self) {
   @grades.dedup_by(grade => (Int(grade.holder), grade.from))
 }
 
+// The ids in each group that isn't a leftover.
+fn main_groups(findings: Findings) -> List<List<Text>> {
+  findings.groups
+    .filter(group => group.verdict is not :leftover(_, _))
+    .map(group => group.members.map(at => findings.entries[at].order.id))
+}
+
 // Returns how many recurring patterns the office has.
 fn check(take office: Office) -> Int {
   office.drop_rival_grades()
@@ -185,6 +274,21 @@ fn check(take office: Office) -> Int {
       p.goods.text,
       p.vendor.name,
       project,
+      office.cited(index).map(at => Size(at)),
+    )
+  })
+
+  contracts = office.deals.map(deal => {
+    project = deal.is_refit.map(is_refit => if is_refit { "Refit" } else { "Zoo" }) else ""
+    samples.contract(
+      "c",
+      deal.signed,
+      deal.ceiling.money(),
+      deal.approver.name,
+      deal.vendor.name,
+      project,
+      deal.from,
+      deal.from + deal.days,
     )
   })
 
@@ -209,18 +313,34 @@ fn check(take office: Office) -> Int {
   }
 
   related = Suppliers([samples.relation("acme", "apex")])
-  findings = audit.run(orders, [], powers, related, Closeness {
-    window_days: office.window,
-    min_similarity: 50,
-  })
+  closeness = Closeness { window_days: office.window, min_similarity: 50 }
+  findings = audit.run(orders, contracts, powers, related, closeness)
 
   positions = findings.entries.map(entry => entry.order.id.to_int() else panic("ids are numbers"))
   for at, entry in findings.entries {
     expect entry.authority.amount.units == office.authority(positions[at])
   }
 
+  for at, standing in findings.contracts { expect standing.is_honored() == office.is_honored(at) }
+  uses = office.uses()
+  covered = uses.flat_map(use => use.covered)
+  refused = Map.of_pairs(uses.flat_map(use => use.refused))
+  for at, entry in findings.entries {
+    expect entry.is_covered() == covered.has(positions[at])
+    expect refused.get(positions[at])
+      == if entry.cover is :not_covered(reason) { reason.text } else { none }
+  }
+
+  // The other orders are flagged, cleared and recurring just as if there were nothing else.
+  if not contracts.is_empty() {
+    others = findings.entries
+      .filter(entry => not entry.is_covered())
+      .map(entry => Order { ..entry.order, contract: none })
+    expect main_groups(findings) == main_groups(audit.run(others, [], powers, related, closeness))
+  }
+
   patterns = findings.groups.filter(group => group.verdict is :recurring(_))
-  recurring = patterns.flat_map(group => group.members.map(at => positions[at]))
+  set_aside = covered + patterns.flat_map(group => group.members.map(at => positions[at]))
   groups = findings.groups
     .filter(group => group.verdict is :flagged | :cleared(_))
     .map(group => Cluster {
@@ -230,7 +350,7 @@ fn check(take office: Office) -> Int {
     })
 
   expect groups.sorted_by(group => group.members[0])
-    == expected_groups(office, recurring).sorted_by(group => group.members[0])
+    == expected_groups(office, set_aside).sorted_by(group => group.members[0])
 
   leftovers = findings.groups.filter_map(group => {
     :leftover(partner, needed_higher_approval) = group.verdict else return none
@@ -239,7 +359,7 @@ fn check(take office: Office) -> Int {
   })
 
   expect leftovers.sorted_by(group => group.partner)
-    == expected_leftovers(office, recurring).sorted_by(group => group.partner)
+    == expected_leftovers(office, set_aside).sorted_by(group => group.partner)
   for group in findings.groups {
     if group.verdict is :cleared(signer) {
       expect findings.entries[signer].authority.amount >= group.total
@@ -262,13 +382,19 @@ fn crowded(take office: Office) -> Office {
     loan = Loan { ..loan, from: loan.from % 10, days: loan.days % 10 }
   }
 
+  for edit deal in office.deals {
+    deal = Deal { ..deal, from: deal.from % 10, days: deal.days % 10, signed: deal.signed % 10 }
+  }
+
   office.window %= 10
   office
 }
 
 test "the audit agrees with the model" (office: Office) {
-  _ = check(office)
-  _ = check(crowded(office))
+  for each_office in [Office { ..office, deals: [] }, office] {
+    _ = check(each_office)
+    _ = check(crowded(each_office))
+  }
 }
 
 fn draw_purchase(edit rng: Rng, day: Day) -> Purchase {
@@ -333,4 +459,46 @@ test "the audit agrees with the model around recurring patterns" {
   var rng = random.new(2027), patterns = 0
   for _ in 0..400 { patterns += check(draw_long(edit rng)) }
   expect patterns >= 400
+}
+
+// Adds a few deals, which Bea often has authority for. Most purchases cite one, and usually one
+// with their own vendor.
+fn draw_deals(edit rng: Rng, edit office: Office, span: Int) {
+  office.grades.retain(grade => grade.holder != :bea)
+  office.grades.push(Grade { holder: :bea, cents: :huge, from: 0, days: none })
+  office.deals = List.filled_by(1 + rng.below(4), _ => Deal {
+    vendor: Vendor.all[rng.below(3)],
+    is_refit: if rng.below(2) == 0 { rng.below(4) > 0 } else { none },
+    ceiling: Cents.all[1 + rng.below(4)],
+    from: rng.below(span / 3),
+    days: span / 2 + rng.below(span / 2),
+    approver: if rng.below(4) > 0 { :bea } else { Person.all[rng.below(4)] },
+    signed: rng.below(span / 3),
+  })
+
+  for edit purchase in office.purchases {
+    if rng.below(3) == 0 { continue }
+    at = office.deals.find_where(deal => deal.vendor == purchase.vendor and rng.below(4) > 0)
+    purchase.cites = u8(at else rng.below(office.deals.size))
+  }
+}
+
+// A busy office or a long one, with deals.
+pub fn draw_with_deals(edit rng: Rng) -> Office {
+  is_long = rng.below(2) == 0
+  var office = if is_long { draw_long(edit rng) } else { draw_busy(edit rng) }
+  draw_deals(edit rng, edit office, span: if is_long { 120 } else { 10 })
+  office
+}
+
+test "the audit agrees with the model around contracts" {
+  var rng = random.new(2027), patterns = 0, covered = 0
+  for _ in 0..500 {
+    var office = draw_with_deals(edit rng)
+    office.drop_rival_grades()
+    patterns += check(office)
+    covered += office.uses().sum(use => use.covered.size)
+  }
+
+  expect patterns >= 200 and covered >= 1000
 }

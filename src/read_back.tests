@@ -1,6 +1,6 @@
 // Writes an office as the auditor's files, and reads the printed report back against the model. It
 // formats numbers itself, and uses nothing of report.stet.
-import ./model { Leftover, Loan, Office, Person }
+import ./model { Leftover, Loan, Office, Person, Use }
 import ./samples
 
 fn date(day: Int) -> Text { "{samples.day(day)}" }
@@ -8,16 +8,20 @@ fn money(cents: Int) -> Text { "{(cents / 100).with_commas()}.{(cents % 100).zer
 fn cell(cents: Int) -> Text { money(cents).replace(",", "") }
 fn id(index: Int) -> Text { index.zero_pad(3) }
 
+// As text, C10 comes before C9.
+fn deal_id(at: Int) -> Text { "C{at + 8}" }
+
 fn project(is_refit: Bool) -> Text {
   if is_refit { "Refit" } else { "Zoo" }
 }
 
 // Each file's name and text.
 pub fn files(office: Office) -> List<(Text, Text)> {
-  var orders = "id,date,supplier,project,description,amount,approver\n"
+  var orders = "id,date,supplier,project,description,amount,approver,contract\n"
   for index, p in office.purchases {
     orders.add("{id(index)},{date(p.day)},{p.vendor.name},{project(p.is_refit)},{p.goods.text},")
-    orders.add("{cell(p.cents.value)},{p.approver.name}\n")
+    cited = office.cited(index).map(at => deal_id(at)) else ""
+    orders.add("{cell(p.cents.value)},{p.approver.name},{cited}\n")
   }
 
   var limits = "approver,limit,from,until\n"
@@ -33,7 +37,16 @@ pub fn files(office: Office) -> List<(Text, Text)> {
     lent.add("{date(loan.from)},{date(loan.from + loan.days)}\n")
   }
 
-  [("orders.csv", orders), ("limits.csv", limits), ("lent.csv", lent)]
+  var deals = "id,supplier,project,ceiling,from,until,approver,signed\n"
+  for at, deal in office.deals {
+    name = deal.is_refit.map(is_refit => project(is_refit)) else ""
+    deals.add(
+      "{deal_id(at)},{deal.vendor.name},{name},{cell(deal.ceiling.value)},{date(deal.from)},"
+    )
+    deals.add("{date(deal.from + deal.days)},{deal.approver.name},{date(deal.signed)}\n")
+  }
+
+  [("orders.csv", orders), ("limits.csv", limits), ("lent.csv", lent), ("contracts.csv", deals)]
 }
 
 // A section's lines, without their indents, and with two spaces between a table's cells.
@@ -53,14 +66,16 @@ fn headline(title: Str, number: Int, members: [Int], office: Office) -> Text {
   "{title} {number}: {members.size.with_noun("order", "orders")} totaling {money(office.total(members))}"
 }
 
-// Returns the exit code that goes with the report.
+// Returns the exit code that goes with the report, which has --contracts if the office has deals.
 pub fn check(report: Str, office: Office) -> Int {
   var sections: List<Section> = report.split_text("\n\n").map(text => read_section(text))
   recurring = sections.filter(section => section[0].starts_with("RECURRING"))
   patterns = recurring.map(section => read_ids(section[4].trim_prefix("Orders: ")))
-  groups = model.expected_groups(office, patterns.flat_map(members => members))
+  uses = office.uses()
+  set_aside = patterns.flat_map(members => members) + uses.flat_map(use => use.covered)
+  groups = model.expected_groups(office, set_aside)
   flagged = groups.count(group => group.signer is none)
-  leftovers = model.expected_leftovers(office, patterns.flat_map(members => members))
+  leftovers = model.expected_leftovers(office, set_aside)
   needed = leftovers.count(group => group.needed_higher_approval)
 
   var summary: List<Text> = [
@@ -73,8 +88,26 @@ pub fn check(report: Str, office: Office) -> Int {
     summary.push("Leftover groups: {leftovers.size} ({needed} needed higher approval)")
   }
 
+  deals = List.filled_by(uses.size, at => Int(at)).sorted_by(at => {
+    (office.is_honored(at) and uses[at].refused.is_empty(), deal_id(at))
+  })
+
+  not_honored = deals.count(at => not office.is_honored(at))
+  not_covered = uses.sum(use => use.refused.size)
+  if deals.size > 0 {
+    summary.push(
+      "Contracts: {deals.size} ({not_honored} not honored, {not_covered.with_noun("order", "orders")} not covered)"
+    )
+  }
+
   expect sections[0] == summary
-  expect sections.size == 1 + groups.size + leftovers.size + patterns.size
+  expect sections.size == 1 + groups.size + leftovers.size + patterns.size + deals.size
+  for number, at in deals {
+    section = sections[sections.size - deals.size + number]
+    expect section[0] == headline("CONTRACT", number + 1, uses[at].covered, office)
+    check_deal(section, at, office)
+    expect section[5..] == deal_outcome(at, uses[at], office)
+  }
 
   // The leftover sections follow the flagged ones, and are taken out once they've been read.
   for at, group in leftovers {
@@ -110,7 +143,7 @@ pub fn check(report: Str, office: Office) -> Int {
     expect sections[1 + groups.size + at][..4] == pattern_lines(at + 1, members, office)
   }
 
-  if flagged + needed > 0 { 1 } else { 0 }
+  if flagged + needed + not_honored + not_covered > 0 { 1 } else { 0 }
 }
 
 // The title of the section that has this order in its table or in its list.
@@ -151,6 +184,51 @@ fn check_leftover(section: Section, group: Leftover, home: Str, office: Office) 
   check_evidence(section[3..], group.members, why, office)
 }
 
+fn check_deal(section: Section, at: Int, office: Office) {
+  deal = office.deals[at]
+  authority = office.deal_authority(at)
+  expect section[1..4] == [
+    "{deal_id(at)} with {deal.vendor.name}, up to {money(deal.ceiling.value)} ({date(deal.from)} to {date(deal.from + deal.days)})",
+    "Project: {deal.is_refit.map(is_refit => project(is_refit)) else "any"}",
+    "{deal.approver.name} signed it on {date(deal.signed)} with authority for {money(authority)}.",
+  ]
+  source = section[4].strip_prefix("Authority held that day: ") else panic("no source is given")
+  check_source(source, deal.approver, deal.signed, authority, office)
+}
+
+fn deal_outcome(at: Int, use: Use, office: Office) -> List<Text> {
+  var lines = List<Text>()
+  together = office.deals_with(at)
+  if together.size > 1 {
+    names = together.filter(other => other != at).map(other => deal_id(other)).sorted().join(", ")
+    sum = together.sum(each => office.deals[each].ceiling.value)
+    highest = together.map(each => office.deal_authority(each)).max() else panic("it has deals")
+    lines.push(
+      if sum > highest {
+        "With {names} it totals {money(sum)}, which is {money(sum - highest)} more than any of their approvers could approve."
+      } else {
+        "With {names} it totals {money(sum)}, which one of their approvers could approve."
+      }
+    )
+  }
+
+  left = office.deals[at].ceiling.value - office.total(use.covered)
+  lines.push(
+    if office.is_honored(at) { "Honored, with {money(left)} left." } else { "Not honored." }
+  )
+  if use.covered.size > 0 {
+    lines.push("Orders: {use.covered.map(index => id(index)).join(", ")}")
+  }
+
+  if use.refused.size > 0 { lines.push("Not covered:") }
+  for (index, reason) in use.refused {
+    p = office.purchases[index]
+    lines.push("{id(index)}: {money(p.cents.value)} on {date(p.day)}, {reason}")
+  }
+
+  lines
+}
+
 fn pattern_lines(number: Int, members: [Int], office: Office) -> List<Text> {
   days = members.map(index => office.purchases[index].day)
   gaps = List.filled_by(min(9, days.size - 1), at => days[at + 1] - days[at]).sorted()
@@ -183,7 +261,8 @@ fn check_evidence(lines: [Text], members: [Int], why: [Text], office: Office) {
   for line in lines[2 + members.size..lines.size - 5] {
     (ids, some(source)) = line.cut_text(": ") else panic("not a source of authority: {line}")
     for index in read_ids(ids) {
-      check_source(source, index, office)
+      p = office.purchases[index]
+      check_source(source, p.approver, p.day, office.authority(index), office)
       explained.push(index)
     }
   }
@@ -193,17 +272,15 @@ fn check_evidence(lines: [Text], members: [Int], why: [Text], office: Office) {
 }
 
 // The source is the limit that someone held that day, and then delegations in force that lead from
-// them to the approver, and leave just the authority that the table shows.
-fn check_source(source: Str, index: Int, office: Office) {
-  p = office.purchases[index]
+// them to the approver, and leave just the authority that the report shows.
+fn check_source(source: Str, approver: Person, day: Int, authority: Int, office: Office) {
   steps = source.split_text(", delegated to ").list()
   var holder = Person.all.first_where(person => steps[0].starts_with(person.name))
     else panic("nobody is named in {source}")
-  var amount = model.own_limit(office, holder, p.day)
+  var amount = model.own_limit(office, holder, day)
   in_force = office.grades
     .filter(
-      grade => grade.holder == holder
-        and grade.from <= p.day <= grade.from + (grade.days else p.day)
+      grade => grade.holder == holder and grade.from <= day <= grade.from + (grade.days else day)
     )
     .max_by(grade => grade.from)
   expect steps[0]
@@ -216,12 +293,12 @@ fn check_source(source: Str, index: Int, office: Office) {
   for step in steps[1..] {
     loan = office.loans.first_where(each => each.giver == holder and describe(each) == step)
       else panic("{holder.name} made no delegation to {step}")
-    expect loan.from <= p.day <= loan.from + loan.days
+    expect loan.from <= day <= loan.from + loan.days
     amount = min(amount, loan.cap?.value else amount)
     holder = loan.receiver
   }
 
-  expect holder == p.approver and amount == office.authority(index)
+  expect holder == approver and amount == authority
 }
 
 fn describe(loan: Loan) -> Text {
