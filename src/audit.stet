@@ -109,6 +109,7 @@ fn flag_splits(edit findings: Findings, closeness: Closeness) -> List<Clearance>
   claim is_tried(findings.entries.size, findings, result, closeness)
   claim splits_are_flagged(findings, closeness)
 
+  pool = findings.ungrouped()
   var clearances = List<Clearance>()
   for first in 0..findings.entries.size {
     invariant every clearance in clearances {
@@ -118,7 +119,7 @@ fn flag_splits(edit findings: Findings, closeness: Closeness) -> List<Clearance>
     // Orders only ever leave the pool, so an order that was tried never needs another try.
     invariant is_tried(first, findings, clearances, closeness)
 
-    members = gather(findings, first, closeness)
+    members = gather(findings, pool, first, closeness)
     if members.size < 2 { continue }
     if authorized_member(findings, members) is some(signer) {
       clearances.push(Clearance { first, signer, approved: proof_only(members) })
@@ -144,12 +145,13 @@ fn list_cleared(edit findings: Findings, clearances: [Clearance], closeness: Clo
   claim is_in_good_order(findings, closeness), clearances_are_true(findings, closeness)
   claim every split: List<Size> { is_shown_if_needed(split, findings, closeness) }
 
+  pool = findings.ungrouped()
   for at, clearance in clearances {
     invariant is_in_good_order(findings, closeness), clearances_are_true(findings, closeness)
     invariant every each in clearances { each.holds(findings, closeness) }
     invariant every done in clearances[..at] { is_listed(done.first, findings, closeness) }
 
-    members = gather(findings, clearance.first, closeness)
+    members = gather(findings, pool, clearance.first, closeness)
     proof small_group_needs_no_listing(members, clearance.first, findings, closeness)
     if members.size < 2 { continue }
     total = findings.total(members)
@@ -163,8 +165,9 @@ fn list_cleared(edit findings: Findings, clearances: [Clearance], closeness: Clo
 }
 
 // The order at `first` and the later ones that join it, leaving out any that's already in a group.
-fn gather(findings: Findings, first: Size, closeness: Closeness) -> List<Size> {
-  proved require is_arranged(findings.entries)
+// Only `pool` is searched, or each order among very many covered ones would step over them all.
+fn gather(findings: Findings, pool: [Size], first: Size, closeness: Closeness) -> List<Size> {
+  proved require is_arranged(findings.entries), findings.has_all_ungrouped(pool)
   claim is_selection(result, findings.entries.size)
   claim if findings.is_grouped[first] { result.size == 0 } else { result.first() == first }
   claim every member in result {
@@ -180,7 +183,7 @@ fn gather(findings: Findings, first: Size, closeness: Closeness) -> List<Size> {
   if findings.is_grouped[first] { return [] }
   all = findings.entries
   var members: List<Size> = [first]
-  for later in first + 1..all.size {
+  for later in pool[pool.partition_point(position => position <= first)..] {
     if not closeness.reaches(all[first], all[later]) { break }
     if not findings.is_grouped[later] and closeness.joins(all[first], all[later]) {
       members.push(later)

@@ -119,6 +119,23 @@ pub fn Findings.flagged_or_set_aside(self) -> List<Size> {
   positions.sorted()
 }
 
+// `pool` is in rising order, and has every order that isn't in a group. It may have others too.
+pub spec fn Findings.has_all_ungrouped(self, pool: [Size]) -> Bool {
+  is_selection(pool, @entries.size)
+    and every position in 0..@entries.size { @is_grouped[position] or pool.has(position) }
+}
+
+pub fn Findings.ungrouped(self) -> List<Size> {
+  claim @has_all_ungrouped(result)
+
+  var positions = List<Size>()
+  for position, is_taken in @is_grouped {
+    if not is_taken { positions.push(position) }
+  }
+
+  positions
+}
+
 pub fn Findings.needs_attention(self) -> Bool {
   @groups.any(group => group.verdict is :flagged | :leftover(_, true))
     or @contracts.any(standing => not standing.is_honored())
