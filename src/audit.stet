@@ -1,5 +1,6 @@
 // Finds the groups of orders whose total needed higher approval.
 import ./authority { Powers }
+import ./contract_rules { covered_cents, has_right_cover }
 import ./contracts { review }
 import ./entries { Closeness, Entry, is_arranged }
 import ./findings { Findings, cents, is_selection, nobody_could_approve }
@@ -30,6 +31,18 @@ pub fn run(
   claim every entry in result.entries { entry.is_true_to(powers, suppliers) }
   claim every entry in result.entries {
     entry.authority == powers.authority(entry.order.approver.key, entry.order.date)
+  }
+
+  // An order that cites a contract is covered, or is given the first reason why not.
+  claim result.contracts == review(contracts, powers, suppliers, closeness.window_days)
+  claim every entry in result.entries { has_right_cover(entry, result.entries, result.contracts) }
+
+  // A contract never covers more than its ceiling, or than its approver could approve that day.
+  claim every at, contract in contracts {
+    spent = covered_cents(at, result.entries)
+    spent <= contract.ceiling.units
+      and (spent == 0
+        or spent <= powers.authority(contract.approver.key, contract.signed).amount.units)
   }
 
   // Orders are only grouped if they're close and alike, and no such order is left out.
@@ -183,7 +196,20 @@ fn gather(findings: Findings, pool: [Size], first: Size, closeness: Closeness) -
   if findings.is_grouped[first] { return [] }
   all = findings.entries
   var members: List<Size> = [first]
-  for later in pool[pool.partition_point(position => position <= first)..] {
+  start = pool.partition_point(position => position <= first)
+  proof selection_rises(pool, all.size)
+  for at in start..pool.size {
+    invariant is_selection(members, all.size), members.first() == first
+    invariant members.last() is some(last) and every i in at..pool.size { last < pool[i] }
+    invariant every member in members {
+      not findings.is_grouped[member] and belongs(member, first, all, closeness)
+    }
+
+    invariant every i in 0..at {
+      if could_join(pool[i], first, findings, closeness) { members.has(pool[i]) }
+    }
+
+    later = pool[at]
     if not closeness.reaches(all[first], all[later]) { break }
     if not findings.is_grouped[later] and closeness.joins(all[first], all[later]) {
       members.push(later)

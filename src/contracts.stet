@@ -1,7 +1,9 @@
 // Decides which contracts are honored: those that were signed with enough authority, and that
 // aren't themselves parts of a split.
 import time
-import ./authority { Authority, Powers }
+import ./authority { Authority, Powers, Raised }
+import ./contract_rules { are_added_to, ceilings, deserves_honor, is_close }
+import ./findings { is_selection }
 import ./records { Contract, Money }
 import ./suppliers { Suppliers }
 
@@ -27,47 +29,152 @@ pub fn review(
   suppliers: Suppliers,
   window_days: Int,
 ) -> List<Standing> {
-  authorities = authorities_of(contracts, powers)
-  families = contracts.map(contract => suppliers.family(contract.supplier))
-  by_family = positions_of(contracts).group_by(at => families[at])
-
-  var standings = List<Standing>()
-  for at, contract in contracts {
-    others = by_family[families[at]].filter(other => {
-      other != at and overlaps(contract, contracts[other], window_days)
-    })
-
-    together = [at] + others
-    standings.push(Standing {
-      contract,
-      authority: authorities[at],
-      others,
-      combined_ceiling: together.sum(each => contracts[each].ceiling),
-      highest_authority: together.map(each => authorities[each].amount).max()
-        else panic("the contract itself is among them"),
-    })
+  claim result.size == contracts.size
+  claim every at, standing in result { standing.contract == contracts[at] }
+  claim every at, contract in contracts {
+    result[at].authority == powers.authority(contract.approver.key, contract.signed)
   }
 
-  standings
+  // Just the right contracts are added to each, and the verdict follows from everyone's authority.
+  claim every at, standing in result {
+    are_added_to(standing.others, at, contracts, suppliers, window_days)
+  }
+
+  claim every standing in result {
+    standing.combined_ceiling.units
+        == standing.contract.ceiling.units + ceilings(standing.others, contracts)
+      and standing.is_honored() == deserves_honor(standing, result)
+  }
+
+  authorities = authorities_of(contracts, powers)
+  added = added_to_each(contracts, suppliers, window_days)
+  List.filled_by(contracts.size, at => standing_of(at, added[at], contracts, authorities))
 }
 
-fn positions_of(contracts: [Contract]) -> List<Size> { List.filled_by(contracts.size, at => at) }
+fn standing_of(
+  at: Size,
+  others: [Size],
+  contracts: [Contract],
+  authorities: [Authority],
+) -> Standing {
+  claim result.contract == contracts[at],
+    result.authority == authorities[at],
+    result.others == others
+  claim result.combined_ceiling.units == contracts[at].ceiling.units + ceilings(others, contracts)
+  claim (result.combined_ceiling <= result.highest_authority)
+    == (result.combined_ceiling <= authorities[at].amount or any other in others {
+      other < authorities.size and result.combined_ceiling <= authorities[other].amount
+    })
+
+  var combined_ceiling = contracts[at].ceiling, highest_authority = authorities[at].amount
+  for count, other in others {
+    invariant combined_ceiling.units
+      == contracts[at].ceiling.units + ceilings(others[..count], contracts)
+    invariant authorities[at].amount <= highest_authority
+    invariant every done in others[..count] {
+      done < authorities.size and authorities[done].amount <= highest_authority
+    }
+
+    invariant authorities[at].amount == highest_authority or any done in others[..count] {
+      done < authorities.size and authorities[done].amount == highest_authority
+    }
+
+    combined_ceiling += contracts[other].ceiling
+    highest_authority = max(highest_authority, authorities[other].amount)
+  }
+
+  Standing {
+    contract: contracts[at],
+    authority: authorities[at],
+    others,
+    combined_ceiling,
+    highest_authority,
+  }
+}
+
+// For each contract, the positions of the others that are added to it.
+fn added_to_each(
+  contracts: [Contract],
+  suppliers: Suppliers,
+  window_days: Int,
+) -> List<List<Size>> {
+  claim result.size == contracts.size
+  claim every at, others in result { are_added_to(others, at, contracts, suppliers, window_days) }
+
+  families = contracts.map(contract => suppliers.family(contract.supplier))
+  by_family = positions_of(contracts).group_by(at => families[at])
+  var added = List<List<Size>>()
+  for at in 0..contracts.size {
+    invariant added.size == at
+    invariant every done, others in added {
+      are_added_to(others, done, contracts, suppliers, window_days)
+    }
+
+    family = by_family[families[at]]
+    prove every position, other in contracts {
+      family.has(position)
+        == (suppliers.family(other.supplier) == suppliers.family(contracts[at].supplier))
+    }
+
+    close = close_to(at, family, contracts, window_days)
+    prove are_added_to(close, at, contracts, suppliers, window_days)
+    added.push(close)
+  }
+
+  added
+}
+
+fn close_to(at: Size, family: [Size], contracts: [Contract], window_days: Int) -> List<Size> {
+  proved require at < contracts.size, is_selection(family, contracts.size)
+  claim is_selection(result, contracts.size)
+  claim every position, other in contracts {
+    result.has(position)
+      == (family.has(position) and position != at and is_close(contracts[at], other, window_days))
+  }
+
+  family.filter(other => other != at and overlaps(contracts[at], contracts[other], window_days))
+}
+
+fn positions_of(contracts: [Contract]) -> List<Size> {
+  claim is_selection(result, contracts.size), every at in 0..contracts.size { result.has(at) }
+
+  List.filled_by(contracts.size, at => at)
+}
 
 // Each day's delegations are worked out once, however many contracts were signed on it.
 fn authorities_of(contracts: [Contract], powers: Powers) -> List<Authority> {
-  var authorities = List.filled(contracts.size, Authority { amount: 0, chain: [] })
-  for day, signed in positions_of(contracts).group_by(at => contracts[at].signed) {
-    raised = powers.raised_on(day)
-    for at in signed {
-      authorities[at] = powers.held(raised, contracts[at].approver.key, day)
-    }
+  claim result.size == contracts.size
+  claim every at, contract in contracts {
+    result[at] == powers.authority(contract.approver.key, contract.signed)
   }
 
+  var authorities = List.filled(contracts.size, Authority { amount: 0, chain: [] })
+  var day: time.Date? = none, raised = Raised()
+  by_day = positions_of(contracts).sorted_by(at => contracts[at].signed)
+  for count, at in by_day {
+    invariant authorities.size == contracts.size
+    invariant if day is some(known) { identical(raised, powers.raised_on(known)) }
+    invariant every done in by_day[..count] {
+      authorities[done] == powers.authority(contracts[done].approver.key, contracts[done].signed)
+    }
+
+    contract = contracts[at]
+    if day != contract.signed {
+      day = contract.signed
+      raised = powers.raised_on(contract.signed)
+    }
+
+    authorities[at] = powers.held(raised, contract.approver.key, contract.signed)
+  }
+
+  prove every at in 0..contracts.size { by_day.has(at) }
   authorities
 }
 
 // Whether the two were signed within the window, and could be for the same project.
 fn overlaps(one: Contract, other: Contract, window_days: Int) -> Bool {
+  claim result == is_close(one, other, window_days)
+
   (one.project.key == other.project.key or one.is_for_any_project() or other.is_for_any_project())
     and time.days_between(one.signed, other.signed).abs() <= window_days
 }

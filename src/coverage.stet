@@ -1,4 +1,5 @@
 // Decides which orders are covered by the contracts that they cite.
+import ./contract_rules { allows, is_right }
 import ./contracts { Standing }
 import ./records { Money, Order }
 import ./suppliers
@@ -14,30 +15,56 @@ pub table Reason   | text: Str {
 
 pub type Cover = cites_none | covered | not_covered(Reason)
 
-// `orders` have to be by date and then by id, since the earlier have the first call on a ceiling.
-pub fn decide(orders: [Order], standings: [Standing]) -> List<Cover> {
-  supplier_keys = standings.map(standing => suppliers.key(standing.contract.supplier))
-  var left = standings.map(standing => standing.contract.ceiling)
-  var covers = List<Cover>()
-  for order in orders {
-    cited = order.contract else {
-      covers.push(:cites_none)
-      continue
-    }
-
-    if objection(order, standings[cited], supplier_keys[cited], left[cited]) is some(reason) {
-      covers.push(:not_covered(reason))
-    } else {
-      covers.push(:covered)
-      left[cited] -= order.amount
-    }
+// `spent` is the total of the orders that each contract has covered so far.
+pub type Ledger {
+  pub readonly standings: [Standing],
+  supplier_keys: List<Text>,
+  pub readonly spent: List<Money>,
+}
+  claim @spent.size == @standings.size, @supplier_keys.size == @standings.size
+  claim every at, standing in @standings {
+    @supplier_keys[at] == suppliers.key(standing.contract.supplier)
+      and allows(standing, @spent[at].units)
   }
 
-  covers
+pub fn Ledger.new(standings: [Standing]) -> Ledger {
+  claim result.standings == standings, every total in result.spent { total == 0 }
+
+  Ledger {
+    standings,
+    supplier_keys: standings.map(standing => suppliers.key(standing.contract.supplier)),
+    spent: List.filled(standings.size, 0),
+  }
 }
 
-// The first reason why the contract doesn't cover the order. `left` is what remains of its ceiling.
-fn objection(order: Order, standing: Standing, supplier_key: Str, left: Money) -> Reason? {
+// Orders have to come by date and then by id, since the earlier have the first call on a ceiling.
+pub fn Ledger.enter(edit self, order: Order) -> Cover {
+  claim @standings == old @standings
+  claim if order.contract is some(cited) {
+    cited < @standings.size
+      and is_right(result, order, @standings[cited], (old @spent)[cited].units)
+  } else {
+    result is :cites_none
+  }
+
+  claim every at, total in @spent {
+    total.units
+      == (old @spent)[at].units
+        + if result is :covered and order.contract == at { order.amount.units } else { 0 }
+  }
+
+  cited = order.contract else return :cites_none
+  standing = @standings[cited]
+  if objection(order, standing, @supplier_keys[cited], @spent[cited]) is some(reason) {
+    return :not_covered(reason)
+  }
+
+  @spent[cited] += order.amount
+  :covered
+}
+
+// The first reason why the contract doesn't cover the order.
+fn objection(order: Order, standing: Standing, supplier_key: Str, spent: Money) -> Reason? {
   contract = standing.contract
   if not standing.is_honored() { return :not_honored }
   if suppliers.key(order.supplier) != supplier_key { return :another_supplier }
@@ -47,6 +74,6 @@ fn objection(order: Order, standing: Standing, supplier_key: Str, left: Money) -
 
   if order.date < contract.from or order.date > contract.until { return :outside_period }
   if order.date < contract.signed { return :before_signing }
-  if order.amount > left { return :over_ceiling }
+  if order.amount > contract.ceiling - spent { return :over_ceiling }
   none
 }

@@ -7,7 +7,9 @@ import ./suppliers { Suppliers }
 // Bea may approve 20,000, and nobody else anything.
 fn covers(orders: [Order], signed: [Contract]) -> List<Cover> {
   powers = Powers { limits: Limits([limit("Bea", 20_000)]), delegations: [] }
-  decide(orders, contracts.review(signed, powers, Suppliers([relation("Acme", "Apex")]), 14))
+  standings = contracts.review(signed, powers, Suppliers([relation("Acme", "Apex")]), 14)
+  var ledger = Ledger(standings)
+  orders.map(each => ledger.enter(each))
 }
 
 test "an order is given the first reason that applies" {

@@ -1,11 +1,16 @@
 // Puts beside each order the facts that the audit compares, and says which orders belong together.
 import time
 import ./authority { Authority, Powers, Raised }
+import ./contract_rules {
+  allows, charge, covered_cents, covered_cents_so_far, has_right_cover, is_no_later,
+}
 import ./contracts { Standing }
-import ./coverage { Cover }
+import ./coverage { Cover, Ledger }
 import ./records { Money, Order }
 import ./suppliers { Suppliers }
 import ./wording { Percent, Wording, shared_percent }
+
+part proofs/entries
 
 // `own_limit` and `authority` are what the order's approver held on its date, without and with
 // delegations.
@@ -79,11 +84,12 @@ pub fn prepare(
 
   claim every entry in result { entry.is_true_to(powers, suppliers) }
   claim is_arranged(result)
+  claim every entry in result { has_right_cover(entry, result, standings) }
+  claim every at, standing in standings { allows(standing, covered_cents(at, result)) }
 
-  var entries = List<Entry>()
+  var entries = List<Entry>(), ledger = Ledger(standings)
   var day: time.Date? = none, raised = Raised()
   by_date = orders.sorted_by(order => (order.date, order.id[..]))
-  covers = coverage.decide(by_date, standings)
   for at, order in by_date {
     invariant entries.map(entry => entry.order) == by_date[..at]
     invariant if day is some(known) { identical(raised, powers.raised_on(known)) }
@@ -92,26 +98,41 @@ pub fn prepare(
     }
 
     invariant every entry in entries { entry.is_true_to(powers, suppliers) }
+    invariant ledger.standings == standings
+    invariant every cited, total in ledger.spent { total.units == covered_cents(cited, entries) }
+    invariant every entry in entries { has_right_cover(entry, entries, standings) }
 
     if day != order.date {
       day = order.date
       raised = powers.raised_on(order.date)
     }
 
+    spec before = entries
     entries.push(Entry {
       order,
       family: suppliers.family(order.supplier),
       wording: Wording(order.description),
       own_limit: powers.limits.amount(order.approver.key, order.date),
       authority: powers.held(raised, order.approver.key, order.date),
-      cover: covers[at],
+      cover: ledger.enter(order),
     })
+
+    proof covers_stay_right(before, entries[at], standings)
   }
 
-  // The sort is stable, so this order of dates survives within each project and family.
-  prove every k in 0..entries.size {
+  spec unsorted = entries
+  arranged = arrange(entries)
+  proof covers_survive_sorting(unsorted, arranged, standings)
+  arranged
+}
+
+// The sort is stable, so the order of dates survives within each project and family.
+fn arrange(take entries: List<Entry>) -> List<Entry> {
+  proved require every k in 0..entries.size {
     every i in 0..k { days_apart(entries[i], entries[k]) >= 0 }
   }
+
+  claim is_permutation(old entries, result), is_arranged(result)
 
   entries.sort_by(entry => (entry.order.project.key[..], entry.family[..]))
   entries

@@ -113,6 +113,13 @@ pub fn Findings.flagged_or_set_aside(self) -> List<Size> {
     .filter(group => group.verdict is :flagged | :recurring(_))
     .flat_map(group => group.members)
   for position, entry in @entries {
+    invariant every each in positions { each < @entries.size and @is_flagged_or_set_aside(each) }
+    invariant every each in 0..@entries.size {
+      if @is_flagged_or_set_aside(each) {
+        positions.has(each) or (each >= position and @entries[each].is_covered())
+      }
+    }
+
     if entry.is_covered() { positions.push(position) }
   }
 

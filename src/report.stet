@@ -133,17 +133,29 @@ fn contract_sections(findings: Findings, edit homes: [Text], context: Context) -
 
 // For each contract, the positions of the orders that cite it, by date and then by id.
 fn citing_orders(findings: Findings) -> List<List<Size>> {
+  claim result.size == findings.contracts.size
+  claim every at, positions in result {
+    every position, entry in findings.entries {
+      positions.has(position) == (entry.order.contract == at)
+    }
+  }
+
   all = findings.entries
   var citing = List.filled(findings.contracts.size, List<Size>())
   for position, entry in all {
+    invariant citing.size == findings.contracts.size
+    invariant every at, positions in citing {
+      every each, other in all {
+        positions.has(each) == (each < position and other.order.contract == at)
+      }
+    }
+
     if entry.order.contract is some(cited) { citing[cited].push(position) }
   }
 
-  for edit positions in citing {
-    positions.sort_by(position => (all[position].order.date, all[position].order.id[..]))
-  }
-
-  citing
+  citing.map(positions => {
+    positions.sorted_by(position => (all[position].order.date, all[position].order.id[..]))
+  })
 }
 
 fn leftover_sections(findings: Findings, homes: [Text], context: Context) -> List<Text> {

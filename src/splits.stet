@@ -19,9 +19,11 @@ pub spec fn is_part_of(part: [Size], whole: [Size]) -> Bool {
   every member in part { whole.has(member) }
 }
 
-// The approver of the order at `signer`, which is one of these, had authority for them all.
+// The approver of the order at `signer`, which is one of these, had authority for them all. None of
+// them is covered.
 pub spec fn is_approved(members: [Size], signer: Size, all: [Entry], closeness: Closeness) -> Bool {
   is_cluster(members, all, closeness)
+    and (every member in members { not all[member].is_covered() })
     and members.has(signer)
     and cents(members, all) <= all[signer].authority.amount.units
 }

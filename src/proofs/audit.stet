@@ -156,3 +156,10 @@ proof fn leftovers_change_nothing(before: Findings, after: Findings, closeness: 
   claim splits_are_flagged(after, closeness)
   claim every split: List<Size> { is_shown_if_needed(split, after, closeness) }
 }
+
+proof fn selection_rises(members: [Size], count: Int) {
+  require is_selection(members, count)
+  claim every j in 0..members.size {
+    every i in 0..j { members[i] < members[j] }
+  }
+}
