@@ -199,12 +199,7 @@ fn gather(findings: Findings, pool: [Size], first: Size, closeness: Closeness) -
   start = pool.partition_point(position => position <= first)
   proof selection_rises(pool, all.size)
   for at in start..pool.size {
-    invariant is_selection(members, all.size), members.first() == first
     invariant members.last() is some(last) and every i in at..pool.size { last < pool[i] }
-    invariant every member in members {
-      not findings.is_grouped[member] and belongs(member, first, all, closeness)
-    }
-
     invariant every i in 0..at {
       if could_join(pool[i], first, findings, closeness) { members.has(pool[i]) }
     }

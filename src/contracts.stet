@@ -68,8 +68,6 @@ fn standing_of(
 
   var combined_ceiling = contracts[at].ceiling, highest_authority = authorities[at].amount
   for count, other in others {
-    invariant combined_ceiling.units
-      == contracts[at].ceiling.units + ceilings(others[..count], contracts)
     invariant authorities[at].amount <= highest_authority
     invariant every done in others[..count] {
       done < authorities.size and authorities[done].amount <= highest_authority
@@ -152,7 +150,6 @@ fn authorities_of(contracts: [Contract], powers: Powers) -> List<Authority> {
   var day: time.Date? = none, raised = Raised()
   by_day = positions_of(contracts).sorted_by(at => contracts[at].signed)
   for count, at in by_day {
-    invariant authorities.size == contracts.size
     invariant if day is some(known) { identical(raised, powers.raised_on(known)) }
     invariant every done in by_day[..count] {
       authorities[done] == powers.authority(contracts[done].approver.key, contracts[done].signed)

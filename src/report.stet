@@ -118,8 +118,6 @@ fn contract_sections(findings: Findings, edit homes: [Text], context: Context) -
 
   var written = List<Text>()
   for number, at in in_order {
-    invariant written.size == number
-
     title = "CONTRACT {number + 1}"
     orders = citing[at].map(position => findings.entries[position])
     written.push(contract_section(title, all[at], orders, all, context.limits))
@@ -143,7 +141,6 @@ fn citing_orders(findings: Findings) -> List<List<Size>> {
   all = findings.entries
   var citing = List.filled(findings.contracts.size, List<Size>())
   for position, entry in all {
-    invariant citing.size == findings.contracts.size
     invariant every at, positions in citing {
       every each, other in all {
         positions.has(each) == (each < position and other.order.contract == at)

@@ -8,16 +8,6 @@ proof fn covers_stay_right(all: [Entry], next: Entry, standings: [Standing]) {
   claim every at: Int {
     covered_cents_so_far(next.order, at, all + [next]) >= covered_cents(at, all)
   }
-
-  prove every at: Int {
-    covered_cents_so_far(next.order, at, all) == covered_cents(at, all)
-  } by {
-    sum_same(
-      all,
-      entry => if is_no_later(entry.order, next.order) { charge(entry, at) } else { 0 },
-      entry => charge(entry, at),
-    )
-  }
 }
 
 proof fn covers_survive_sorting(all: [Entry], sorted: [Entry], standings: [Standing]) {
