@@ -16,12 +16,12 @@ import ./wording { Percent }
 // Exits with 1 if a group needed higher approval, a contract isn't honored or an order isn't
 // covered by the one that it cites, 0 if none of those is so, and 2 if the input can't be read.
 data Options {
-  orders: cli.File,          // CSV: id, date, supplier, project, description, amount, approver
-  limits: cli.File,          // CSV: approver, limit, from, until
-  delegations: cli.File?,    // CSV: giver, receiver, limit, from, until
-  related: cli.File?,        // CSV: supplier, related_to, reason
-  contracts: cli.File?,      // CSV: id, supplier, project, ceiling, from, until, approver, signed
-  window: Days = 14,         // the most days from a group's first order to its last
+  orders: cli.File,  // CSV: id, date, supplier, project, description, amount, approver[, contract]
+  limits: cli.File,  // CSV: approver, limit, from, until
+  delegations: cli.File?,  // CSV: giver, receiver, limit, from, until
+  related: cli.File?,  // CSV: supplier, related_to, reason
+  contracts: cli.File?,  // CSV: id, supplier, project, ceiling, from, until, approver, signed
+  window: Days = 14,  // the most days from a group's first order to its last
   similarity: Percent = 50,  // the share of words that descriptions must have in common
 }
 
