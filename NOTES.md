@@ -1,7 +1,7 @@
 # Notes
 
 ## Open questions
-There are none.
+1. **May a contract with no ceiling cover more than its approver could approve?** Here it may not. The ticket that allowed a blank ceiling gives such a contract's orders no limit, but rule 9 below must always hold, and the ticket doesn't lift it. Otherwise someone with a limit of 5,000 could leave the ceiling blank, and have a split of any size set aside with exit code 0. So the contract is still honored, but an order that would take its covered total past that authority isn't covered, with the reason `over the signer's authority`. The cost is that an honest contract which runs for years will reach that total, and its later orders are then named and audited like any others. The alternative is to keep rule 9 only for contracts that have a ceiling.
 
 ## Rules that must always hold
 1. A group's total is the sum of its orders, exact to the cent.
@@ -12,8 +12,10 @@ There are none.
 6. A row that can't be read stops the audit. It's never skipped or guessed at.
 7. If an order and any one close, like order that's flagged, recurring or covered together exceed its own approver's own limit, that order is in the report.
 8. A leftover group is never said to have needed higher approval if one of its approvers, or its partner's approver, had authority for the combined total.
-9. The orders that a contract covers never total more than its ceiling, or than its approver could approve on the day they signed.
+9. The orders that a contract covers never total more than its ceiling, if it has one, or than its approver could approve on the day they signed.
 10. An order that cites a contract is either covered by it, and in no other group, or named as not covered and audited like any other.
+11. A contract with no ceiling never changes whether one with a ceiling is honored.
+12. Allowing a blank ceiling or end changes nothing in the report of a table in which every contract has both.
 
 ## Rules that the owner has settled
 1. **One senior signature clears a group that several people approved,** even on an order for 1.00. The group is listed as cleared, with every signature, for the auditor to judge, and doesn't make the exit code 1.
@@ -55,6 +57,8 @@ There are none.
 - The report has the flagged groups, then the leftover, the cleared and the recurring, and then the contracts. Each kind of group has the largest totals first, and leftover groups with equal totals go by their first order's date and id. The summary counts leftover groups only if there are some.
 - Contracts that aren't honored or have an order not covered come first, and then the rest, each by id as text. A contract's heading counts and totals just its covered orders, and its lists are by date and id. With `--contracts`, the summary counts contracts even if there are none.
 - Each contract is added to those in its own window, so of three that are signed ten days apart, only the middle one is added to both others. Each approver's authority is that of the day they signed their own contract.
+- A contract with no ceiling is honored if its approver had authority above 0.00 on the day they signed, and no other contract is close to it, honored or not, with a ceiling or without. One that has a ceiling is judged as if those with none weren't there.
+- No order is too late for a contract with no end. A blank `ceiling` or `until` is an empty cell or just spaces, so words such as "none" are refused, and 0.00 is a ceiling.
 - A covered order's signature clears no group. It counts for a leftover group whose partner it is, and the contract's own signature doesn't.
 - Contract ids are compared as order ids are. One that has only characters that can't be seen is blank. Without `--contracts`, a `contract` column is ignored.
 - These are refused: an option that's given twice, a repeated order or contract id (whatever its case), an order that cites an unknown contract, two limits for one person that start on the same day, a period that ends before it starts, an amount with a sign, an exponent, a thousands separator or more than two decimals, and orders or ceilings that add up to more than 92,233,720,368,547,758.07.
