@@ -53,7 +53,7 @@ pub spec fn mismatch(order: Order, standing: Standing) -> Reason? {
     :another_supplier
   } else if not (terms.project.key == "" or terms.project.key == order.project.key) {
     :another_project
-  } else if not (terms.from <= order.date <= terms.until) {
+  } else if not (terms.from <= order.date <= (terms.until else order.date)) {
     :outside_period
   } else if terms.signed > order.date {
     :before_signing

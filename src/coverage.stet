@@ -72,7 +72,8 @@ fn objection(order: Order, standing: Standing, supplier_key: Str, spent: Money) 
     return :another_project
   }
 
-  if order.date < contract.from or order.date > contract.until { return :outside_period }
+  if order.date < contract.from { return :outside_period }
+  if contract.until is some(until) and order.date > until { return :outside_period }
   if order.date < contract.signed { return :before_signing }
   if order.amount > contract.ceiling - spent { return :over_ceiling }
   none

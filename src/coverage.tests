@@ -36,6 +36,12 @@ test "both ends of a period are inside it" {
   ]) == [:not_covered(:outside_period), :covered, :covered, :not_covered(:outside_period)]
 }
 
+test "no order is too late for a contract with no end, but one can be too early" {
+  expect covers([9, 10, 2_000_000].map(day => order("{day}", day, 1, contract: 0)), [
+    contract("c", 0, 100, from: 10, until: none),
+  ]) == [:not_covered(:outside_period), :covered, :covered]
+}
+
 test "only a contract's own covered orders use up its ceiling, and a smaller one may still fit" {
   orders = [
     order("a", 0, 60, contract: 0),

@@ -61,7 +61,7 @@ pub fn read_contracts(text: Str) -> List<Contract> {
       project: Name(row.text_or_blank("project")),
       ceiling: row.money("ceiling"),
       from: row.date("from"),
-      until: row.date("until"),
+      until: if row.is_blank("until") { none } else { row.date("until") },
       approver: Name(row.text("approver")),
       signed: row.date("signed"),
     }
@@ -69,7 +69,10 @@ pub fn read_contracts(text: Str) -> List<Contract> {
     key = id_key(contract.id)
     if key.is_empty() { fail row.refusal("id is blank") }
     if not ids.add(key) { fail row.refusal("contract {contract.id} is listed twice") }
-    if contract.until < contract.from { fail row.refusal("until is before from") }
+    if contract.until is some(until) and until < contract.from {
+      fail row.refusal("until is before from")
+    }
+
     grand_total = grand_total.checked_add(contract.ceiling)
       else fail row.refusal("the ceilings add up to more than can be counted exactly")
     contracts.push(contract)

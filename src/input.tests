@@ -118,6 +118,14 @@ test "a contract needs an id of its own, and a period that isn't backward" {
   expect contracts_problem(contract_row("C1", until: "2025-12-31")) == "2: until is before from"
 }
 
+test "a contract may have no end, but the column has to be there" {
+  expect read_contracts(contract_header + contract_row("C1", until: each("", " ")))[0].until is none
+  expect read_contracts(contract_header.replace("until", "end")) fails BadRow {
+    line: 1,
+    problem: "there's no column named until",
+  }
+}
+
 test "ceilings whose total couldn't be exact are refused" {
   largest = contract_row("C1", "92233720368547758.07")
   expect contracts_problem(largest) == "accepted"

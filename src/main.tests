@@ -805,7 +805,7 @@ test "an order that cites an unknown contract stops the audit" with scenarios {
   })
 }
 
-test "a contract's cells can't be blank or unreadable, apart from a blank project" with scenarios {
+test "a contract's cells can't be unreadable, or blank if they're needed" with scenarios {
   good: List<Text> = ["C1", "Acme", "Refit", "100", "2026-01-01", "2026-12-31", "Bea", "2026-01-01"]
   (column, cell) = each(
     (0, ""),
@@ -813,7 +813,6 @@ test "a contract's cells can't be blank or unreadable, apart from a blank projec
     (3, ""),
     (3, "-1"),
     (4, ""),
-    (5, ""),
     (5, "never"),
     (6, ""),
     (7, ""),
@@ -1227,5 +1226,45 @@ test "contracts are exact at the extremes, and no cell of theirs can forge a lin
     run = run_command("{under_contracts} --window 9223372036854775807")
     expect run.exit_code == 1 and not run.stdout.contains("\nCONTRACT 9")
     expect run.stdout.contains("With C1 it totals 92,233,720,368,547,758.07, which is")
+  })
+}
+
+const full_names =
+  "approver,limit,from,until\nAnn Lee,5000.00,2025-01-01,\nBea Ortiz,50000.00,2025-01-01,\n"
+
+test "a contract with no end still has its start and its ceiling" with scenarios {
+  orders = """
+    PO-1,2025-12-31,Dale Dairy,Canteen,Milk,100.00,Ann Lee,C-1
+    PO-2,2026-01-01,Dale Dairy,Canteen,Milk,4000.00,Ann Lee,C-1
+    PO-3,2031-06-02,Dale Dairy,Canteen,Milk,4000.00,Ann Lee,C-1
+    PO-4,2031-09-01,Dale Dairy,Canteen,Milk,2000.01,Ann Lee,C-1
+
+    """
+  contracts = """
+    C-1,Dale Dairy,,10000.00,2026-01-01,,Bea Ortiz,2025-12-15
+
+    """
+  expected = """
+    Checked 4 orders.
+    Groups flagged: 0
+    Groups cleared by a delegation or a senior signature: 0
+    Recurring patterns set aside: 0
+    Contracts: 1 (0 not honored, 2 orders not covered)
+
+    CONTRACT 1: 2 orders totaling 8,000.00
+      C-1 with Dale Dairy, up to 10,000.00 (from 2026-01-01)
+      Project: any
+      Bea Ortiz signed it on 2025-12-15 with authority for 50,000.00.
+      Authority held that day: Bea Ortiz's own limit of 50,000.00 (from 2025-01-01)
+      Honored, with 2,000.00 left.
+      Orders: PO-2, PO-3
+      Not covered:
+        PO-1: 100.00 on 2025-12-31, outside its period
+        PO-4: 2,000.01 on 2031-09-01, over the ceiling
+
+    """
+  with_contracts(orders, contracts, () => {
+    write_file("limits.csv", full_names)
+    expect run_command(under_contracts) == CommandResult { exit_code: 1, stdout: expected }
   })
 }

@@ -30,7 +30,7 @@ pub data Contract {
   project: Name,
   ceiling: Money,
   from: Date,
-  until: Date,
+  until: Date?,
   approver: Name,
   signed: Date,
 } where ceiling >= 0

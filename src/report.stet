@@ -289,8 +289,14 @@ fn contract_section(
 
 fn contract_terms(standing: Standing, all: [Standing], limits: Limits) -> List<Text> {
   Standing { contract, authority, others, combined_ceiling, .. } = standing
+  period = if contract.until is some(until) {
+    "{contract.from} to {until}"
+  } else {
+    "from {contract.from}"
+  }
+
   var lines: List<Text> = [
-    "  {contract.id} with {contract.supplier}, up to {money(contract.ceiling)} ({contract.from} to {contract.until})",
+    "  {contract.id} with {contract.supplier}, up to {money(contract.ceiling)} ({period})",
     "  Project: {if contract.is_for_any_project() { "any" } else { contract.project.written }}",
     "  {contract.approver.written} signed it on {contract.signed} with authority for {money(authority.amount)}.",
     "  Authority held that day: {authority_source(authority, contract.approver, contract.signed, limits)}",

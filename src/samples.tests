@@ -60,7 +60,7 @@ pub fn contract(
   supplier: Str = "Acme",
   project: Str = "Refit",
   from: Int = 0,
-  until: Int = 999,
+  until: Int? = 999,
 ) -> Contract {
   Contract {
     id,
@@ -68,7 +68,7 @@ pub fn contract(
     project: Name(project),
     ceiling,
     from: day(from),
-    until: day(until),
+    until: until.map(last => day(last)),
     approver: Name(approver),
     signed: day(signed),
   }
