@@ -37,10 +37,10 @@ pub fn run(
   claim result.contracts == review(contracts, powers, suppliers, closeness.window_days)
   claim every entry in result.entries { has_right_cover(entry, result.entries, result.contracts) }
 
-  // A contract never covers more than its ceiling, or than its approver could approve that day.
+  // A contract never covers more than its approver could approve that day, or than any ceiling.
   claim every at, contract in contracts {
     spent = covered_cents(at, result.entries)
-    spent <= contract.ceiling.units
+    (if contract.ceiling is some(ceiling) { spent <= ceiling.units })
       and (spent == 0
         or spent <= powers.authority(contract.approver.key, contract.signed).amount.units)
   }

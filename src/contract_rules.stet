@@ -7,13 +7,18 @@ import ./findings { is_selection }
 import ./records { Contract, Order }
 import ./suppliers { Suppliers, key }
 
-// For contracts with the same or a related supplier, whether each is added to the other.
+// For contracts with the same or a related supplier, whether each is close to the other.
 pub spec fn is_close(one: Contract, other: Contract, window_days: Int) -> Bool {
   -window_days <= time.epoch_day(one.signed) - time.epoch_day(other.signed) <= window_days
     and (one.project.key == "" or other.project.key == "" or one.project.key == other.project.key)
 }
 
-// `others` has each contract that should be added to the one at `at`, just once, and no more.
+// A contract that has a ceiling is judged as if those with none weren't there.
+pub spec fn counts_against(judged: Contract, other: Contract, window_days: Int) -> Bool {
+  is_close(judged, other, window_days) and (judged.ceiling is none or other.ceiling is not none)
+}
+
+// `others` has each contract that counts against the one at `at`, just once, and no more.
 pub spec fn are_added_to(
   others: [Size],
   at: Int,
@@ -27,24 +32,29 @@ pub spec fn are_added_to(
       others.has(position)
         == (position != at
           and suppliers.family(other.supplier) == suppliers.family(contracts[at].supplier)
-          and is_close(contracts[at], other, window_days))
+          and counts_against(contracts[at], other, window_days))
     }
 }
 
+pub spec fn ceiling_cents(contract: Contract) -> Int { contract.ceiling?.units else 0 }
+
 pub spec fn ceilings(positions: [Size], contracts: [Contract]) -> Int {
-  positions.sum(position => contracts.get(position)?.ceiling.units else 0)
+  positions.sum(position => contracts.get(position)?.ceiling?.units else 0)
 }
 
 // The contract's approver had authority for its ceiling, and they or the approver of one of the
-// others had authority for the combined ceiling.
+// others had authority for the combined ceiling. With no ceiling, its approver had some authority,
+// and there are no others.
 pub spec fn deserves_honor(standing: Standing, all: [Standing]) -> Bool {
-  standing.contract.ceiling <= standing.authority.amount
+  ceiling = standing.contract.ceiling
+    else return standing.authority.amount.units >= 1 and standing.others.size == 0
+  ceiling <= standing.authority.amount
     and (standing.combined_ceiling <= standing.authority.amount or any other in standing.others {
       other < all.size and standing.combined_ceiling <= all[other].authority.amount
     })
 }
 
-// The first reason why the contract doesn't cover the order, leaving its ceiling aside.
+// The first reason why the contract doesn't cover the order, leaving its amount aside.
 pub spec fn mismatch(order: Order, standing: Standing) -> Reason? {
   terms = standing.contract
   if not standing.is_honored() {
@@ -62,7 +72,7 @@ pub spec fn mismatch(order: Order, standing: Standing) -> Reason? {
   }
 }
 
-// The cents that the order takes of the ceiling of the contract at `at`.
+// The cents that the order adds to what the contract at `at` covers.
 pub spec fn charge(entry: Entry, at: Int) -> Int {
   if entry.cover is :covered and entry.order.contract is some(cited) and cited == at {
     entry.order.amount.units
@@ -89,7 +99,11 @@ pub spec fn is_right(cover: Cover, order: Order, standing: Standing, spent: Int)
     :cites_none => false
     :covered => mismatch(order, standing) is none
     :not_covered(:over_ceiling) => mismatch(order, standing) is none
-      and spent + order.amount.units > standing.contract.ceiling.units
+      and standing.contract.ceiling is some(ceiling)
+      and spent + order.amount.units > ceiling.units
+    :not_covered(:over_authority) => mismatch(order, standing) is none
+      and standing.contract.ceiling is none
+      and spent + order.amount.units > standing.authority.amount.units
     :not_covered(reason) => mismatch(order, standing) == reason
   }
 }
@@ -107,5 +121,8 @@ pub spec fn has_right_cover(entry: Entry, all: [Entry], standings: [Standing]) -
 
 // The contract allows this many cents of orders.
 pub spec fn allows(standing: Standing, spent: Int) -> Bool {
-  spent == 0 or (standing.is_honored() and 0 < spent <= standing.contract.ceiling.units)
+  spent == 0
+    or (standing.is_honored()
+      and 0 < spent <= standing.authority.amount.units
+      and spent <= (standing.contract.ceiling?.units else spent))
 }

@@ -2,14 +2,15 @@
 // aren't themselves parts of a split.
 import time
 import ./authority { Authority, Powers, Raised }
-import ./contract_rules { are_added_to, ceilings, deserves_honor, is_close }
+import ./contract_rules { are_added_to, ceiling_cents, ceilings, counts_against, deserves_honor }
 import ./findings { is_selection }
 import ./records { Contract, Money }
 import ./suppliers { Suppliers }
 
 // `authority` is what the contract's approver held on the day they signed. `others` are the
-// positions of the contracts that were added to it. The last two fields are for it and them
-// together.
+// positions of the contracts that count against it: those that were added to it, or if it has no
+// ceiling, all that are close. The last two fields are for it and them together, and only matter
+// if it has a ceiling.
 pub data Standing {
   contract: Contract,
   authority: Authority,
@@ -19,7 +20,8 @@ pub data Standing {
 }
 
 pub fn Standing.is_honored(self) -> Bool {
-  @contract.ceiling <= @authority.amount and @combined_ceiling <= @highest_authority
+  ceiling = @contract.ceiling else return @authority.amount > 0 and @others.is_empty()
+  ceiling <= @authority.amount and @combined_ceiling <= @highest_authority
 }
 
 // No sum can overflow, since the input is refused unless the total of all ceilings fits.
@@ -35,14 +37,14 @@ pub fn review(
     result[at].authority == powers.authority(contract.approver.key, contract.signed)
   }
 
-  // Just the right contracts are added to each, and the verdict follows from everyone's authority.
+  // Just the right contracts count against each, and the verdict follows from everyone's authority.
   claim every at, standing in result {
     are_added_to(standing.others, at, contracts, suppliers, window_days)
   }
 
   claim every standing in result {
     standing.combined_ceiling.units
-        == standing.contract.ceiling.units + ceilings(standing.others, contracts)
+        == ceiling_cents(standing.contract) + ceilings(standing.others, contracts)
       and standing.is_honored() == deserves_honor(standing, result)
   }
 
@@ -60,13 +62,14 @@ fn standing_of(
   claim result.contract == contracts[at],
     result.authority == authorities[at],
     result.others == others
-  claim result.combined_ceiling.units == contracts[at].ceiling.units + ceilings(others, contracts)
+  claim result.combined_ceiling.units == ceiling_cents(contracts[at]) + ceilings(others, contracts)
   claim (result.combined_ceiling <= result.highest_authority)
     == (result.combined_ceiling <= authorities[at].amount or any other in others {
       other < authorities.size and result.combined_ceiling <= authorities[other].amount
     })
 
-  var combined_ceiling = contracts[at].ceiling, highest_authority = authorities[at].amount
+  var combined_ceiling: Money = contracts[at].ceiling else 0
+  var highest_authority = authorities[at].amount
   for count, other in others {
     invariant authorities[at].amount <= highest_authority
     invariant every done in others[..count] {
@@ -77,7 +80,7 @@ fn standing_of(
       done < authorities.size and authorities[done].amount == highest_authority
     }
 
-    combined_ceiling += contracts[other].ceiling
+    if contracts[other].ceiling is some(ceiling) { combined_ceiling += ceiling }
     highest_authority = max(highest_authority, authorities[other].amount)
   }
 
@@ -90,7 +93,7 @@ fn standing_of(
   }
 }
 
-// For each contract, the positions of the others that are added to it.
+// For each contract, the positions of the others that count against it.
 fn added_to_each(
   contracts: [Contract],
   suppliers: Suppliers,
@@ -127,7 +130,9 @@ fn close_to(at: Size, family: [Size], contracts: [Contract], window_days: Int) -
   claim is_selection(result, contracts.size)
   claim every position, other in contracts {
     result.has(position)
-      == (family.has(position) and position != at and is_close(contracts[at], other, window_days))
+      == (family.has(position)
+        and position != at
+        and counts_against(contracts[at], other, window_days))
   }
 
   family.filter(other => other != at and overlaps(contracts[at], contracts[other], window_days))
@@ -168,10 +173,12 @@ fn authorities_of(contracts: [Contract], powers: Powers) -> List<Authority> {
   authorities
 }
 
-// Whether the two were signed within the window, and could be for the same project.
+// Whether the two were signed within the window, and could be for the same project. To one that
+// has a ceiling, those with none aren't there.
 fn overlaps(one: Contract, other: Contract, window_days: Int) -> Bool {
-  claim result == is_close(one, other, window_days)
+  claim result == counts_against(one, other, window_days)
 
+  if one.ceiling is not none and other.ceiling is none { return false }
   (one.project.key == other.project.key or one.is_for_any_project() or other.is_for_any_project())
     and time.days_between(one.signed, other.signed).abs() <= window_days
 }

@@ -64,3 +64,39 @@ test "for the sum, each approver's authority is that of the day they signed" {
   expect honored(pair, [delegation("Bea", "Cy", none, from: 5, until: 5)]) == "a b"
   expect honored(pair, [delegation("Bea", "Ann", none, from: 5, until: 5)]) == ""
 }
+
+test "a contract with no ceiling needs some authority on the day it was signed" {
+  expect honored([contract("a", 10, none, "Ann")]) == "a"
+  expect honored([contract("a", 10, none, "Zed")]) == ""
+
+  lent = [delegation("Bea", "Zed", 0.01, from: 10, until: 10)]
+  expect honored([contract("a", 10, none, "Zed")], lent) == "a"
+  expect honored([contract("a", each(9, 11), none, "Zed")], lent) == ""
+  expect honored([contract("a", 10, none, "Zed")], [delegation("Bea", "Zed", 0)]) == ""
+}
+
+test "a contract with no ceiling isn't honored if any other is close, honored or not" {
+  open = contract("a", 20, none)
+  ceiling: Money? = each(none, 0, 5000.01)
+  close = each(
+    contract("b", 6, ceiling, "Ann"),
+    contract("b", 34, ceiling, "Ann"),
+    contract("b", 20, ceiling, "Ann", supplier: "APEX"),
+    contract("b", 20, ceiling, "Ann", project: ""),
+  )
+  expect honored([open, close]) == if ceiling == 0 { "b" } else { "" }
+
+  apart = each(
+    contract("b", 5, ceiling, "Ann"),
+    contract("b", 35, ceiling, "Ann"),
+    contract("b", 20, ceiling, "Ann", supplier: "Bolt"),
+    contract("b", 20, ceiling, "Ann", project: "Zoo"),
+  )
+  expect honored([open, apart]).starts_with("a")
+}
+
+test "a senior's contract with no ceiling doesn't answer for the sum of others" {
+  pair = [contract("a", 0, 4000, "Ann"), contract("b", 0, 4000, "Cy")]
+  expect honored(pair + [contract("s", 0, 0)]) == "a b s"
+  expect honored(pair + [contract("s", 0, none)]) == ""
+}

@@ -11,6 +11,7 @@ pub table Reason   | text: Str {
   outside_period   | "outside its period"
   before_signing   | "before it was signed"
   over_ceiling     | "over the ceiling"
+  over_authority   | "over the signer's authority"
 }
 
 pub type Cover = cites_none | covered | not_covered(Reason)
@@ -75,6 +76,10 @@ fn objection(order: Order, standing: Standing, supplier_key: Str, spent: Money) 
   if order.date < contract.from { return :outside_period }
   if contract.until is some(until) and order.date > until { return :outside_period }
   if order.date < contract.signed { return :before_signing }
-  if order.amount > contract.ceiling - spent { return :over_ceiling }
+  if contract.ceiling is some(ceiling) and order.amount > ceiling - spent { return :over_ceiling }
+
+  // An honored ceiling is within this authority. Without one, a junior's contract could otherwise
+  // hide a split of any size.
+  if order.amount > standing.authority.amount - spent { return :over_authority }
   none
 }

@@ -62,3 +62,25 @@ test "only a contract's own covered orders use up its ceiling, and a smaller one
     :not_covered(:over_ceiling),
   ]
 }
+
+test "a contract with no ceiling covers no more than its approver could approve" {
+  orders = [
+    order("a", 0, 19_000, contract: 0),
+    order("b", 1, 1000.01, supplier: "Bolt", contract: 0),
+    order("c", 2, 1000.01, contract: 0),
+    order("d", 3, 1000, contract: 0),
+    order("e", 4, 0.01, contract: 0),
+  ]
+  expect covers(orders, [contract("c", 0, none)]) == [
+    :covered,
+    :not_covered(:another_supplier),
+    :not_covered(:over_authority),
+    :covered,
+    :not_covered(:over_authority),
+  ]
+}
+
+test "an order that's over both a ceiling and the authority is over the ceiling" {
+  expect covers([order("a", 0, 20_000.01, contract: 0)], [contract("c", 0, 20_000)])
+    == [:not_covered(:over_ceiling)]
+}

@@ -59,7 +59,7 @@ pub fn read_contracts(text: Str) -> List<Contract> {
       id: row.text("id"),
       supplier: row.text("supplier"),
       project: Name(row.text_or_blank("project")),
-      ceiling: row.money("ceiling"),
+      ceiling: if row.is_blank("ceiling") { none } else { row.money("ceiling") },
       from: row.date("from"),
       until: if row.is_blank("until") { none } else { row.date("until") },
       approver: Name(row.text("approver")),
@@ -73,8 +73,11 @@ pub fn read_contracts(text: Str) -> List<Contract> {
       fail row.refusal("until is before from")
     }
 
-    grand_total = grand_total.checked_add(contract.ceiling)
-      else fail row.refusal("the ceilings add up to more than can be counted exactly")
+    if contract.ceiling is some(ceiling) {
+      grand_total = grand_total.checked_add(ceiling)
+        else fail row.refusal("the ceilings add up to more than can be counted exactly")
+    }
+
     contracts.push(contract)
   })
 

@@ -126,9 +126,19 @@ test "a contract may have no end, but the column has to be there" {
   }
 }
 
+test "a contract may have no ceiling, but zero is one, and the column has to be there" {
+  expect read_contracts(contract_header + contract_row("C1", each("", " ")))[0].ceiling is none
+  expect read_contracts(contract_header + contract_row("C1", "0.00"))[0].ceiling == 0
+  expect read_contracts(contract_header.replace("ceiling", "total")) fails BadRow {
+    line: 1,
+    problem: "there's no column named ceiling",
+  }
+}
+
 test "ceilings whose total couldn't be exact are refused" {
   largest = contract_row("C1", "92233720368547758.07")
   expect contracts_problem(largest) == "accepted"
+  expect contracts_problem(largest + contract_row("C2", "")) == "accepted"
   expect contracts_problem(largest + contract_row("C2", "0.01"))
     == "3: the ceilings add up to more than can be counted exactly"
 }

@@ -810,7 +810,7 @@ test "a contract's cells can't be unreadable, or blank if they're needed" with s
   (column, cell) = each(
     (0, ""),
     (1, ""),
-    (3, ""),
+    (3, "none"),
     (3, "-1"),
     (4, ""),
     (5, "never"),
@@ -1266,5 +1266,65 @@ test "a contract with no end still has its start and its ceiling" with scenarios
   with_contracts(orders, contracts, () => {
     write_file("limits.csv", full_names)
     expect run_command(under_contracts) == CommandResult { exit_code: 1, stdout: expected }
+  })
+}
+
+test "a contract with no ceiling covers its orders" with scenarios {
+  orders = """
+    PO-1,2026-03-02,Dale Dairy,Canteen,Milk,4900.00,Ann Lee,C-1
+    PO-2,2026-03-03,Dale Dairy,Canteen,Milk,4900.00,Ann Lee,C-1
+    PO-3,2026-03-09,Dale Dairy,Canteen,Milk,2400.50,Ann Lee,C-1
+
+    """
+  contracts = """
+    C-1,Dale Dairy,,,2026-01-01,2026-12-31,Bea Ortiz,2025-12-15
+
+    """
+  expected = """
+    Checked 3 orders.
+    Groups flagged: 0
+    Groups cleared by a delegation or a senior signature: 0
+    Recurring patterns set aside: 0
+    Contracts: 1 (0 not honored, 0 orders not covered)
+
+    CONTRACT 1: 3 orders totaling 12,200.50
+      C-1 with Dale Dairy, no ceiling (2026-01-01 to 2026-12-31)
+      Project: any
+      Bea Ortiz signed it on 2025-12-15 with authority for 50,000.00.
+      Authority held that day: Bea Ortiz's own limit of 50,000.00 (from 2025-01-01)
+      Honored.
+      Orders: PO-1, PO-2, PO-3
+
+    """
+  with_contracts(orders, contracts, () => {
+    write_file("limits.csv", full_names)
+    expect run_command(under_contracts) == CommandResult { stdout: expected }
+  })
+}
+
+test "a junior can't hide a split by leaving a contract's ceiling blank" with scenarios {
+  orders = """
+    P1,2026-03-02,Acme,Refit,Laptops,4900.00,Ann,C1
+    P2,2026-03-03,Acme,Refit,Laptops,4900.00,Ann,C1
+    P3,2026-03-04,Acme,Refit,Laptops,4900.00,Ann,C1
+
+    """
+  expected = """
+    CONTRACT 1: 1 order totaling 4,900.00
+      C1 with Acme, no ceiling (from 2026-01-01)
+      Project: any
+      Ann signed it on 2026-01-01 with authority for 5,000.00.
+      Authority held that day: Ann's own limit of 5,000.00 (from 2025-01-01)
+      Honored.
+      Orders: P1
+      Not covered:
+        P2: 4,900.00 on 2026-03-03, over the signer's authority
+        P3: 4,900.00 on 2026-03-04, over the signer's authority
+
+    """
+  with_contracts(orders, "C1,Acme,,,2026-01-01,,Ann,2026-01-01\n", () => {
+    run = run_command(under_contracts)
+    expect run.exit_code == 1 and run.stdout.ends_with(expected)
+    expect run.stdout.contains("\nFLAGGED 1: 2 orders totaling 9,800.00\n")
   })
 }

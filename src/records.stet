@@ -23,17 +23,18 @@ pub data Order {
   contract: Size?,  // The position, among the contracts, of the one that it cites.
 } where amount >= 0  // A negative one could hide a split, since a part could exceed the whole.
 
-// Both ends of the period are included, and a blank project means any.
+// Both ends of the period are included, and a blank project means any. One with no ceiling only
+// fixes prices.
 pub data Contract {
   id: Text,
   supplier: Text,
   project: Name,
-  ceiling: Money,
+  ceiling: Money?,
   from: Date,
   until: Date?,
   approver: Name,
   signed: Date,
-} where ceiling >= 0
+} where (ceiling else 0) >= 0
 
 pub fn Contract.is_for_any_project(self) -> Bool { @project.key.is_empty() }
 

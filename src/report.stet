@@ -269,10 +269,12 @@ fn contract_section(
     "{title}: {covered.size.with_noun("order", "orders")} totaling {money(total)}",
   ]
   lines.append(contract_terms(standing, all, limits))
-  if standing.is_honored() {
-    lines.push("  Honored, with {money(standing.contract.ceiling - total)} left.")
-  } else {
+  if not standing.is_honored() {
     lines.push("  Not honored.")
+  } else if standing.contract.ceiling is some(ceiling) {
+    lines.push("  Honored, with {money(ceiling - total)} left.")
+  } else {
+    lines.push("  Honored.")
   }
 
   if not covered.is_empty() { lines.push("  Orders: {ids(covered)}") }
@@ -289,6 +291,7 @@ fn contract_section(
 
 fn contract_terms(standing: Standing, all: [Standing], limits: Limits) -> List<Text> {
   Standing { contract, authority, others, combined_ceiling, .. } = standing
+  extent = if contract.ceiling is some(ceiling) { "up to {money(ceiling)}" } else { "no ceiling" }
   period = if contract.until is some(until) {
     "{contract.from} to {until}"
   } else {
@@ -296,16 +299,20 @@ fn contract_terms(standing: Standing, all: [Standing], limits: Limits) -> List<T
   }
 
   var lines: List<Text> = [
-    "  {contract.id} with {contract.supplier}, up to {money(contract.ceiling)} ({period})",
+    "  {contract.id} with {contract.supplier}, {extent} ({period})",
     "  Project: {if contract.is_for_any_project() { "any" } else { contract.project.written }}",
     "  {contract.approver.written} signed it on {contract.signed} with authority for {money(authority.amount)}.",
     "  Authority held that day: {authority_source(authority, contract.approver, contract.signed, limits)}",
   ]
   if not others.is_empty() {
     names = others.map(other => all[other].contract.id[..]).join(", ")
-    lines.push(
-      "  With {names} it totals {money(combined_ceiling)}, which {outcome(combined_ceiling, standing.highest_authority)}."
-    )
+    if contract.ceiling is none {
+      lines.push("  Signed close to {names}.")
+    } else {
+      lines.push(
+        "  With {names} it totals {money(combined_ceiling)}, which {outcome(combined_ceiling, standing.highest_authority)}."
+      )
+    }
   }
 
   lines

@@ -55,7 +55,7 @@ pub fn order(
 pub fn contract(
   id: Str,
   signed: Int,
-  ceiling: Money,
+  ceiling: Money?,
   approver: Str = "Bea",
   supplier: Str = "Acme",
   project: Str = "Refit",
