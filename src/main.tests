@@ -1181,11 +1181,12 @@ test "contracts follow the patterns, and a senior's signature answers for their 
   })
 }
 
-test "the report says what the model finds of contracts" with scenarios {
+// Reads back the reports of 200 drawn offices, and returns them all.
+fn checked_reports(draw: fn(edit random.Rng) -> model.Office) -> Text {
   var rng = random.new(2027), reports = ""
   with_orders("", () => {
     for _ in 0..200 {
-      var office = model.draw_with_deals(edit rng)
+      var office = draw(edit rng)
       office.drop_rival_grades()
       for (name, text) in read_back.files(office) { write_file(name, text) }
       run = run_command("{all_files} --contracts contracts.csv --window {office.window}")
@@ -1194,6 +1195,11 @@ test "the report says what the model finds of contracts" with scenarios {
     }
   })
 
+  reports
+}
+
+test "the report says what the model finds of contracts" with scenarios {
+  reports = checked_reports(model.draw_with_deals)
   phrases = [
     "of CONTRACT 2",
     "With C10, C",
@@ -1205,6 +1211,21 @@ test "the report says what the model finds of contracts" with scenarios {
     "outside its period",
     "before it was signed",
     "over the ceiling",
+  ]
+  for phrase in phrases { expect reports.count(phrase) >= 10 }
+}
+
+test "the report says what the model finds of contracts with no ceiling or no end" with scenarios {
+  reports = checked_reports(model.draw_with_blanks)
+  phrases = [
+    "no ceiling (from",
+    "no ceiling (2026",
+    "Signed close to C10, C",
+    "With C",
+    "Honored.",
+    "outside its period",
+    "over the ceiling",
+    "over the signer's authority",
   ]
   for phrase in phrases { expect reports.count(phrase) >= 10 }
 }

@@ -43,9 +43,9 @@ pub data Purchase {
 pub data Deal {
   vendor: Vendor,
   is_refit: Bool?,
-  ceiling: Cents,
+  ceiling: Cents?,
   from: Day,
-  days: Day,
+  days: Day?,
   approver: Person,
   signed: Day,
 }
@@ -116,8 +116,8 @@ pub fn Office.deal_authority(self, at: Int) -> Int {
   held(self, deal.approver, deal.signed, [deal.approver])
 }
 
-// The deal at `at`, and those that are added to it.
-pub fn Office.deals_with(self, at: Int) -> List<Int> {
+// The deal at `at`, and those that are close to it.
+pub fn Office.deals_near(self, at: Int) -> List<Int> {
   deal = @deals[at]
   List.filled_by(@deals.size, index => Int(index)).filter(index => {
     other = @deals[index]
@@ -127,11 +127,19 @@ pub fn Office.deals_with(self, at: Int) -> List<Int> {
   })
 }
 
+// Of those, the ones that have a ceiling.
+pub fn Office.deals_with(self, at: Int) -> List<Int> {
+  @deals_near(at).filter(each => @deals[each].ceiling is not none)
+}
+
+pub fn Office.sum_with(self, at: Int) -> Int {
+  @deals_near(at).filter_map(each => @deals[each].ceiling?.value).sum()
+}
+
 pub fn Office.is_honored(self, at: Int) -> Bool {
-  together = @deals_with(at)
-  sum = together.sum(each => @deals[each].ceiling.value)
-  @deal_authority(at) >= @deals[at].ceiling.value
-    and together.any(each => @deal_authority(each) >= sum)
+  ceiling = @deals[at].ceiling else return @deal_authority(at) > 0 and @deals_near(at) == [at]
+  @deal_authority(at) >= ceiling.value
+    and @deals_with(at).any(each => @deal_authority(each) >= @sum_with(at))
 }
 
 // The purchases that cite a deal, by date and id, and the reason for each that isn't covered.
@@ -146,13 +154,18 @@ pub fn Office.use_of(self, at: Int) -> Use {
   var use = Use { covered: [], refused: [] }
   for index in citing {
     p = @purchases[index]
+    total = @total(use.covered + [index])
     reasons = [
       (not @is_honored(at), "contract not honored"),
       (p.vendor != deal.vendor, "another supplier"),
       (deal.is_refit == (not p.is_refit), "another project"),
-      (not (0 <= p.day - deal.from <= deal.days), "outside its period"),
+      (
+        p.day < deal.from or (deal.days is some(days) and p.day - deal.from > days),
+        "outside its period",
+      ),
       (p.day < deal.signed, "before it was signed"),
-      (@total(use.covered + [index]) > deal.ceiling.value, "over the ceiling"),
+      (deal.ceiling is some(ceiling) and total > ceiling.value, "over the ceiling"),
+      (deal.ceiling is none and total > @deal_authority(at), "over the signer's authority"),
     ]
     if reasons.first_where(reason => reason.0) is some(first) {
       use.refused.push((index, "{first.1}"))
@@ -283,12 +296,12 @@ fn check(take office: Office) -> Int {
     samples.contract(
       "c",
       deal.signed,
-      deal.ceiling.money(),
+      deal.ceiling.map(ceiling => ceiling.money()),
       deal.approver.name,
       deal.vendor.name,
       project,
       deal.from,
-      deal.from + deal.days,
+      deal.days.map(days => deal.from + days),
     )
   })
 
@@ -322,6 +335,15 @@ fn check(take office: Office) -> Int {
   }
 
   for at, standing in findings.contracts { expect standing.is_honored() == office.is_honored(at) }
+
+  // Those with a ceiling are honored just as if there were no others.
+  alone =
+    audit.run([], contracts.filter(each => each.ceiling is not none), powers, related, closeness)
+  expect alone.contracts.map(standing => standing.is_honored())
+    == findings.contracts
+      .filter(standing => standing.contract.ceiling is not none)
+      .map(standing => standing.is_honored())
+
   uses = office.uses()
   covered = uses.flat_map(use => use.covered)
   refused = Map.of_pairs(uses.flat_map(use => use.refused))
@@ -383,7 +405,12 @@ fn crowded(take office: Office) -> Office {
   }
 
   for edit deal in office.deals {
-    deal = Deal { ..deal, from: deal.from % 10, days: deal.days % 10, signed: deal.signed % 10 }
+    deal = Deal {
+      ..deal,
+      from: deal.from % 10,
+      days: deal.days.map(days => days % 10),
+      signed: deal.signed % 10,
+    }
   }
 
   office.window %= 10
@@ -501,4 +528,29 @@ test "the audit agrees with the model around contracts" {
   }
 
   expect patterns >= 200 and covered >= 1000
+}
+
+// The same, where about half of the deals have no ceiling, and half have no end.
+pub fn draw_with_blanks(edit rng: Rng) -> Office {
+  var office = draw_with_deals(edit rng)
+  for edit deal in office.deals {
+    if rng.below(2) == 0 { deal.ceiling = none }
+    if rng.below(2) == 0 { deal.days = none }
+  }
+
+  office
+}
+
+test "the audit agrees with the model around contracts with no ceiling or no end" {
+  var rng = random.new(2027), covered = 0
+  for _ in 0..500 {
+    var office = draw_with_blanks(edit rng)
+    office.drop_rival_grades()
+    _ = check(office)
+    for at, use in office.uses() {
+      if office.deals[at].ceiling is none { covered += use.covered.size }
+    }
+  }
+
+  expect covered >= 500
 }

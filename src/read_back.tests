@@ -40,10 +40,10 @@ pub fn files(office: Office) -> List<(Text, Text)> {
   var deals = "id,supplier,project,ceiling,from,until,approver,signed\n"
   for at, deal in office.deals {
     name = deal.is_refit.map(is_refit => project(is_refit)) else ""
-    deals.add(
-      "{deal_id(at)},{deal.vendor.name},{name},{cell(deal.ceiling.value)},{date(deal.from)},"
-    )
-    deals.add("{date(deal.from + deal.days)},{deal.approver.name},{date(deal.signed)}\n")
+    ceiling = deal.ceiling.map(cents => cell(cents.value)) else ""
+    until = deal.days.map(days => date(deal.from + days)) else ""
+    deals.add("{deal_id(at)},{deal.vendor.name},{name},{ceiling},{date(deal.from)},")
+    deals.add("{until},{deal.approver.name},{date(deal.signed)}\n")
   }
 
   [("orders.csv", orders), ("limits.csv", limits), ("lent.csv", lent), ("contracts.csv", deals)]
@@ -187,8 +187,11 @@ fn check_leftover(section: Section, group: Leftover, home: Str, office: Office) 
 fn check_deal(section: Section, at: Int, office: Office) {
   deal = office.deals[at]
   authority = office.deal_authority(at)
+  extent = deal.ceiling.map(cents => "up to {money(cents.value)}") else "no ceiling"
+  period = deal.days.map(days => "{date(deal.from)} to {date(deal.from + days)}")
+    else "from {date(deal.from)}"
   expect section[1..4] == [
-    "{deal_id(at)} with {deal.vendor.name}, up to {money(deal.ceiling.value)} ({date(deal.from)} to {date(deal.from + deal.days)})",
+    "{deal_id(at)} with {deal.vendor.name}, {extent} ({period})",
     "Project: {deal.is_refit.map(is_refit => project(is_refit)) else "any"}",
     "{deal.approver.name} signed it on {date(deal.signed)} with authority for {money(authority)}.",
   ]
@@ -198,13 +201,16 @@ fn check_deal(section: Section, at: Int, office: Office) {
 
 fn deal_outcome(at: Int, use: Use, office: Office) -> List<Text> {
   var lines = List<Text>()
-  together = office.deals_with(at)
+  ceiling = office.deals[at].ceiling
+  together = if ceiling is none { office.deals_near(at) } else { office.deals_with(at) }
   if together.size > 1 {
     names = together.filter(other => other != at).map(other => deal_id(other)).sorted().join(", ")
-    sum = together.sum(each => office.deals[each].ceiling.value)
+    sum = office.sum_with(at)
     highest = together.map(each => office.deal_authority(each)).max() else panic("it has deals")
     lines.push(
-      if sum > highest {
+      if ceiling is none {
+        "Signed close to {names}."
+      } else if sum > highest {
         "With {names} it totals {money(sum)}, which is {money(sum - highest)} more than any of their approvers could approve."
       } else {
         "With {names} it totals {money(sum)}, which one of their approvers could approve."
@@ -212,10 +218,9 @@ fn deal_outcome(at: Int, use: Use, office: Office) -> List<Text> {
     )
   }
 
-  left = office.deals[at].ceiling.value - office.total(use.covered)
-  lines.push(
-    if office.is_honored(at) { "Honored, with {money(left)} left." } else { "Not honored." }
-  )
+  left =
+    ceiling.map(cents => ", with {money(cents.value - office.total(use.covered))} left") else ""
+  lines.push(if office.is_honored(at) { "Honored{left}." } else { "Not honored." })
   if use.covered.size > 0 {
     lines.push("Orders: {use.covered.map(index => id(index)).join(", ")}")
   }
