@@ -3,9 +3,12 @@
 import time
 import ./authority { Authority, Powers, Raised }
 import ./contract_rules { are_added_to, ceiling_cents, ceilings, counts_against, deserves_honor }
+import ./entries { Days }
 import ./findings { is_selection }
 import ./records { Contract, Money }
 import ./suppliers { Suppliers }
+
+part proofs/contracts
 
 // `authority` is what the contract's approver held on the day they signed. `others` are the
 // positions of the contracts that count against it: those that were added to it, or if it has no
@@ -51,6 +54,38 @@ pub fn review(
   authorities = authorities_of(contracts, powers)
   added = added_to_each(contracts, suppliers, window_days)
   List.filled_by(contracts.size, at => standing_of(at, added[at], contracts, authorities))
+}
+
+// A contract with no ceiling never changes whether one with a ceiling is honored. The two tables
+// differ only in contracts that have none, and `at` and `other_at` are one contract's place in
+// each.
+pub proof fn only_ceilings_decide(
+  one: [Contract],
+  at: Size,
+  other: [Contract],
+  other_at: Size,
+  powers: Powers,
+  suppliers: Suppliers,
+  window_days: Days,
+) {
+  require with_ceilings(one) == with_ceilings(other)
+  require at < one.size, other_at < other.size
+  require one[at] == other[other_at], one[at].ceiling is not none
+  require review(one, powers, suppliers, window_days) returns _
+  require review(other, powers, suppliers, window_days) returns _
+  require every each in one { powers.authority(each.approver.key, each.signed) returns _ }
+  require every each in other { powers.authority(each.approver.key, each.signed) returns _ }
+
+  spec first = review(one, powers, suppliers, window_days)
+  spec second = review(other, powers, suppliers, window_days)
+  claim first[at].is_honored() == second[other_at].is_honored()
+
+  honor_carries_over(one, at, first, other, other_at, second, suppliers, window_days)
+  honor_carries_over(other, other_at, second, one, at, first, suppliers, window_days)
+}
+
+spec fn with_ceilings(all: [Contract]) -> [Contract] {
+  all.filter(each => each.ceiling is not none)
 }
 
 fn standing_of(
