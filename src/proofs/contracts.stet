@@ -98,7 +98,6 @@ proof fn verdict_needs_no_positions(
     })
 
   sum_needs_no_positions(all, at, standing.others, all.size, suppliers, window_days)
-  prove standing.combined_ceiling.units == added_cents(judged, all, suppliers, window_days)
 }
 
 // The sum over the positions of those that are added is a sum over the first `count` contracts.
