@@ -36,7 +36,8 @@ def report_under(contracts, orders):
     return run.stdout
 
 
-write("limits.csv", "approver,limit,from,until", ["Ann,5000,2026-01-01,", "Bea,9000000000,2026-01-01,"])
+write("limits.csv", "approver,limit,from,until",
+      ["Ann,5000,2026-01-01,", "Bea,9000000000,2026-01-01,", "Cy,990,2026-01-01,"])
 
 # Each contract has room for all but the last of its hundred orders.
 report = report_under(
@@ -47,6 +48,15 @@ report = report_under(
 assert f"Contracts: {CONTRACTS:,} (0 not honored, {CONTRACTS:,} orders not covered)\n" in report
 assert report.count(": 99 orders totaling 990.00\n") == CONTRACTS
 assert report.count(f"-99: 10.00 on {DATES[297]}, over the ceiling\n") == CONTRACTS
+
+# With no ceilings and no ends, Cy's authority leaves room for just as many.
+report = report_under(
+    (f"C{n},Shop {n % 200},Site {n // 200},,2026-01-01,,Cy,2026-01-01" for n in range(CONTRACTS)),
+    (f"P{n}-{k},{DATES[3 * k]},SHOP {n % 200},Site {n // 200},Paper,10,Ann,C{n}"
+     for k in range(100) for n in range(CONTRACTS)))
+assert report.count(", no ceiling (from 2026-01-01)\n") == CONTRACTS
+assert report.count(": 99 orders totaling 990.00\n") == CONTRACTS
+assert report.count(f"-99: 10.00 on {DATES[297]}, over the signer's authority\n") == CONTRACTS
 
 # A few orders that cite nothing are among very many covered ones, all in one window.
 report = report_under(
