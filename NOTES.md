@@ -57,8 +57,8 @@
 - The report has the flagged groups, then the leftover, the cleared and the recurring, and then the contracts. Each kind of group has the largest totals first, and leftover groups with equal totals go by their first order's date and id. The summary counts leftover groups only if there are some.
 - Contracts that aren't honored or have an order not covered come first, and then the rest, each by id as text. A contract's heading counts and totals just its covered orders, and its lists are by date and id. With `--contracts`, the summary counts contracts even if there are none.
 - Each contract is added to those in its own window, so of three that are signed ten days apart, only the middle one is added to both others. Each approver's authority is that of the day they signed their own contract.
-- A contract with no ceiling is honored if its approver had authority above 0.00 on the day they signed, and no other contract is close to it, honored or not, with a ceiling or without. One that has a ceiling is judged as if those with none weren't there.
-- No order is too late for a contract with no end. A blank `ceiling` or `until` is an empty cell or just spaces, so words such as "none" are refused, and 0.00 is a ceiling.
+- A blank `ceiling` or `until` is an empty cell or just spaces, so words such as "none" are refused.
+- A contract with no ceiling says just `Honored.` even when its orders have used up its signer's authority. Its "Signed close to" line is there even if its approver had no authority.
 - A covered order's signature clears no group. It counts for a leftover group whose partner it is, and the contract's own signature doesn't.
 - Contract ids are compared as order ids are. One that has only characters that can't be seen is blank. Without `--contracts`, a `contract` column is ignored.
 - These are refused: an option that's given twice, a repeated order or contract id (whatever its case), an order that cites an unknown contract, two limits for one person that start on the same day, a period that ends before it starts, an amount with a sign, an exponent, a thousands separator or more than two decimals, and orders or ceilings that add up to more than 92,233,720,368,547,758.07.

@@ -19,7 +19,7 @@ They're UTF-8 CSV with a header, and other columns are ignored. Dates look like 
 | `--limits` | approver, limit, from, until | until, for no end |
 | `--delegations` (optional) | giver, receiver, limit, from, until | limit, for all that the giver has |
 | `--related` (optional) | supplier, related_to, reason | reason |
-| `--contracts` (optional) | id, supplier, project, ceiling, from, until, approver, signed | project, for any |
+| `--contracts` (optional) | id, supplier, project, ceiling, from, until, approver, signed | project, for any; ceiling, for no total; until, for no end |
 
 "Acme Ltd" and "Acme Limited" are different suppliers until they're listed as related. So are names with look-alike letters, such as a Cyrillic "е" for a Latin "e".
 
@@ -34,7 +34,7 @@ They're UTF-8 CSV with a header, and other columns are ignored. Dates look like 
 
 NOTES.md has the finer rules.
 
-A million orders take about 7 seconds and 1 GB. Time grows with the square of the orders that share a project, a supplier and a window: 20,000 of those take about 8 seconds, and a year's 100,000 orders from one supplier with no project about 20. Delegations are worked out again for each day, so 20,000 that are all in force for three years take about 40. A million orders under 10,000 contracts take about as long as a million without them, unless thousands of the contracts are added to each other, since each one's section then names all the rest.
+A million orders take about 7 seconds and 1 GB. Time grows with the square of the orders that share a project, a supplier and a window: 20,000 of those take about 8 seconds, and a year's 100,000 orders from one supplier with no project about 20. Delegations are worked out again for each day, so 20,000 that are all in force for three years take about 40. A million orders under 10,000 contracts take about as long as a million without them, unless thousands of the contracts are close to each other, since each one's section then names all the rest.
 
 ## Contracts
 Orders under a contract that a senior signed look like splits. With `--contracts`, each order is checked against the contract that it cites.
@@ -54,11 +54,21 @@ That prints [example/contract_report.txt](example/contract_report.txt). Every co
       Not covered:
         PO-204: 2,600.00 on 2026-04-06, over the ceiling
 
-1. **A contract is honored** if its approver had authority for its ceiling on the day they signed, and it isn't itself split. For that, its ceiling is added to those of all other contracts, honored or not, with the same or a related supplier and the same project (a blank matches any), signed within the window before or after it. One of their approvers, or its own, must have had authority for the sum on the day they signed.
-2. **An order is covered** in full, whoever approved it, unless one of these applies, and the first that does is given: `contract not honored`, `another supplier` (even a related one), `another project`, `outside its period`, `before it was signed`, `over the ceiling`. Orders are taken by date and then id, so a later, smaller one may still fit.
+1. **A contract with a ceiling is honored** if its approver had authority for its ceiling on the day they signed, and it isn't itself split. For that, its ceiling is added to those of all other close contracts, honored or not: those with the same or a related supplier and the same project (a blank matches any), signed within the window before or after it. One of their approvers, or its own, must have had authority for the sum on the day they signed.
+2. **An order is covered** in full, whoever approved it, unless one of these applies, and the first that does is given: `contract not honored`, `another supplier` (even a related one), `another project`, `outside its period`, `before it was signed`, `over the ceiling`, or with no ceiling, `over the signer's authority`. Orders are taken by date and then id, so a later, smaller one may still fit.
 3. **Covered orders are set aside.** They join no other group and their signatures clear none, but one can be a leftover group's partner. The contract's own signature doesn't count there. Orders that aren't covered are named, and audited like any others.
 
 **A purchase that's divided between contracts signed more than a window apart isn't flagged.** Each contract is honored by itself, and covers its own orders, even if they're placed on the same day.
+
+### No ceiling or no end
+Either cell may be blank, or both, but the columns must still be there.
+
+**A blank `until`** means that the contract runs until someone gives notice, so no order is too late for it. Its period is given as `(from 2026-01-01)`.
+
+**A blank `ceiling`** means that the contract only fixes prices. A ceiling of 0.00 is still a ceiling.
+- It's honored if its approver had some authority, above 0.00, on the day they signed, and no other contract is close to it, since they couldn't be added up. It doesn't matter whether the other has a ceiling or is honored. A line such as `Signed close to C-2, C-3.` names them.
+- **It still covers no more than its approver could approve on the day they signed.** An order that would take its covered total past that is `over the signer's authority`. Otherwise a junior could hide a split of any size by leaving a ceiling blank.
+- A contract that has a ceiling is judged as if those with none weren't there. They aren't in its sum, and their approvers' authority doesn't count for it.
 
 ## What's proved and what's tested
 The proofs start from the records as they were read, and end at the values that go into the report. They cover a run that finishes, and don't say that it will.
@@ -77,9 +87,10 @@ The proofs start from the records as they were read, and end at the values that 
 - What's set aside as recurring is four or more orders for the same thing, over eight weeks or more. Each is within 20% of the last one's amount, and is on time at the reported pace or follows a pause. There's at most one pause or extra order for every three, where covered orders don't count. Between missed orders they come in stretches of three or more, on average.
 
 **Contracts, proved:**
-- A contract is honored exactly if it meets both conditions above, and just the contracts that those name are added to it.
-- The orders that a contract covers never total more than its ceiling, or than its approver could approve on the day they signed.
-- Each order that cites a contract is either covered or given the first reason that applies. It's only over the ceiling if it doesn't fit with the covered orders before it, by date and id. What's proved of groups holds for an order that isn't covered as for any other.
+- A contract is honored exactly if it meets the conditions above for its kind. Just the contracts that those name are added to it, or if it has no ceiling, counted as close to it.
+- Adding or removing contracts with no ceiling never changes whether one with a ceiling is honored.
+- The orders that a contract covers never total more than its ceiling, if it has one, or than its approver could approve on the day they signed.
+- Each order that cites a contract is either covered or given the first reason that applies. It's only over the ceiling, or over the signer's authority, if it doesn't fit with the covered orders before it, by date and id. What's proved of groups holds for an order that isn't covered as for any other.
 
 **Authority, proved:**
 - A person's own limit is that of the row which started last, of all the table's rows that have their name and cover the day. With no such row, it's zero.
@@ -91,10 +102,11 @@ The proofs start from the records as they were read, and end at the values that 
 - No report is written once a row has been refused. The exit code is 1 only if a group was flagged, a leftover one needed higher approval, a contract isn't honored or an order isn't covered, and 0 only if none of those is so.
 
 **Only tested:**
-- Turning those values into text: the figures, the sentences, putting a group's table in its section, naming a partner's section, a contract's heading, what's left of it and its lists of orders, and sorting and joining the sections. The reports of 400 drawn offices, half of them with contracts, are read back, line by line, against a plain model.
+- Turning those values into text: the figures, the sentences, putting a group's table in its section, naming a partner's section, a contract's heading, its terms, what's left of it and its lists of orders and of other contracts, and sorting and joining the sections. The reports of 600 drawn offices, 400 of them with contracts, are read back, line by line, against a plain model.
 - Which group gets an order that could join two, which signature is named if there are several, that what's left of a larger approved group isn't flagged, and that a recurring order's signature clears nothing. Flagged and cleared groups are compared with the model, and known splits are looked for among 135,000 orders.
 - That a tie between partners goes to the first by date and id, and that a leftover group is listed when it exceeds only another approver's limit, or only with several of its orders. Leftover groups are compared with the model too.
 - That regular orders are recognized, that a pattern's pace is its median, that it begins and ends on time, and that two patterns for one thing keep apart. These are tried on drawn orders, some with a split planted among them. NOTES.md says where a pattern can still take part of a split.
 - That orders which aren't covered are flagged, cleared and set aside just as if the covered ones weren't there. Drawn offices are audited both ways.
-- Reading the files and the options, finding the contract that an id names, handing them to the audit, and refusing each kind of bad row.
+- That a table in which every contract has a ceiling and an end gives the same report as before either could be blank. The tests of those reports are unchanged.
+- Reading the files and the options, including which cells are blank, finding the contract that an id names, handing them to the audit, and refusing each kind of bad row.
 - Which spellings are one name, which words of a description count, and which suppliers are one family. The proofs take those as given.
