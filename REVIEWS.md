@@ -1,0 +1,49 @@
+# Reviews
+
+## 2027-01-09, of bbd5ad1
+
+**Tried,** all through the built program:
+- Files with a byte-order mark, UTF-16, bare CRs, stray quotes, a last row cut short, a repeated header and forged report lines. Also pipes, `-`, a full disk, and the extremes of dates, amounts and the window.
+- About 100 pairs of spellings of suppliers, projects and descriptions, and standing orders with holidays, price rises, lateness and changes of pace.
+- 2,500 random offices with contracts and delegations, against a separate check of totals, disjoint groups, flagged groups' authority, and what's honored and covered. Shuffling the orders and contracts changed no report. None failed.
+- A million orders (5 s), 50,000 contracts with one supplier (9 s), and 200,000 orders from 20,000 related suppliers (19 s).
+
+Below, Ann's limit is 5,000 and Bea's is 50,000. Orders have the same supplier, project and description, and Ann approved them, unless it says otherwise.
+
+### Bugs
+1. **A standing order that goes from fortnightly to weekly is flagged as a split.**
+   - Input: 13 orders of 3,000, every 14 days from 2026-01-05 to 2026-06-22, and then 26 more, every 7 days from 2026-07-06 to 2026-12-28.
+   - Right answer: two recurring patterns, and exit code 0. SPEC.md sets established patterns aside, and each run is one by README.md's step 2. The program agrees if it's given either run alone, or the weekly run first. NOTES.md flags two regular orders only if they aren't evenly spaced, and these are.
+   - It did: three FLAGGED groups (07-13 with 07-27, 08-10 with 08-24, 09-07 with 09-21), a LEFTOVER that needed higher approval (10-05), and exit code 1. It also says that the orders came "About every 14 days" until 2026-10-12, though they had been weekly since July.
+   - Likewise, two fortnightly years and then 26 weekly orders give six flagged groups. A year of Mondays and then 26 weeks of Mondays and Thursdays gives nine, though Mondays and Thursdays alone are a pattern.
+2. **A Turkish name in capitals is another project or person.**
+   - Input: 4,900 on 2026-01-05 for project `İzmir`, and 4,900 the next day for `İZMİR`.
+   - Right answer: flagged, since NOTES.md says that people and projects are compared without regard to case. As suppliers or descriptions, these spellings do match.
+   - It did: no group, and exit code 0. Also, with a limit of 5,000 for `Işık`, two orders of 100 that `IŞIK` approved are flagged, with "had no limit in force".
+3. **One blank character still hides a split.**
+   - Input: the same two orders, for project `Refit`, and for `Refit` followed by U+2800, the blank Braille cell.
+   - Right answer: flagged, as it is with a zero-width space. NOTES.md says that characters that can't be seen are ignored.
+   - It did: no group, and exit code 0.
+
+### Gaps for the owner to decide
+These follow the written rules, but could hurt an auditor. Each was seen.
+
+**An order is in no section, and the exit code is 0:**
+1. **Beside several small orders that were set aside.** Ann signs a contract for 5,000, and on that day places five orders of 1,000 under it and one of 4,000 outside it. She has bought 9,000, but the 4,000 isn't mentioned, since it's added to just one partner. The same goes for 4,000 beside a daily pattern of 1,000.
+2. **Beside a cleared group.** There's 200 on day 0, 4,900 and Bea's 1.00 on day 14, and 4,900 on day 15. The first three are listed as cleared, for 5,101, and the second 4,900 isn't mentioned.
+3. **A project's punctuation or accents differ,** as in `O'Neil` and `O’Neil`, or `P-100` with a hyphen and with an en dash. Two orders of 4,900 then aren't grouped.
+4. **Two stray quotes join two rows.** With a ditto mark (`"`) as the description of two orders of 4,900, the file is valid CSV for one order. The only sign is "Checked 1 order."
+5. **A lone order is far above its approver's limit,** such as Ann's 900,000.
+
+**A split is set aside, and the exit code is 0:**
+
+6. **Two contracts signed 15 days apart.** Ann signs both, with no ceiling, and orders 4,900 under each on one day. Both are covered.
+7. **A senior's contract for 0.00.** Ann's two contracts for 5,000, signed on one day, are both honored if Bea signs one for 0.00 beside them.
+8. **A one-day delegation.** Ann signs a contract with no ceiling and no end on the one day that she holds Bea's authority. Ten months later it covers her ten orders of 4,900 on one day.
+9. **One half is recurring and the other is covered.** Ann's weekly 4,900 and a 4,900 on the same day under her own contract are listed apart, and never added up.
+
+**Honest orders make the exit code 1:**
+
+10. **A contract with no ceiling runs out** (NOTES.md's open question). Under Bea's, the 17th monthly order of 3,000 is `over the signer's authority`, though the ticket says that there's no ceiling to go over.
+11. **A small order beside a large covered one.** Ann's 10.00, a day after her 30,000 under Bea's contract, is a leftover that needed higher approval, by 25,010.00.
+12. **A holiday or a price rise near the end of the file.** A year's weekly 3,000 that skips its last week but one leaves a leftover that needed higher approval. If it rises to 4,000 for its last five weeks, two groups are flagged.
