@@ -71,20 +71,22 @@ Either cell may be blank, or both, but the columns must still be there.
 - A contract that has a ceiling is judged as if those with none weren't there. They aren't in its sum, and their approvers' authority doesn't count for it.
 
 ## What's proved and what's tested
-The proofs start from the records as they were read, and end at the values that go into the report. They cover a run that finishes, and don't say that it will.
+The proofs start from the records as they were read, and end at the values that go into the report. They cover a run that finishes, and don't say that it will. Below, a *cluster* is two or more orders that each have the first one's project, the same or a related supplier and a like description, and are within the window after it.
 
 **Groups, proved:**
 - Each group's total is exactly the sum of its orders.
 - No order is in two groups, whether flagged, leftover, cleared or recurring, and a covered order is in none. For recurring patterns, that's because it's checked at run time as each is added.
-- A flagged or cleared group has two or more orders. Each has the first one's project and supplier family, is within the window of it, and shares enough of its words. Any later order like that is in the group, in another one or covered.
-- A split is found. Take any two or more orders that are close and alike in that way. At least one is flagged, recurring or covered, unless they're all or part of such a group, with no covered order in it, that one of its approvers had authority for. The proof would let that be any such group, and it's only tested that the signature has to cover every order that joins it.
-- A split can't vanish behind a signature. If those orders exceed the own limit of any of their approvers, then at least one is flagged, cleared, recurring or covered. It's "at least one" because an earlier group, a pattern or a contract may take part of a split.
-- The rest of that split can't vanish either. If an order and any one close, like order that's flagged, recurring or covered together exceed its approver's own limit, then it's in a group or covered.
+- A flagged or cleared group is a cluster. Any later order that could join it is in it, in another group or covered.
+- No flagged group has an order whose approver had authority, that day, for the group's total.
+- At least one order of every cluster is flagged, recurring or covered, unless it's all or part of an approved cluster. That's one with no covered order, whose total one of its approvers had authority for. It's only tested that the signature has to cover every order that could join it.
+- If a cluster exceeds the own limit of any of its approvers, at least one of its orders is flagged, cleared, recurring or covered, whoever else signed.
+- An order is in a group or covered if it and any one close, like order that's flagged, recurring or covered together exceed its approver's own limit.
+- A cleared group is above the own limit of one of its approvers, and the signature that it names had authority for a group that held all of its orders.
 - A leftover group is exactly the orders that have its partner and aren't flagged, cleared, recurring or covered. The partner is the largest close, like order that's flagged, recurring or covered, and then the nearest. Together they exceed the own limit of one of their approvers.
 - A leftover group needed higher approval exactly if neither its approvers nor the partner's had authority, on the day they signed, for the combined total.
-- No flagged group has an order whose approver had authority, that day, for the group's total.
-- A cleared group is above the own limit of one of its approvers, and the signature that it names had authority for a group that held all of its orders.
 - What's set aside as recurring is four or more orders for the same thing, over eight weeks or more. Each is within 20% of the last one's amount, and is on time at the reported pace or follows a pause. There's at most one pause or extra order for every three, where covered orders don't count. Between missed orders they come in stretches of three or more, on average.
+
+**Those rules don't put every order of a split in the report.** When a contract, a pattern or another group takes part of a split, the rest can be in no section, and the exit code can be 0. That's because a partner is just one order, and never a cleared one. With a limit of 5,000, an order of 4,000 beside five covered orders of 1,000 isn't mentioned.
 
 **Contracts, proved:**
 - A contract is honored exactly if it meets the conditions above for its kind. Just the contracts that those name are added to it, or if it has no ceiling, counted as close to it.
@@ -97,16 +99,16 @@ The proofs start from the records as they were read, and end at the values that 
 - Delegated authority traces back to such a row, through delegations in force that day. It's never more than a cap or any giver's authority along the way, and each delegation in force gives its receiver at least the lesser of its cap and what its giver had.
 
 **The report, proved:**
-- As many sections of each kind are made as there are groups, and one for each contract. A group's section is made from a count and a total that agree with its orders. A flagged total is above each of their approvers' authority, and a cleared one is within its signer's. A leftover section's verdict agrees with the authority of its orders' approvers and the partner's.
+- As many sections of each kind are made as there are groups, and one for each contract. A group's section is made from a count and a total that agree with its orders. A flagged total is above each of their approvers' authority, and a cleared one is within its signer's.
 - A table's cells have a row for each order that it's given, with that order's id, amount, approver and authority.
 - No report is written once a row has been refused. The exit code is 1 only if a group was flagged, a leftover one needed higher approval, a contract isn't honored or an order isn't covered, and 0 only if none of those is so.
 
 **Only tested:**
-- Turning those values into text: the figures, the sentences, putting a group's table in its section, naming a partner's section, a contract's heading, its terms, what's left of it and its lists of orders and of other contracts, and sorting and joining the sections. The reports of 600 drawn offices, 400 of them with contracts, are read back, line by line, against a plain model.
+- Turning those values into text: the figures, the summary, the sentences (even the one that says whether a leftover group needed higher approval), putting a group's table in its section, naming a partner's section, a contract's heading, its terms, what's left of it and its lists of orders and of other contracts, and sorting and joining the sections. The reports of 600 drawn offices, 400 of them with contracts, are read back, line by line, against a plain model.
 - Which group gets an order that could join two, which signature is named if there are several, that what's left of a larger approved group isn't flagged, and that a recurring order's signature clears nothing. Flagged and cleared groups are compared with the model, and known splits are looked for among 135,000 orders.
 - That a tie between partners goes to the first by date and id, and that a leftover group is listed when it exceeds only another approver's limit, or only with several of its orders. Leftover groups are compared with the model too.
-- That regular orders are recognized, that a pattern's pace is its median, that it begins and ends on time, and that two patterns for one thing keep apart. These are tried on drawn orders, some with a split planted among them. NOTES.md says where a pattern can still take part of a split.
+- That regular orders are recognized, that a pattern's pace is its median, that it begins and ends on time, and that two patterns for one thing keep apart. These are tried on drawn orders, some with a split planted among them. NOTES.md says where a pattern can still take part of a split, and REVIEWS.md where regular orders are still flagged.
 - That orders which aren't covered are flagged, cleared and set aside just as if the covered ones weren't there. Drawn offices are audited both ways.
 - That a table in which every contract has a ceiling and an end gives the same report as before either could be blank. The tests of those reports are unchanged.
 - Reading the files and the options, including which cells are blank, finding the contract that an id names, handing them to the audit, and refusing each kind of bad row.
-- Which spellings are one name, which words of a description count, and which suppliers are one family. The proofs take those as given.
+- Which spellings are one name, which words of a description count, and which suppliers are related. The proofs take those as given.
