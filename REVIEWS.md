@@ -47,3 +47,50 @@ These follow the written rules, but could hurt an auditor. Each was seen.
 10. **A contract with no ceiling runs out** (NOTES.md's open question). Under Bea's, the 17th monthly order of 3,000 is `over the signer's authority`, though the ticket says that there's no ceiling to go over.
 11. **A small order beside a large covered one.** Ann's 10.00, a day after her 30,000 under Bea's contract, is a leftover that needed higher approval, by 25,010.00.
 12. **A holiday or a price rise near the end of the file.** A year's weekly 3,000 that skips its last week but one leaves a leftover that needed higher approval. If it rises to 4,000 for its last five weeks, two groups are flagged.
+
+## 2027-01-09, a second look, of 7b82116
+
+The code is as it was above, so those bugs and gaps are still open. The numbers carry on from theirs, and Ann, Bea and the orders are as there.
+
+**Tried,** all through the built program:
+- The 23 given cases. All pass.
+- The ticket's two "must hold" rules, on 1,000 random offices. Each report was the same as that of the program before the ticket (ca2f550), and adding contracts with no ceiling changed no other contract's section. Moving every date by years changed only the dates.
+- Links, a folder, swapped files, the report piped back in, one pipe for two tables, a writer and a reader that stall for five minutes, Windows-1252, inch marks, a row of totals, and odd dates and windows. Each was read in full or refused.
+- Hindi, Thai, Japanese, Korean and Arabic names, numbers in words, product codes, and terminal escapes and direction marks in cells.
+- Short standing orders with other orders before or after them, 20 changes of pace, school terms, and 300 years of weekly orders on varying weekdays.
+- Sizes that the first review left out: a row of limits for every day, 200,000 old delegations, a chain of 100, 300,000 relations, and a window of 365 days. Each took under 15 s. Long descriptions didn't (bug 6).
+
+### Bugs
+4. **A number that's written as a word hides a split, or breaks a pattern.**
+   - Input: 4,900 for `Twenty-five laptops`, and 4,900 the next day for `Thirty laptops`.
+   - Right answer: flagged, as `25 laptops` and `30 laptops` are. NOTES.md says that descriptions ignore numbers, and "one", "two" and "three" are ignored.
+   - It did: no group, and exit code 0. Likewise, `Phase two` and `Phase three` are flagged, but `Phase three` and `Phase four` aren't, and nor are `Phase I` and `Phase II`.
+   - The other way round, 12 weekly orders of 3,000 for `Cleaning, week one` to `Cleaning, week twelve` give four flagged groups and exit code 1. With `week 1` to `week 12` they're a pattern.
+5. **A short standing order is flagged because of orders that come long after it.**
+   - Input: five orders of 3,000, every 14 days from 2026-01-05 to 2026-03-02. Then five of 40.00, on the 2nd of each month from January to May 2027.
+   - Right answer: two recurring patterns, and exit code 0. The first five are a pattern by README.md's step 2, and the program agrees if it's given them alone. NOTES.md warns that extra orders early on can hide a pattern, but it defines those as between the pattern's first and last, and there are none.
+   - It did: two FLAGGED groups (01-05 with 01-19, and 02-02 with 02-16), a LEFTOVER that needed higher approval, and exit code 1. So exporting a longer period accuses orders that a shorter one sets aside.
+   - If the five are followed by 3,000 on the 2nd of each month from April to December 2026, it says "About every 30 days from 2026-01-05", and that the orders of 01-19 and 02-16 needed higher approval. Six fortnightly orders and then monthly ones are two patterns, as they should be.
+6. **Long descriptions take minutes, where README.md says about 20 seconds.**
+   - Input: README.md's own case, a year's 100,000 orders from one supplier with no project. Each description is drawn from 5,000 words, some commoner than others, like a list of a basket's items.
+   - Right answer: about 20 s, which it is with 3 words each. README.md doesn't say that their length matters.
+   - It did: 104 s with 15 words each, and 367 s with 40, to find no group. The three ran side by side, on four cores.
+
+Bug 1 also happens from monthly to fortnightly, so try that when it's fixed. 3,000 on the 5th of each month of 2025, and then 26 fortnightly orders from 2026-01-05, give six leftovers that needed higher approval.
+
+### Gaps for the owner to decide
+These follow the written rules, but could hurt an auditor. Each was seen.
+
+**Something is set aside or missed, and the exit code is 0:**
+
+13. **A pattern's section doesn't show who approved it, or how far it grew.** Nine weekly orders of 30,000, approved by someone with no limit at all, are RECURRING, and nothing says that they had no authority. So are 47 that grow by a fifth each week, from 100 to 432,885. Beside their total, the only amount shown is "for 100.00".
+14. **Different product codes are one thing to a pattern.** Nine weekly orders of 4,900, for `R740`, `T14`, `X1C` and six other codes, are set aside as "Like PO-001: R740".
+15. **Supplier numbers that differ only in punctuation are one supplier.** Bea's contract with `10-234` covers Ann's two orders of 4,900 from `102-34`. With no contract, an order from each is flagged as a split.
+16. **"Parts" is filler even when it's what was bought,** so 4,900 for `Spare parts` and 4,900 for `Parts` aren't grouped. Nor are `T-shirts` and `Tshirts`, or `E-mail` and `Email`.
+
+**Honest orders make the exit code 1:**
+
+17. **A weekly order whose weekday varies.** 52 orders of 3,000, one each week, on Monday, Tuesday and Wednesday in turn, give 18 flagged groups and no pattern. Every interval is within two days of a week, but their median is 8 days. With the three weekdays drawn at random, 16 of 300 such years had exit code 1. One Monday order that slips to Thursday is also enough.
+18. **Daily orders in school terms.** 600 each weekday, for four half-terms of five to seven weeks, gives nine flagged groups and no pattern. A week's holiday ends a daily run, so none reaches eight weeks.
+19. **A placeholder in `related_to` ties suppliers together.** With the rows `Acme,n/a` and `Bolt,N/A`, an order of 4,900 from each is flagged as one split.
+20. **A delegation whose giver's name is misspelled gives nothing, and isn't mentioned.** With `Bee` for Bea, Ann's two orders of 4,900 are flagged, and the report shows only her own limit.
