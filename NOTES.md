@@ -1,7 +1,7 @@
 # Notes
 
 ## Open questions
-1. **May a contract with no ceiling cover more than its approver could approve?** Here it may not. The ticket that allowed a blank ceiling gives such a contract's orders no limit, but rule 9 below must always hold, and the ticket doesn't lift it. Otherwise someone with a limit of 5,000 could leave the ceiling blank, and have a split of any size set aside with exit code 0. So the contract is still honored, but an order that would take its covered total past that authority isn't covered, with the reason `over the signer's authority`. The cost is that an honest contract which runs for years will reach that total, and its later orders are then named and audited like any others. The alternative is to keep rule 9 only for contracts that have a ceiling.
+None.
 
 ## Rules that must always hold
 1. A group's total is the sum of its orders, exact to the cent.
@@ -30,6 +30,7 @@
 10. **Two regular orders for the same thing are flagged unless they're about evenly spaced,** since they look just like a repeated split. That goes for deliveries every Tuesday and Thursday, and for monthly rents of "Unit 1" and "Unit 2".
 11. **A flagged group doesn't reach past its first order's window.** With 200 on day 0 and 4,900 on days 14 and 15, the first two are flagged, and the third is a leftover group beside the second. A senior's order can be taken in the same way, and then clears no later group, though its signature counts for a leftover group whose partner it is.
 12. **A description that says little doesn't match any other.** So "Laptops" isn't grouped with "Part 2" or with a blank, unless `--similarity 0` is given. Codes such as "pt2" count as words, and a run of Chinese or Japanese counts as one. A blank project is as strict.
+13. **A contract with no ceiling covers no more than its approver could approve on the day they signed.** So an honest one that runs for years will reach that total, and its later orders are then named and audited like any others.
 
 ## Other rules
 - A single order above its approver's authority isn't reported unless it has a partner, since it's no split.

@@ -1650,3 +1650,48 @@ test "a contract with no ceiling and no end still needs a start" with scenarios 
     expect run_command(under_contracts) == refusal("contracts.csv, line 3: from is blank")
   })
 }
+
+test "a contract with no ceiling covers no more than its approver could approve" with scenarios {
+  rows = """
+    PO-01,2026-01-05,Acme Ltd,Refit,Laptops,4900.00,Ann Lee,C-1
+    PO-02,2026-01-06,Acme Ltd,Refit,Laptops,4900.00,Ann Lee,C-1
+    PO-03,2026-01-07,Acme Ltd,Refit,Laptops,4900.00,Ann Lee,C-1
+
+    """
+  expected = """
+    Checked 3 orders.
+    Groups flagged: 1
+    Groups cleared by a delegation or a senior signature: 0
+    Recurring patterns set aside: 0
+    Contracts: 1 (0 not honored, 2 orders not covered)
+
+    FLAGGED 1: 2 orders totaling 9,800.00
+      That is 4,800.00 more than any of its approvers could approve.
+        Order  Date          Amount  Approver  Authority  Supplier  Description
+        PO-02  2026-01-06  4,900.00  Ann Lee    5,000.00  Acme Ltd  Laptops
+        PO-03  2026-01-07  4,900.00  Ann Lee    5,000.00  Acme Ltd  Laptops
+      Authority held that day:
+        PO-02, PO-03: Ann Lee's own limit of 5,000.00 (from 2025-01-01)
+      Grouped because:
+        Time: 1 day from first to last (the window is 14 days)
+        Project: Refit, for every order
+        Description: each is at least 100% like that of PO-02 (50% is needed)
+        Supplier: Acme Ltd, for every order
+
+    CONTRACT 1: 1 order totaling 4,900.00
+      C-1 with Acme Ltd, no ceiling (from 2026-01-01)
+      Project: any
+      Ann Lee signed it on 2026-01-01 with authority for 5,000.00.
+      Authority held that day: Ann Lee's own limit of 5,000.00 (from 2025-01-01)
+      Honored.
+      Orders: PO-01
+      Not covered:
+        PO-02: 4,900.00 on 2026-01-06, over the signer's authority
+        PO-03: 4,900.00 on 2026-01-07, over the signer's authority
+
+    """
+  with_contracts(rows, "C-1,Acme Ltd,,,2026-01-01,,Ann Lee,2026-01-01\n", () => {
+    write_file("limits.csv", full_names)
+    expect run_command(under_contracts) == CommandResult { exit_code: 1, stdout: expected }
+  })
+}
