@@ -1695,3 +1695,133 @@ test "a contract with no ceiling covers no more than its approver could approve"
     expect run_command(under_contracts) == CommandResult { exit_code: 1, stdout: expected }
   })
 }
+
+test "a number in words or Roman numerals doesn't hide a split" with scenarios {
+  rows = """
+    PO-01,2026-01-05,Acme Ltd,Refit,Phase three,4900.00,Ann Lee
+    PO-02,2026-01-06,Acme Ltd,Refit,Phase four,4900.00,Ann Lee
+    PO-03,2026-02-04,Acme Ltd,Refit,Phase I,4800.00,Ann Lee
+    PO-04,2026-02-05,Acme Ltd,Refit,Phase II,4800.00,Ann Lee
+    PO-05,2026-03-06,Acme Ltd,Refit,Twenty-five laptops,4700.00,Ann Lee
+    PO-06,2026-03-07,Acme Ltd,Refit,Thirty laptops,4700.00,Ann Lee
+    PO-07,2026-04-05,Acme Ltd,Refit,21st installment,4600.00,Ann Lee
+    PO-08,2026-04-06,Acme Ltd,Refit,Twenty-second installment,4600.00,Ann Lee
+    PO-09,2026-05-05,Acme Ltd,Refit,Four desks,4500.00,Ann Lee
+    PO-10,2026-05-06,Acme Ltd,Refit,Four chairs,4500.00,Ann Lee
+    PO-11,2026-06-04,Acme Ltd,Refit,Phase XXXVIII,4400.00,Ann Lee
+    PO-12,2026-06-05,Acme Ltd,Refit,Phase XXXIX,4400.00,Ann Lee
+
+    """
+  expected = """
+    Checked 12 orders.
+    Groups flagged: 5
+    Groups cleared by a delegation or a senior signature: 0
+    Recurring patterns set aside: 0
+
+    FLAGGED 1: 2 orders totaling 9,800.00
+      That is 4,800.00 more than any of its approvers could approve.
+        Order  Date          Amount  Approver  Authority  Supplier  Description
+        PO-01  2026-01-05  4,900.00  Ann Lee    5,000.00  Acme Ltd  Phase three
+        PO-02  2026-01-06  4,900.00  Ann Lee    5,000.00  Acme Ltd  Phase four
+      Authority held that day:
+        PO-01, PO-02: Ann Lee's own limit of 5,000.00 (from 2025-01-01)
+      Grouped because:
+        Time: 1 day from first to last (the window is 14 days)
+        Project: Refit, for every order
+        Description: none says what was bought
+        Supplier: Acme Ltd, for every order
+
+    FLAGGED 2: 2 orders totaling 9,600.00
+      That is 4,600.00 more than any of its approvers could approve.
+        Order  Date          Amount  Approver  Authority  Supplier  Description
+        PO-03  2026-02-04  4,800.00  Ann Lee    5,000.00  Acme Ltd  Phase I
+        PO-04  2026-02-05  4,800.00  Ann Lee    5,000.00  Acme Ltd  Phase II
+      Authority held that day:
+        PO-03, PO-04: Ann Lee's own limit of 5,000.00 (from 2025-01-01)
+      Grouped because:
+        Time: 1 day from first to last (the window is 14 days)
+        Project: Refit, for every order
+        Description: none says what was bought
+        Supplier: Acme Ltd, for every order
+
+    FLAGGED 3: 2 orders totaling 9,400.00
+      That is 4,400.00 more than any of its approvers could approve.
+        Order  Date          Amount  Approver  Authority  Supplier  Description
+        PO-05  2026-03-06  4,700.00  Ann Lee    5,000.00  Acme Ltd  Twenty-five laptops
+        PO-06  2026-03-07  4,700.00  Ann Lee    5,000.00  Acme Ltd  Thirty laptops
+      Authority held that day:
+        PO-05, PO-06: Ann Lee's own limit of 5,000.00 (from 2025-01-01)
+      Grouped because:
+        Time: 1 day from first to last (the window is 14 days)
+        Project: Refit, for every order
+        Description: each is at least 100% like that of PO-05 (50% is needed)
+        Supplier: Acme Ltd, for every order
+
+    FLAGGED 4: 2 orders totaling 9,200.00
+      That is 4,200.00 more than any of its approvers could approve.
+        Order  Date          Amount  Approver  Authority  Supplier  Description
+        PO-07  2026-04-05  4,600.00  Ann Lee    5,000.00  Acme Ltd  21st installment
+        PO-08  2026-04-06  4,600.00  Ann Lee    5,000.00  Acme Ltd  Twenty-second installment
+      Authority held that day:
+        PO-07, PO-08: Ann Lee's own limit of 5,000.00 (from 2025-01-01)
+      Grouped because:
+        Time: 1 day from first to last (the window is 14 days)
+        Project: Refit, for every order
+        Description: none says what was bought
+        Supplier: Acme Ltd, for every order
+
+    FLAGGED 5: 2 orders totaling 8,800.00
+      That is 3,800.00 more than any of its approvers could approve.
+        Order  Date          Amount  Approver  Authority  Supplier  Description
+        PO-11  2026-06-04  4,400.00  Ann Lee    5,000.00  Acme Ltd  Phase XXXVIII
+        PO-12  2026-06-05  4,400.00  Ann Lee    5,000.00  Acme Ltd  Phase XXXIX
+      Authority held that day:
+        PO-11, PO-12: Ann Lee's own limit of 5,000.00 (from 2025-01-01)
+      Grouped because:
+        Time: 1 day from first to last (the window is 14 days)
+        Project: Refit, for every order
+        Description: none says what was bought
+        Supplier: Acme Ltd, for every order
+
+    """
+  with_orders(rows, () => {
+    write_file("limits.csv", full_names)
+    expect run_command("orders.csv --limits limits.csv")
+      == CommandResult { exit_code: 1, stdout: expected }
+  })
+}
+
+test "weeks that are numbered in words are one pattern" with scenarios {
+  rows = """
+    PO-01,2026-01-05,Acme Ltd,Site,"Cleaning, week one",3000.00,Ann Lee
+    PO-02,2026-01-12,Acme Ltd,Site,"Cleaning, week two",3000.00,Ann Lee
+    PO-03,2026-01-19,Acme Ltd,Site,"Cleaning, week three",3000.00,Ann Lee
+    PO-04,2026-01-26,Acme Ltd,Site,"Cleaning, week four",3000.00,Ann Lee
+    PO-05,2026-02-02,Acme Ltd,Site,"Cleaning, week five",3000.00,Ann Lee
+    PO-06,2026-02-09,Acme Ltd,Site,"Cleaning, week six",3000.00,Ann Lee
+    PO-07,2026-02-16,Acme Ltd,Site,"Cleaning, week seven",3000.00,Ann Lee
+    PO-08,2026-02-23,Acme Ltd,Site,"Cleaning, week eight",3000.00,Ann Lee
+    PO-09,2026-03-02,Acme Ltd,Site,"Cleaning, week nine",3000.00,Ann Lee
+    PO-10,2026-03-09,Acme Ltd,Site,"Cleaning, week ten",3000.00,Ann Lee
+    PO-11,2026-03-16,Acme Ltd,Site,"Cleaning, week eleven",3000.00,Ann Lee
+    PO-12,2026-03-23,Acme Ltd,Site,"Cleaning, week twelve",3000.00,Ann Lee
+
+    """
+  expected = """
+    Checked 12 orders.
+    Groups flagged: 0
+    Groups cleared by a delegation or a senior signature: 0
+    Recurring patterns set aside: 1
+
+    RECURRING 1: 12 orders totaling 36,000.00
+      About every 7 days from 2026-01-05 to 2026-03-23
+      Like PO-01: Cleaning, week one, from Acme Ltd, for 3,000.00
+      Project: Site
+      Orders: PO-01, PO-02, PO-03, PO-04, PO-05, PO-06, PO-07, PO-08, PO-09, PO-10, PO-11, PO-12
+
+    """
+  with_orders(rows, () => {
+    write_file("limits.csv", full_names)
+    expect run_command("orders.csv --limits limits.csv") == CommandResult { stdout: expected }
+  })
+}
