@@ -69,3 +69,71 @@ test "the score is the same both ways, and full for a description and itself" (a
   expect similarity(a, b) == similarity(b, a)
   expect similarity(a, a) == 100
 }
+
+// These spell a number from its parts, as a school grammar does.
+fn in_words(number: Int) -> Text {
+  for (size, name) in [(1_000_000, "million"), (1000, "thousand"), (100, "hundred")] {
+    if number < size { continue }
+    rest = if number % size == 0 { "" } else { " and {in_words(number % size)}" }
+    return "{in_words(number / size)} {name}{rest}"
+  }
+
+  small = "zero one two three four five six seven eight nine ten eleven twelve".words().list()
+  if number <= 12 { return small[number] }
+  if number < 20 {
+    return "{["thir", "four", "fif", "six", "seven", "eigh", "nine"][number - 13]}teen"
+  }
+
+  tens = ["twen", "thir", "for", "fif", "six", "seven", "eigh", "nine"][number / 10 - 2]
+  if number % 10 == 0 { "{tens}ty" } else { "{tens}ty-{small[number % 10]}" }
+}
+
+fn as_ordinal(words: Str) -> Text {
+  endings = [
+    ("one", "first"),
+    ("two", "second"),
+    ("three", "third"),
+    ("ve", "fth"),
+    ("eight", "eighth"),
+    ("nine", "ninth"),
+    ("y", "ieth"),
+  ]
+  for (ending, changed) in endings {
+    if words.strip_suffix(ending) is some(root) { return "{root}{changed}" }
+  }
+
+  "{words}th"
+}
+
+fn in_roman(number: Int) -> Text {
+  units = ["", "I", "II", "III", "IV", "V", "VI", "VII", "VIII", "IX"]
+  "X".repeat(number / 10) + units[number % 10]
+}
+
+test "a number counts for nothing in a description, whatever its form" {
+  var rng = random.new(2027)
+  for number in List.filled_by(1500, n => if n <= 1000 {
+    n
+  } else {
+    rng.below(1000) * 10.pow(n % 7)
+  }) {
+    words = in_words(number)
+    ordinal = as_ordinal(words)
+    var forms: List<Text> = [
+      number.with_commas(),
+      words,
+      ordinal,
+      "{number}{ordinal.last_bytes(2)}",
+    ]
+    if 1 <= number <= 39 { forms.push(in_roman(number)) }
+    for form in forms + forms.map(form => form.upper_ascii()) {
+      expect (form, Wording("{form} pumps, no. {form}")) == (form, Wording("Pumps"))
+    }
+  }
+}
+
+test "a word that's only like a number still counts" {
+  word =
+    each("XL", "XXL", "XXXX", "IIII", "CD", "Mix", "Vis", "Tent", "Tennis", "th", "5kg", "A4th")
+  expect Wording(word).stems.size == 1
+}
