@@ -16,6 +16,7 @@ None.
 10. An order that cites a contract is either covered by it, and in no other group, or named as not covered and audited like any other.
 11. A contract with no ceiling never changes whether one with a ceiling is honored.
 12. Allowing a blank ceiling or end changes nothing in the report of a table in which every contract has both.
+13. The groups don't change if a description's number takes another of the forms that README.md lists.
 
 ## Rules that the owner has settled
 1. **One senior signature clears a group that several people approved,** even on an order for 1.00. The group is listed as cleared, with every signature, for the auditor to judge, and doesn't make the exit code 1.
@@ -40,7 +41,7 @@ None.
 - Characters that can't be seen, such as a zero-width space, are ignored when ids, names and descriptions are compared.
 - Supplier relations hold both ways, and through other suppliers.
 - An order's blank project matches only another blank one, so a contract that names a project doesn't cover it.
-- Descriptions ignore case, accents, numbers, single letters, month names and English filler such as "part" and "phase". They ignore regular English plurals and a few others, such as shelves and mice, so words that differ only in a final e or s count as one. Two that have no other words are alike.
+- Descriptions ignore case, accents, the numbers that README.md lists (even in a name such as "Formula Four"), single letters, month names and English filler such as "part" and "phase". They ignore regular English plurals and a few others, such as shelves and mice, so words that differ only in a final e or s count as one. Two that have no other words are alike.
 - Orders on the same day are taken in the order of their ids, as text.
 - Each order is compared with the first of its group, so two members may be less like each other.
 - A pattern's orders have the same project, the same or related suppliers, and the same words, apart from words with digits in them. Who approved them doesn't matter.

@@ -23,6 +23,8 @@ They're UTF-8 CSV with a header, and other columns are ignored. Dates look like 
 
 "Acme Ltd" and "Acme Limited" are different suppliers until they're listed as related. So are names with look-alike letters, such as a Cyrillic "е" for a Latin "e".
 
+Descriptions ignore numbers that are written in digits, as the English words from zero to ninety, hundred, thousand and million, as their ordinals ("fifth" or "5th"), or as the Roman numerals I to XXXIX. **Any other number is a word,** such as "dozen", "billion", "XL" or "quatre", so it can keep two orders apart.
+
 ## How it decides
 1. **Authority** on a day is a person's own limit or their best delegation, whichever is more. A delegation gives the lesser of its limit and what its giver had that day.
 2. **Recurring patterns** are set aside and listed, after any orders that a [contract](#contracts) covers. A pattern is four or more orders for the same thing, over at least eight weeks, at a steady pace, each within 20% of the last one's amount. A pair of orders that's repeated after a longer wait isn't one.

@@ -17,6 +17,22 @@ const filler: Set<Text> = Set.of(
     .flat_map(word => ["{word}", "{word}s"])
 )
 
+// Their plurals aren't numbers, so only those of the few that are also filler are ignored.
+const number_words: Set<Text> = Set.of(
+  """
+    zero one two three four five six seven eight nine ten eleven twelve thirteen fourteen fifteen
+    sixteen seventeen eighteen nineteen twenty thirty forty fifty sixty seventy eighty ninety
+    hundred thousand million
+    zeroth first second third fourth fifth sixth seventh eighth ninth tenth eleventh twelfth
+    thirteenth fourteenth fifteenth sixteenth seventeenth eighteenth nineteenth twentieth thirtieth
+    fortieth fiftieth sixtieth seventieth eightieth ninetieth hundredth thousandth millionth
+    i ii iii iv v vi vii viii ix x xi xii xiii xiv xv xvi xvii xviii xix
+    xx xxi xxii xxiii xxiv xxv xxvi xxvii xxviii xxix
+    xxx xxxi xxxii xxxiii xxxiv xxxv xxxvi xxxvii xxxviii xxxix
+    """.words()
+    .map(word => Text(word))
+)
+
 const irregular_plurals: Map<Text, Text> = Map.of_pairs([
   ("analyses", "analysis"),
   ("bookshelves", "bookshelf"),
@@ -43,8 +59,14 @@ pub fn Wording.new(description: Str) -> Wording {
 // A Chinese or Japanese character, which is two columns wide, is often a whole word.
 fn is_telling(word: Str) -> Bool {
   (word.char_count() > 1 or unicode.display_width(word) > 1)
-    and not word.chars.all(c => unicode.is_digit(c))
+    and not is_number(word)
     and not filler.has(word)
+}
+
+// Roman numerals stop short of XL, which is a size.
+fn is_number(word: Str) -> Bool {
+  (digits, rest) = unicode.split_prefix_where(word, c => unicode.is_digit(c))
+  if digits.is_empty() { number_words.has(word) } else { rest is "" | "st" | "nd" | "rd" | "th" }
 }
 
 // Gives a singular and its plural the same ending, as in batteri for battery and batteries. The s
