@@ -1825,3 +1825,72 @@ test "weeks that are numbered in words are one pattern" with scenarios {
     expect run_command("orders.csv --limits limits.csv") == CommandResult { stdout: expected }
   })
 }
+
+test "an apostrophe or a dash doesn't hide a split, or lose a person's limit" with scenarios {
+  rows = """
+    PO-01,2026-01-05,Acme Ltd,O'Neil wing,Laptops,4900.00,Ann Lee
+    PO-11,2026-01-05,Acme Ltd,Depot,Desks,100.00,Pat O’Neil
+    PO-02,2026-01-06,Acme Ltd,O’Neil wing,Laptops,4900.00,Ann Lee
+    PO-12,2026-01-06,Acme Ltd,Depot,Desks,100.00,Pat O’Neil
+    PO-03,2026-02-04,Acme Ltd,P-100,Laptops,4800.00,Ann Lee
+    PO-04,2026-02-05,Acme Ltd,P–100,Laptops,4800.00,Ann Lee
+    PO-05,2026-03-06,Acme Ltd,Refit,Laptops,4700.00,Ann Lee
+    PO-06,2026-03-07,Acme Ltd,Refit.,Laptops,4700.00,Ann Lee
+    PO-07,2026-04-05,Acme Ltd,P-10-2,Laptops,4600.00,Ann Lee
+    PO-08,2026-04-06,Acme Ltd,P-1-02,Laptops,4600.00,Ann Lee
+    PO-09,2026-05-05,Acme Ltd,Café,Laptops,4500.00,Ann Lee
+    PO-10,2026-05-06,Acme Ltd,Cafe,Laptops,4500.00,Ann Lee
+
+    """
+  expected = """
+    Checked 12 orders.
+    Groups flagged: 3
+    Groups cleared by a delegation or a senior signature: 0
+    Recurring patterns set aside: 0
+
+    FLAGGED 1: 2 orders totaling 9,800.00
+      That is 4,800.00 more than any of its approvers could approve.
+        Order  Date          Amount  Approver  Authority  Supplier  Description
+        PO-01  2026-01-05  4,900.00  Ann Lee    5,000.00  Acme Ltd  Laptops
+        PO-02  2026-01-06  4,900.00  Ann Lee    5,000.00  Acme Ltd  Laptops
+      Authority held that day:
+        PO-01, PO-02: Ann Lee's own limit of 5,000.00 (from 2025-01-01)
+      Grouped because:
+        Time: 1 day from first to last (the window is 14 days)
+        Project: O'Neil wing, for every order
+        Description: each is at least 100% like that of PO-01 (50% is needed)
+        Supplier: Acme Ltd, for every order
+
+    FLAGGED 2: 2 orders totaling 9,600.00
+      That is 4,600.00 more than any of its approvers could approve.
+        Order  Date          Amount  Approver  Authority  Supplier  Description
+        PO-03  2026-02-04  4,800.00  Ann Lee    5,000.00  Acme Ltd  Laptops
+        PO-04  2026-02-05  4,800.00  Ann Lee    5,000.00  Acme Ltd  Laptops
+      Authority held that day:
+        PO-03, PO-04: Ann Lee's own limit of 5,000.00 (from 2025-01-01)
+      Grouped because:
+        Time: 1 day from first to last (the window is 14 days)
+        Project: P-100, for every order
+        Description: each is at least 100% like that of PO-03 (50% is needed)
+        Supplier: Acme Ltd, for every order
+
+    FLAGGED 3: 2 orders totaling 9,400.00
+      That is 4,400.00 more than any of its approvers could approve.
+        Order  Date          Amount  Approver  Authority  Supplier  Description
+        PO-05  2026-03-06  4,700.00  Ann Lee    5,000.00  Acme Ltd  Laptops
+        PO-06  2026-03-07  4,700.00  Ann Lee    5,000.00  Acme Ltd  Laptops
+      Authority held that day:
+        PO-05, PO-06: Ann Lee's own limit of 5,000.00 (from 2025-01-01)
+      Grouped because:
+        Time: 1 day from first to last (the window is 14 days)
+        Project: Refit, for every order
+        Description: each is at least 100% like that of PO-05 (50% is needed)
+        Supplier: Acme Ltd, for every order
+
+    """
+  with_orders(rows, () => {
+    write_file("limits.csv", full_names + "Pat O'Neil,5000.00,2025-01-01,\n")
+    expect run_command("orders.csv --limits limits.csv")
+      == CommandResult { exit_code: 1, stdout: expected }
+  })
+}
