@@ -41,6 +41,12 @@ test "a character that can't be seen doesn't make an id another one" {
     == "3: order a\u{200b} is listed twice"
 }
 
+test "ids that differ in a dash or a Turkish i are different ids" {
+  (one, other) = each(("PO-1", "PO–1"), ("PO-1", "PO 1"), ("I1", "İ1"), ("i1", "ı1"))
+  expect orders_problem("{one},2026-02-03,S,P,D,1,Ann\n{other},2026-02-03,S,P,D,1,Ann")
+    == "accepted"
+}
+
 test "orders whose total couldn't be exact are refused" {
   largest = "1,2026-02-03,S,P,D,92233720368547758.07,Ann\n"
   expect orders_problem(largest) == "accepted"

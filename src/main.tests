@@ -1894,3 +1894,62 @@ test "an apostrophe or a dash doesn't hide a split, or lose a person's limit" wi
       == CommandResult { exit_code: 1, stdout: expected }
   })
 }
+
+// Each <name> is spelled afresh wherever it comes. The order under C1 is covered, and the other two
+// are flagged with the authority that Bea lent.
+const named_files: List<(Text, Text)> = [
+  (
+    "orders.csv",
+    order_header.replace("\n", ",contract\n")
+      + "1,2026-03-02,Acme,<Site'Mill-2>,Laptops,4900,<Iris O'Neil-Li>,\n"
+      + "2,2026-03-05,Acme,<Site'Mill-2>,Laptops,4900,<Cy d'Iorio-Kim>,\n"
+      + "3,2026-03-05,Acme,<Site'Mill-2>,Desks,4900,<Iris O'Neil-Li>,C1\n",
+  ),
+  (
+    "limits.csv",
+    "approver,limit,from,until\n<Iris O'Neil-Li>,5000,2026-01-01,\n<Bea D'Isa-Lin>,8000,2025-06-01,\n",
+  ),
+  (
+    "lent.csv",
+    "giver,receiver,limit,from,until\n<Bea D'Isa-Lin>,<Cy d'Iorio-Kim>,,2026-03-01,2026-03-31\n",
+  ),
+  (
+    "contracts.csv",
+    contract_header + "C1,Acme,<Site'Mill-2>,7000,2026-01-01,,<Bea D'Isa-Lin>,2026-01-01\n",
+  ),
+]
+
+fn respelled(name: Str, edit rng: random.Rng) -> Text {
+  name.chars
+    .map(c => {
+      forms = match c {
+        '\'' => "'’‘`´ʼ′"
+        '-' => "-‐‑–—−_/ "
+        else => "{c}{unicode.upper_char(c)}{unicode.lower_char(c)}"
+      }
+
+      "{forms.char_list()[rng.below(forms.char_count())]}"
+    })
+    .join("")
+}
+
+test "no spelling of a person or a project changes a finding, in any table" with scenarios {
+  var rng = random.new(2027)
+  with_orders("", () => {
+    for _ in 0..100 {
+      for (file, marked) in named_files {
+        var text = ""
+        for at, piece in marked.replace(">", "<").split('<').list() {
+          text.add(if at % 2 == 1 { respelled(piece, edit rng) } else { "{piece}" })
+        }
+
+        write_file(file, text)
+      }
+
+      report = run_command("{under_contracts} --delegations lent.csv").stdout
+      expect report.contains("Contracts: 1 (0 not honored, 0 orders not covered)\n")
+      expect report.contains("FLAGGED 1: 2 orders totaling 9,800.00\n  That is 1,800.00 more")
+      expect not report.contains("had no limit")
+    }
+  })
+}

@@ -1,0 +1,26 @@
+import unicode
+
+fn every_char() -> List<Char> {
+  List.filled_by(0x2_0000, code => code).filter_map(code => Char.of(u32(code)))
+}
+
+test "any punctuation mark or symbol in a name is a space" {
+  // Unicode files these two apostrophes under letters.
+  for c in every_char().filter(c => unicode.is_punctuation_or_symbol(c)) + ['ʼ', 'ʻ'] {
+    written = "{c}Pat O{c}Neil {c}{c} Jr{c}"
+    expect (c, Name(written).key) == (c, Name("Pat O Neil Jr").key)
+    expect Name(written).written == written
+    expect (c, Name("{c}").key) == (c, "")
+  }
+}
+
+test "where a name is divided still counts, and so do its accents" {
+  (one, other) = each(
+    ("P-10-2", "P-1-02"),
+    ("P-100", "P100"),
+    ("Café", "Cafe"),
+    ("Cafe\u{301}", "Cafe"),
+    ("कील", "कुल"),
+  )
+  expect Name(one).key != Name(other).key
+}
