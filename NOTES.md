@@ -16,7 +16,7 @@ None.
 10. An order that cites a contract is either covered by it, and in no other group, or named as not covered and audited like any other.
 11. A contract with no ceiling never changes whether one with a ceiling is honored.
 12. Allowing a blank ceiling or end changes nothing in the report of a table in which every contract has both.
-13. The groups don't change if a description's number takes another of the forms that README.md lists.
+13. The groups don't change if a description's number takes another of the forms that README.md lists, or a person's or project's name takes another apostrophe or dash.
 
 ## Rules that the owner has settled
 1. **One senior signature clears a group that several people approved,** even on an order for 1.00. The group is listed as cleared, with every signature, for the auditor to judge, and doesn't make the exit code 1.
@@ -37,7 +37,8 @@ None.
 - A single order above its approver's authority isn't reported unless it has a partner, since it's no split.
 - Someone with no limit in force and no delegation has no authority. The report says so, which also shows up a misspelled name.
 - Delegations don't add to each other or to a limit, and the giver keeps their own authority.
-- People and projects are compared without regard to case or extra spaces. Suppliers also ignore accents, spaces, punctuation and signs such as ™.
+- Suppliers are compared without regard to case, accents, spaces, punctuation or signs such as ™.
+- Since symbols count as spaces, the projects "C++" and "C#" are one. The apostrophes and primes that Unicode calls letters, such as ʼ and ʻ, count as spaces too. A project that's only such marks is shown as a blank one is, and a contract for it is for any project.
 - Characters that can't be seen, such as a zero-width space, are ignored when ids, names and descriptions are compared.
 - Supplier relations hold both ways, and through other suppliers.
 - An order's blank project matches only another blank one, so a contract that names a project doesn't cover it.

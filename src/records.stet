@@ -1,6 +1,5 @@
 // The facts that the auditor supplies, once they've been read and checked.
 import time { Date }
-import unicode
 import ./spelling
 
 pub type Money = Decimal(2)
@@ -8,9 +7,7 @@ pub type Money = Decimal(2)
 // The name of a person or a project. Names are compared by `key`, and shown as `written`.
 pub type Name { pub readonly written: Text, pub readonly key: Text }
 
-pub fn Name.new(written: Str) -> Name {
-  Name { written, key: unicode.words(unicode.name_key(spelling.visible(written))).join(" ") }
-}
+pub fn Name.new(written: Str) -> Name { Name { written, key: spelling.name_key(written) } }
 
 pub data Order {
   id: Text,

@@ -16,10 +16,24 @@ fn is_unseen(c: Char) -> Bool {
 pub fn words(text: Str) -> List<Text> {
   // NFKC would turn these two signs into letters of the word before them.
   unmarked = visible(text).replace("™", " ").replace("℠", " ")
-  folded = text_search.fold(unicode.nfkc(unmarked))
+  split_words(text_search.fold(unicode.nfkc(unmarked)))
+}
+
+// The words of a person's or a project's name, in lower case and with their accents.
+pub fn name_key(name: Str) -> Text {
+  // Symbols go first, since NFC would turn a few of them into another symbol and an accent.
+  unicode.name_key(split_words(visible(name)).join(" "))
+}
+
+fn split_words(text: Str) -> List<Text> {
   unicode
-    .split_where(folded, c => c.is_space() or unicode.is_punctuation_or_symbol(c))
+    .split_where(text, c => is_separator(c))
     .filter_map(word => if word.is_empty() { none } else { Text(word) })
+}
+
+// Unicode files some apostrophes and primes under letters.
+fn is_separator(c: Char) -> Bool {
+  c.is_space() or unicode.is_punctuation_or_symbol(c) or c is '\u{2b9}'..='\u{2bd}'
 }
 
 expect visible("\u{feff}A\u{200b}b\u{7f}\té") == "Ab\té"
