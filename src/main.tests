@@ -1953,3 +1953,53 @@ test "no spelling of a person or a project changes a finding, in any table" with
     }
   })
 }
+
+test "a Turkish name is the same in capitals" with scenarios {
+  rows = """
+    PO-01,2026-01-05,Acme Ltd,İzmir,Laptops,4900.00,Ann Lee
+    PO-05,2026-01-05,Acme Ltd,Depot,Desks,100.00,IŞIK
+    PO-02,2026-01-06,Acme Ltd,İZMİR,Laptops,4900.00,Ann Lee
+    PO-06,2026-01-06,Acme Ltd,Depot,Desks,100.00,IŞIK
+    PO-03,2026-02-04,Acme Ltd,Diyarbakır,Laptops,4800.00,Ann Lee
+    PO-04,2026-02-05,Acme Ltd,DIYARBAKIR,Laptops,4800.00,Ann Lee
+
+    """
+  expected = """
+    Checked 6 orders.
+    Groups flagged: 2
+    Groups cleared by a delegation or a senior signature: 0
+    Recurring patterns set aside: 0
+
+    FLAGGED 1: 2 orders totaling 9,800.00
+      That is 4,800.00 more than any of its approvers could approve.
+        Order  Date          Amount  Approver  Authority  Supplier  Description
+        PO-01  2026-01-05  4,900.00  Ann Lee    5,000.00  Acme Ltd  Laptops
+        PO-02  2026-01-06  4,900.00  Ann Lee    5,000.00  Acme Ltd  Laptops
+      Authority held that day:
+        PO-01, PO-02: Ann Lee's own limit of 5,000.00 (from 2025-01-01)
+      Grouped because:
+        Time: 1 day from first to last (the window is 14 days)
+        Project: İzmir, for every order
+        Description: each is at least 100% like that of PO-01 (50% is needed)
+        Supplier: Acme Ltd, for every order
+
+    FLAGGED 2: 2 orders totaling 9,600.00
+      That is 4,600.00 more than any of its approvers could approve.
+        Order  Date          Amount  Approver  Authority  Supplier  Description
+        PO-03  2026-02-04  4,800.00  Ann Lee    5,000.00  Acme Ltd  Laptops
+        PO-04  2026-02-05  4,800.00  Ann Lee    5,000.00  Acme Ltd  Laptops
+      Authority held that day:
+        PO-03, PO-04: Ann Lee's own limit of 5,000.00 (from 2025-01-01)
+      Grouped because:
+        Time: 1 day from first to last (the window is 14 days)
+        Project: Diyarbakır, for every order
+        Description: each is at least 100% like that of PO-03 (50% is needed)
+        Supplier: Acme Ltd, for every order
+
+    """
+  with_orders(rows, () => {
+    write_file("limits.csv", full_names + "Işık,5000.00,2025-01-01,\n")
+    expect run_command("orders.csv --limits limits.csv")
+      == CommandResult { exit_code: 1, stdout: expected }
+  })
+}
