@@ -1925,6 +1925,7 @@ fn respelled(name: Str, edit rng: random.Rng) -> Text {
       forms = match c {
         '\'' => "'’‘`´ʼ′"
         '-' => "-‐‑–—−_/ "
+        'i' | 'I' => "İIıi"
         else => "{c}{unicode.upper_char(c)}{unicode.lower_char(c)}"
       }
 

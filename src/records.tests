@@ -14,11 +14,30 @@ test "any punctuation mark or symbol in a name is a space" {
   }
 }
 
+test "a name is the same in either case, in any script, however its accents are typed" {
+  for c in every_char().filter(c => unicode.is_letter(c)) {
+    name = "a{c}b"
+    simple: List<Text> = ["a{unicode.upper_char(c)}b", "a{unicode.lower_char(c)}b"]
+    for other in [unicode.upper(name), unicode.lower(name), unicode.nfd(name)] + simple {
+      expect (name, other, Name(other).key) == (name, other, Name(name).key)
+    }
+  }
+}
+
+test "İ, I, ı and i are one letter, with or without an accent" {
+  letter = each("İ", "I", "ı", "I\u{307}", "i\u{307}")
+  expect Name("{letter}zm{letter}r").key == Name("izmir").key
+  expect Name("Al{letter}\u{302}").key == Name("Alî").key
+}
+
 test "where a name is divided still counts, and so do its accents" {
   (one, other) = each(
     ("P-10-2", "P-1-02"),
     ("P-100", "P100"),
     ("Café", "Cafe"),
+    ("Işık", "Isik"),
+    ("Alî", "Ali"),
+    ("Żak", "Zak"),
     ("Cafe\u{301}", "Cafe"),
     ("कील", "कुल"),
   )
