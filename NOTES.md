@@ -16,7 +16,7 @@ None.
 10. An order that cites a contract is either covered by it, and in no other group, or named as not covered and audited like any other.
 11. A contract with no ceiling never changes whether one with a ceiling is honored.
 12. Allowing a blank ceiling or end changes nothing in the report of a table in which every contract has both.
-13. The groups don't change if a description's number takes another of the forms that README.md lists, or a person's or project's name takes another apostrophe or dash.
+13. The groups don't change if a description's number takes another of the forms that README.md lists, or a person's or project's name takes another case, apostrophe or dash.
 
 ## Rules that the owner has settled
 1. **One senior signature clears a group that several people approved,** even on an order for 1.00. The group is listed as cleared, with every signature, for the auditor to judge, and doesn't make the exit code 1.

@@ -22,7 +22,12 @@ pub fn words(text: Str) -> List<Text> {
 // The words of a person's or a project's name, in lower case and with their accents.
 pub fn name_key(name: Str) -> Text {
   // Symbols go first, since NFC would turn a few of them into another symbol and an accent.
-  unicode.name_key(split_words(visible(name)).join(" "))
+  key = unicode.name_key(split_words(visible(name)).join(" "))
+  if key.is_ascii() { return key }
+
+  // Turkish pairs I with ı, and İ with i. The key has İ as an i with a second dot.
+  plain = unicode.nfc(key.replace("ı", "i").replace("i\u{307}", "i"))
+  split_words(plain).join(" ")  // The key has ŉ as an apostrophe and an n.
 }
 
 fn split_words(text: Str) -> List<Text> {
