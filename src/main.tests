@@ -2004,3 +2004,24 @@ test "a Turkish name is the same in capitals" with scenarios {
       == CommandResult { exit_code: 1, stdout: expected }
   })
 }
+
+test "suppliers with no name aren't taken for one supplier" with scenarios {
+  rows = """
+    PO-01,2026-01-05,Acme Ltd,Refit,Laptops,100.00,Ann Lee
+    PO-02,2026-01-05,???,Refit,Laptops,4900.00,Ann Lee
+    PO-03,2026-01-06,-,Refit,Laptops,4900.00,Ann Lee
+
+    """
+  with_orders(rows, () => {
+    write_file("limits.csv", full_names)
+    expect run_command("orders.csv --limits limits.csv")
+      == refusal("orders.csv, line 3: supplier is blank")
+  })
+}
+
+test "suppliers aren't related through one with no name" with scenarios {
+  with_orders(split, () => {
+    write_file("related.csv", "supplier,related_to,reason\nAcme,-,\nApex,?,\n")
+    expect run_command(all_files) == refusal("related.csv, line 2: related_to is blank")
+  })
+}
