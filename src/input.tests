@@ -1,4 +1,6 @@
+import unicode
 import ./sheet { BadRow }
+import ./suppliers
 
 const order_header = "id,date,supplier,project,description,amount,approver\n"
 
@@ -171,4 +173,75 @@ test "the contract column is needed with a table of contracts, and ignored witho
 
   orders = read_orders("contract,contract,{order_header}C1,C2,1,2026-02-03,S,P,D,1,Ann")
   expect orders[0].contract is none
+}
+
+table NameColumn    | column: Str {
+  order_supplier    | "supplier"
+  order_approver    | "approver"
+  contract_supplier | "supplier"
+  contract_approver | "approver"
+  limit_holder      | "approver"
+  giver             | "giver"
+  receiver          | "receiver"
+  relation_supplier | "supplier"
+  related_to        | "related_to"
+}
+
+// The key by which a name is compared, once it's been read from that place.
+fn key_as_read(place: NameColumn, name: Str) -> Text {
+  header = "id,date,supplier,related_to,reason,project,description,amount,limit,ceiling,"
+    + "from,until,signed,approver,giver,receiver"
+  row = header.split(',').map(column => {
+    if column == place.column { return "\"{name.replace("\"", "\"\"")}\"" }
+    if column is "date" | "from" | "until" | "signed" { "2026-01-01" } else { "1" }
+  })
+
+  text = "{header}\n{row.join(",")}\n"
+  match place {
+    :order_supplier => suppliers.key(read_orders(text)[0].supplier)
+    :order_approver => read_orders(text)[0].approver.key
+    :contract_supplier => suppliers.key(read_contracts(text)[0].supplier)
+    :contract_approver => read_contracts(text)[0].approver.key
+    :limit_holder => read_limits(text)[0].holder.key
+    :giver => read_delegations(text)[0].giver.key
+    :receiver => read_delegations(text)[0].receiver.key
+    :relation_supplier => suppliers.key(read_relations(text)[0].supplier)
+    :related_to => suppliers.key(read_relations(text)[0].related_to)
+  }
+}
+
+test "a supplier or a person needs a letter or a digit, in any table" {
+  place = each(NameColumn.all)
+  for name in [
+    "",
+    "-",
+    "???",
+    "– / –",
+    "™",
+    "№",
+    "\u{200b}",
+    "\u{3164}",
+    "\u{2800}",
+    "\u{301}",
+    "ʼ",
+  ] {
+    expect key_as_read(place, name) fails BadRow { line: 2, problem: "{place.column} is blank" }
+  }
+
+  for name in ["X", "3", "-é-", "中", "٣", "ı"] { expect key_as_read(place, name) != "" }
+}
+
+// Names with empty keys would all be taken for one supplier, or one person.
+test "no character is accepted as a name unless it's a letter or a digit that gives a key" {
+  place = each(NameColumn.order_supplier, NameColumn.order_approver)
+  for code in 0..0x1_0000 {
+    c = Char.of(u32(code)) else continue
+    key = key_as_read(place, "{c}") catch _ {
+      expect (c, unicode.is_letter(c) or unicode.is_digit(c), suppliers.key("{c}") != "")
+        != (c, true, true)
+      continue
+    }
+
+    expect (c, unicode.is_letter(c) or unicode.is_digit(c), key != "") == (c, true, true)
+  }
 }
