@@ -21,6 +21,8 @@ They're UTF-8 CSV with a header, and other columns are ignored. Dates look like 
 | `--related` (optional) | supplier, related_to, reason | reason |
 | `--contracts` (optional) | id, supplier, project, ceiling, from, until, approver, signed | project, for any; ceiling, for no total; until, for no end |
 
+A supplier or a person whose name has no letter or digit, such as `-` or `???`, is refused as blank.
+
 People and projects are compared without regard to case or extra spaces, and each punctuation mark or symbol counts as a space. So `P-100` and `P 100` are one project, `P100` is another, and a project of `-` is blank. Accents count, but İ, I, ı and i are one letter.
 
 "Acme Ltd" and "Acme Limited" are different suppliers until they're listed as related. So are names with look-alike letters, such as a Cyrillic "е" for a Latin "e".

@@ -23,11 +23,11 @@ pub fn read_orders(text: Str, contracts: [Contract]? = none) -> List<Order> {
     order = Order {
       id: row.text("id"),
       date: row.date("date"),
-      supplier: row.text("supplier"),
+      supplier: row.name("supplier"),
       project: Name(row.text_or_blank("project")),
       description: row.text_or_blank("description"),
       amount: row.money("amount"),
-      approver: Name(row.text("approver")),
+      approver: Name(row.name("approver")),
       contract: if contracts is none { none } else { cited_contract(row, positions) },
     }
 
@@ -57,12 +57,12 @@ pub fn read_contracts(text: Str) -> List<Contract> {
   sheet.each_row(text, columns, row => {
     contract = Contract {
       id: row.text("id"),
-      supplier: row.text("supplier"),
+      supplier: row.name("supplier"),
       project: Name(row.text_or_blank("project")),
       ceiling: if row.is_blank("ceiling") { none } else { row.money("ceiling") },
       from: row.date("from"),
       until: if row.is_blank("until") { none } else { row.date("until") },
-      approver: Name(row.text("approver")),
+      approver: Name(row.name("approver")),
       signed: row.date("signed"),
     }
 
@@ -89,7 +89,7 @@ pub fn read_limits(text: Str) -> List<Limit> {
   var limits = List<Limit>(), starts = Set<(Text, Date)>()
   sheet.each_row(text, ["approver", "limit", "from", "until"], row => {
     limit = Limit {
-      holder: Name(row.text("approver")),
+      holder: Name(row.name("approver")),
       amount: row.money("limit"),
       from: row.date("from"),
       until: if row.is_blank("until") { none } else { row.date("until") },
@@ -113,8 +113,8 @@ pub fn read_delegations(text: Str) -> List<Delegation> {
   var delegations = List<Delegation>()
   sheet.each_row(text, ["giver", "receiver", "limit", "from", "until"], row => {
     delegation = Delegation {
-      giver: Name(row.text("giver")),
-      receiver: Name(row.text("receiver")),
+      giver: Name(row.name("giver")),
+      receiver: Name(row.name("receiver")),
       cap: if row.is_blank("limit") { none } else { row.money("limit") },
       from: row.date("from"),
       until: row.date("until"),
@@ -131,8 +131,8 @@ pub fn read_relations(text: Str) -> List<Relation> {
   var relations = List<Relation>()
   sheet.each_row(text, ["supplier", "related_to", "reason"], row => {
     relations.push(Relation {
-      supplier: row.text("supplier"),
-      related_to: row.text("related_to"),
+      supplier: row.name("supplier"),
+      related_to: row.name("related_to"),
       reason: row.text_or_blank("reason"),
     })
   })

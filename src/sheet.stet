@@ -3,6 +3,7 @@ import csv
 import time { Date }
 import unicode
 import ./records { Money }
+import ./spelling
 
 pub data BadRow { line: Int, problem: Text }
 
@@ -59,6 +60,13 @@ pub fn Row.is_blank(self, column: Str) -> Bool { @text_or_blank(column).is_empty
 pub fn Row.text(self, column: Str) -> Text {
   cell = @text_or_blank(column)
   if cell.is_empty() { fail @refusal("{column} is blank") }
+  cell
+}
+
+// A supplier or a person. Otherwise all placeholders, such as "-" and "???", would be one of them.
+pub fn Row.name(self, column: Str) -> Text {
+  cell = @text_or_blank(column)
+  if not spelling.has_letter_or_digit(cell) { fail @refusal("{column} is blank") }
   cell
 }
 

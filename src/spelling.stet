@@ -30,6 +30,12 @@ pub fn name_key(name: Str) -> Text {
   split_words(plain).join(" ")  // The key has ŉ as an apostrophe and an n.
 }
 
+// A few of Unicode's letters don't count, since they can't be seen or are only marks.
+pub fn has_letter_or_digit(text: Str) -> Bool {
+  if text.bytes.any(byte => byte.is_letter() or byte.is_digit()) { return true }
+  text.chars.any(c => (unicode.is_letter(c) or unicode.is_digit(c)) and not words("{c}").is_empty())
+}
+
 fn split_words(text: Str) -> List<Text> {
   unicode
     .split_where(text, c => is_separator(c))
