@@ -93,6 +93,16 @@ test "a change of pace starts a new pattern" {
     == [beats(12, 7), beats(6, 30, from: 107)]
 }
 
+test "a pattern doesn't run on into a faster one that keeps its beat" {
+  (slow, fast) = each(
+    (beats(13, 14), beats(26, 7, from: 182)),
+    (beats(12, 30), beats(26, 14, from: 360)),
+    (beats(52, 7), beats(26, 7, from: 364).flat_map(monday => [monday, monday + 3])),
+  )
+  patterns = found(orders_on(slow + fast))
+  expect patterns.size == 2 and patterns.flatten() == slow + fast
+}
+
 test "the next pattern may start as soon as an order would be on time at the faster pace" {
   weekly = beats(10, 7, from: 95).map(number => order("{number}", number, 100))
   expect found(orders_on(beats(7, 30, from: -90)) + weekly)
