@@ -225,3 +225,94 @@ test "a split in two is flagged each time, however often it's repeated" {
     expect flagged(audited(purchases)).map(group => group.members.size) == List.filled(splits, 2)
   }
 }
+
+// Orders for one thing from day 0, for eight weeks or more, and often only just. They may stray to
+// the edge of the leeway, and their amounts may drift by up to a fifth.
+fn draw_run(edit rng: Rng) -> List<Purchase> {
+  pace = [1, 2, 3, 4, 5, 6, 7, 7, 8, 10, 14, 14, 15, 21, 28, 30, 30, 60, 91][rng.below(19)]
+  leeway = [0, 1, max(2, pace / 5)][rng.below(3)]
+  drift = [0, 0, 5, 20][rng.below(4)]
+  count = 4 + rng.below([1, 8, 40][rng.below(3)])
+  var run = List<Purchase>(), day = 0, cents = [300_000, 300_000, 370_000, 4000][rng.below(4)]
+  while run.size < count or run[run.size - 1].day < 56 {
+    run.push(Purchase { day, cents, kind: :plain })
+    day += max(1, pace - leeway + rng.below(2 * leeway + 1))
+    cents += cents * (rng.below(2 * drift + 1) - drift) / 100
+  }
+
+  run
+}
+
+// The pace of the pattern that has all of the orders, if there's one with no pause.
+fn pace_alone(run: [Purchase]) -> Int? {
+  [group] = audited(run).groups else return none
+  :recurring(pace) = group.verdict else return none
+  gaps = List.filled_by(run.size - 1, at => run[at + 1].day - run[at].day)
+  is_even = gaps.all(gap => gap <= pace + max(2, pace / 5))
+  if group.members.size == run.size and is_even { pace } else { none }
+}
+
+// Two runs that are each a pattern alone. The second starts as soon as it may, or on or near a beat
+// of either, or long after.
+fn draw_change(edit rng: Rng) -> (List<Purchase>, List<Purchase>) {
+  loop {
+    first = draw_run(edit rng)
+    second = draw_run(edit rng)
+    first_pace = pace_alone(first) else continue
+    second_pace = pace_alone(second) else continue
+    faster = min(first_pace, second_pace)
+    soonest = max(1, faster - max(2, faster / 5))
+    waits = [soonest, first_pace, second_pace, soonest + rng.below(4 * first_pace), 365]
+    start = first[first.size - 1].day + waits[rng.below(5)]
+    return (first, second.map(purchase => Purchase { ..purchase, day: start + purchase.day }))
+  }
+}
+
+fn recurring_count(purchases: [Purchase]) -> Int {
+  audited(purchases).groups
+    .sum(group => if group.verdict is :recurring(_) { group.members.size } else { 0 })
+}
+
+test "two runs that are each a pattern alone are both set aside" {
+  var rng = random.new(2027)
+  for _ in 0..2000 {
+    (first, second) = draw_change(edit rng)
+    both = first + second
+    days = both.map(purchase => purchase.day)
+    expect (days, recurring_count(both)) == (days, both.size)
+    _ = check_patterns(both)
+  }
+}
+
+// Drops the order at `at`, or adds an extra one after it.
+fn disturbed(run: [Purchase], at: Size, edit rng: Rng) -> List<Purchase> {
+  if rng.below(2) == 0 { return run[..at] + run[at + 1..] }
+  extra = Purchase { ..run[at], day: run[at].day + rng.below(run[at + 1].day - run[at].day) }
+  run[..at + 1] + [extra] + run[at + 1..]
+}
+
+test "a pause or an extra order that's far from a change of pace doesn't hide it" {
+  var rng = random.new(2027), tried = 0
+  for _ in 0..2000 {
+    var (first, second) = draw_change(edit rng)
+    if first.size > 24 {
+      first = disturbed(first, 11 + rng.below(first.size - 23), edit rng)
+    }
+
+    if second.size > 14 {
+      second = disturbed(second, 11 + rng.below(second.size - 13), edit rng)
+    }
+
+    if first.size < 24 and second.size < 14 { continue }
+    if check_patterns(first) != 1 or check_patterns(second) != 1 { continue }
+
+    tried += 1
+    both = first + second
+    days = both.map(purchase => purchase.day)
+    missing = recurring_count(first) + recurring_count(second) - recurring_count(both)
+    expect (days, max(missing, 0)) == (days, 0)
+    _ = check_patterns(both)
+  }
+
+  expect tried >= 500
+}
