@@ -17,6 +17,8 @@ None.
 11. A contract with no ceiling never changes whether one with a ceiling is honored.
 12. Allowing a blank ceiling or end changes nothing in the report of a table in which every contract has both.
 13. The groups don't change if a description's number takes another of the forms that README.md lists, or a person's or project's name takes another case, apostrophe or dash.
+14. Two runs for one thing with no pause or extra order, each a pattern alone, are both set aside unless the second starts too soon.
+15. Nothing is set aside as recurring unless it meets the rules for a pattern.
 
 ## Rules that the owner has settled
 1. **One senior signature clears a group that several people approved,** even on an order for 1.00. The group is listed as cleared, with every signature, for the auditor to judge, and doesn't make the exit code 1.
@@ -47,11 +49,13 @@ None.
 - Each order is compared with the first of its group, so two members may be less like each other.
 - A pattern's orders have the same project, the same or related suppliers, and the same words, apart from words with digits in them. Who approved them doesn't matter.
 - A pattern's pace is the median of its first nine intervals, or the longer of the middle two. An order is on time within two days or a fifth of that pace, whichever is more, and a pause may miss up to two orders.
-- A pattern begins and ends with an interval that's on time. The search starts from the pace of the next ten orders for the same thing, so extra orders early on can make a pattern start later, or go unrecognized.
+- A pattern begins and ends with an interval that's on time. The search starts from the pace of the next ten orders for the same thing, so extra orders early on can make a pattern start later, or go unrecognized. So can irregular orders that follow a run of fewer than ten, however long after it, since they aren't a second pattern.
 - A pattern may have one pause or extra order for every three of its own. An extra order is one for the same thing, between its first and its last, that no contract covers.
 - A pause of one and a half paces or more starts a new stretch, and a pattern needs three orders for each stretch. So two orders for the same thing every month are grouped, and not set aside, unless they're about evenly spaced, as on the 1st and the 13th or 15th.
 - Of two orders that are on time for one beat, the one nearer the pace is the pattern's, and then the one nearer in amount. So at a pace under six days, uneven repeat orders can leave extra ones that are flagged.
 - The next pattern for the same thing can't start sooner than an order would be on time at the faster of the two paces.
+- Orders for one thing are divided where one pattern can end and the very next order begin another, if that sets more of them aside. Otherwise a pattern runs on as far as it can. An order that fits both sides may go to either.
+- The two sides may have the same pace. So if a standing order comes every few days, or unevenly, one that looks like an extra order can end a pattern or begin the next, and is then set aside.
 - Extra orders beside a pattern are flagged or cleared with each other, and never with the pattern's. Any that are left may be in a leftover group.
 - An order that's flagged is left out of any cleared group. A cleared group may then name a signature that's on a flagged order.
 - Cleared groups are listed from the earliest on. One whose first order is already listed is skipped, and its other orders are tried as groups of their own.

@@ -38,6 +38,8 @@ Descriptions ignore numbers that are written in digits, as the English words fro
 6. **An order that's in none of those is given a partner**, if a flagged, recurring or covered order has the same project, the same or a related supplier and a like description, within the window before or after it. Of several, that's the largest, then the nearest in days, then the first by date and id. The partner stays in its own group.
 7. **A leftover group** is all the orders with the same partner, even if there's just one. It's listed if they and the partner together exceed the own limit of any of their approvers. It needed higher approval if none of those approvers had authority for that combined total on the day they signed.
 
+**A standing order may change its pace,** to faster or slower. Two runs for one thing that are each a pattern alone are both set aside, unless the second starts sooner than an order would be on time at the faster pace. **Pauses or extra orders can still defeat this, and so can several changes,** and then some honest orders are flagged or left over. It's likeliest if a pause or an extra order is within ten orders of the change, if a run only just qualifies, or if a short run lies between two changes.
+
 NOTES.md has the finer rules.
 
 A million orders take about 7 seconds and 1 GB. Time grows with the square of the orders that share a project, a supplier and a window: 20,000 of those take about 8 seconds, and a year's 100,000 orders from one supplier with no project about 20. Delegations are worked out again for each day, so 20,000 that are all in force for three years take about 40. A million orders under 10,000 contracts take about as long as a million without them, unless thousands of the contracts are close to each other, since each one's section then names all the rest.
@@ -113,7 +115,7 @@ The proofs start from the records as they were read, and end at the values that 
 - Turning those values into text: the figures, the summary, the sentences (even the one that says whether a leftover group needed higher approval), putting a group's table in its section, naming a partner's section, a contract's heading, its terms, what's left of it and its lists of orders and of other contracts, and sorting and joining the sections. The reports of 600 drawn offices, 400 of them with contracts, are read back, line by line, against a plain model.
 - Which group gets an order that could join two, which signature is named if there are several, that what's left of a larger approved group isn't flagged, and that a recurring order's signature clears nothing. Flagged and cleared groups are compared with the model, and known splits are looked for among 135,000 orders.
 - That a tie between partners goes to the first by date and id, and that a leftover group is listed when it exceeds only another approver's limit, or only with several of its orders. Leftover groups are compared with the model too.
-- That regular orders are recognized, that a pattern's pace is its median, that it begins and ends on time, and that two patterns for one thing keep apart. These are tried on drawn orders, some with a split planted among them. NOTES.md says where a pattern can still take part of a split, and REVIEWS.md where regular orders are still flagged.
+- That regular orders are recognized, that a pattern's pace is its median, that it begins and ends on time, that two patterns for one thing keep apart, and that both sides of a change of pace are set aside. These are tried on drawn orders, some with a split planted among them. NOTES.md says where a pattern can still take part of a split, and REVIEWS.md where regular orders are still flagged.
 - That orders which aren't covered are flagged, cleared and set aside just as if the covered ones weren't there. Drawn offices are audited both ways.
 - That a table in which every contract has a ceiling and an end gives the same report as before either could be blank. The tests of those reports are unchanged.
 - Reading the files and the options, including which cells are blank, finding the contract that an id names, handing them to the audit, and refusing each kind of bad row.

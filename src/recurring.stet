@@ -7,7 +7,7 @@ import ./regularity {
   stretches,
 }
 
-part proofs/recurring
+part changes, proofs/recurring
 
 const min_orders = 4
 const min_span_days = 56
@@ -23,6 +23,9 @@ const orders_per_stretch = 3
 // A run is given up once it has this many more irregularities than it may.
 const hopeless_irregularities = 10
 
+// A run's pace is that of this many of its first orders.
+const pace_sample = 10
+
 // A run is followed at most this many times, in search of a pace that's its own.
 const max_passes = 3
 
@@ -30,6 +33,7 @@ const max_passes = 3
 pub data Pattern { members: List<Size>, gap_days: Int }
 
 fn Pattern.last(self) -> Size { @members[@members.size - 1] }
+fn Pattern.pace(self) -> Pace { Pace { days: @gap_days } }
 
 // `all` has to be in the order that `entries.prepare` gives.
 pub fn patterns(all: [Entry]) -> List<Pattern> {
@@ -68,14 +72,15 @@ fn series_by_thing(all: [Entry]) -> Map<Thing, List<Size>> {
   found
 }
 
-// `series` is all the orders for one thing that no contract covers.
-fn patterns_in(all: [Entry], series: [Size]) -> List<Pattern> {
+// `cuts` are indexes in the series, in rising order. A run that begins before one ends before it.
+fn patterns_between(all: [Entry], series: [Size], cuts: [Size]) -> List<Pattern> {
   proved require is_series(series, all)
   claim every pattern in result { is_pattern(pattern.members, pattern.gap_days, all) }
 
   var found = List<Pattern>(), start = 0
   while start < series.size {
-    if pattern_from(all, series[start..]) is some(pattern)
+    end = cuts.get(cuts.partition_point(cut => cut <= start)) else series.size
+    if pattern_from(all, series[start..end]) is some(pattern)
         and not (found.last() is some(previous) and is_too_soon(all, previous, pattern)) {
       start = series.partition_point(position => position <= pattern.last())
       found.push(pattern)
@@ -90,8 +95,11 @@ fn patterns_in(all: [Entry], series: [Size]) -> List<Pattern> {
 // Whether `next` starts too early for either pace. If that were allowed, one order of a split could
 // end a pattern and another begin the next.
 fn is_too_soon(all: [Entry], previous: Pattern, next: Pattern) -> Bool {
-  faster = Pace { days: min(previous.gap_days, next.gap_days) }
-  all[previous.last()].days_until(all[next.members[0]]) < faster.shortest_gap()
+  all[previous.last()].days_until(all[next.members[0]]) < shortest_wait(previous, next)
+}
+
+fn shortest_wait(previous: Pattern, next: Pattern) -> Int {
+  Pace { days: min(previous.gap_days, next.gap_days) }.shortest_gap()
 }
 
 // The pattern that begins with the first order of `series`. The first guess at its pace counts
@@ -162,7 +170,7 @@ fn Pace.misses_an_order(self, gap: Int) -> Bool { 2 * gap >= 3 * @days }
 
 // The median of the first few intervals, unless most of those orders share a day.
 fn pace_of(all: [Entry], series: [Size]) -> Pace? {
-  sample = series.first_items(10)
+  sample = series.first_items(pace_sample)
   if sample.size < min_orders { return none }
   gaps =
     List.filled_by(sample.size - 1, i => all[sample[i]].days_until(all[sample[i + 1]])).sorted()

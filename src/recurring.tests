@@ -103,6 +103,17 @@ test "a pattern doesn't run on into a faster one that keeps its beat" {
   expect patterns.size == 2 and patterns.flatten() == slow + fast
 }
 
+test "an extra order doesn't divide a pattern, unless it's on time for the runs on both sides" {
+  expect found(orders_on(beats(30, 7) + [each(98..105)])) == [beats(30, 7)]
+  expect found(orders_on(beats(60, 3) + [91])) == [beats(31, 3), [91] + beats(29, 3, from: 93)]
+}
+
+test "a run keeps its last order if it needs it, though the next run could begin there" {
+  monthly = [0, 36, 61, 97, 131, 161, 196, 225, 249, 275]
+  weekly = beats(12, 7, from: 280)
+  expect found(orders_on(monthly + [44] + weekly)) == [monthly, weekly]
+}
+
 test "the next pattern may start as soon as an order would be on time at the faster pace" {
   weekly = beats(10, 7, from: 95).map(number => order("{number}", number, 100))
   expect found(orders_on(beats(7, 30, from: -90)) + weekly)
