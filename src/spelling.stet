@@ -16,7 +16,8 @@ fn is_unseen(c: Char) -> Bool {
 pub fn words(text: Str) -> List<Text> {
   // NFKC would turn these two signs into letters of the word before them.
   unmarked = visible(text).replace("™", " ").replace("℠", " ")
-  split_words(text_search.fold(unicode.nfkc(unmarked)))
+  folded = text_search.fold(unicode.nfkc(unmarked))
+  split_words(folded).map(word => Text(word))
 }
 
 // The words of a person's or a project's name, in lower case and with their accents.
@@ -36,14 +37,15 @@ pub fn has_letter_or_digit(text: Str) -> Bool {
   text.chars.any(c => (unicode.is_letter(c) or unicode.is_digit(c)) and not words("{c}").is_empty())
 }
 
-fn split_words(text: Str) -> List<Text> {
-  unicode
-    .split_where(text, c => is_separator(c))
-    .filter_map(word => if word.is_empty() { none } else { Text(word) })
+fn split_words(text: Str) -> List<Str> {
+  var found = unicode.split_where(text, c => is_separator(c))
+  found.retain(word => not word.is_empty())
+  found
 }
 
 // Unicode files some apostrophes and primes under letters.
 fn is_separator(c: Char) -> Bool {
+  if c is 'a'..='z' | 'A'..='Z' | '0'..='9' { return false }  // This saves a search of the tables.
   c.is_space() or unicode.is_punctuation_or_symbol(c) or c is '\u{2b9}'..='\u{2bd}'
 }
 
