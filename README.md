@@ -42,7 +42,7 @@ Descriptions ignore numbers that are written in digits, as the English words fro
 
 NOTES.md has the finer rules.
 
-A million orders take about 7 seconds and 1 GB. Time grows with the square of the orders that share a project, a supplier and a window: 20,000 of those take about 8 seconds, and a year's 100,000 orders from one supplier with no project about 20. Delegations are worked out again for each day, so 20,000 that are all in force for three years take about 40. A million orders under 10,000 contracts take about as long as a million without them, unless thousands of the contracts are close to each other, since each one's section then names all the rest.
+A million orders take about 7 seconds and 1 GB. Time grows with the square of the orders that share a project, a supplier and a window: 20,000 of those take about 8 seconds, and a year's 100,000 orders from one supplier with no project about 20. Delegations are worked out again for each day, so 20,000 that are all in force for three years take about 40. Looking for changes of pace can triple the time, if nearly all the orders are in long, uneven runs. A million orders under 10,000 contracts take about as long as a million without them, unless thousands of the contracts are close to each other, since each one's section then names all the rest.
 
 ## Contracts
 Orders under a contract that a senior signed look like splits. With `--contracts`, each order is checked against the contract that it cites.
