@@ -94,3 +94,6 @@ These follow the written rules, but could hurt an auditor. Each was seen.
 18. **Daily orders in school terms.** 600 each weekday, for four half-terms of five to seven weeks, gives nine flagged groups and no pattern. A week's holiday ends a daily run, so none reaches eight weeks.
 19. **A placeholder in `related_to` ties suppliers together.** With the rows `Acme,n/a` and `Bolt,N/A`, an order of 4,900 from each is flagged as one split.
 20. **A delegation whose giver's name is misspelled gives nothing, and isn't mentioned.** With `Bee` for Bea, Ann's two orders of 4,900 are flagged, and the report shows only her own limit.
+
+## Fixed since
+Bugs 1 to 5 are fixed, and so is gap 3, except that accents still count. In bug 3, the blank Braille cell is a symbol, so it counts as a space. Bug 6 and the other gaps are open, apart from gap 10, which the owner has settled as it is.
