@@ -6,7 +6,7 @@ Finds purchase orders that may have been divided to stay under an approval limit
     tmp/main example/orders.csv --limits example/limits.csv \
       --delegations example/delegations.csv --related example/related.csv
 
-That prints [example/report.txt](example/report.txt). The exit code is 1 if a group is flagged, a leftover group needed higher approval, a contract isn't honored or an order isn't covered by the one that it cites, and otherwise 0. It's 2 for bad input or options, and 3 if the report couldn't be written.
+That prints [example/report.txt](example/report.txt), which has the flagged groups, then the leftover, the cleared and the recurring, and then any contracts. The exit code is 1 if a group is flagged, a leftover group needed higher approval, a contract isn't honored or an order isn't covered by the one that it cites, and otherwise 0. It's 2 for bad input or options, and 3 if the report couldn't be written.
 
 **Exit code 0 still leaves the other sections to be read.** A small senior order can clear a split, and steady installments are set aside as recurring, so look through the LEFTOVER, CLEARED, RECURRING and CONTRACT sections too.
 
@@ -115,7 +115,7 @@ The proofs start from the records as they were read, and end at the values that 
 - Turning those values into text: the figures, the summary, the sentences (even the one that says whether a leftover group needed higher approval), putting a group's table in its section, naming a partner's section, a contract's heading, its terms, what's left of it and its lists of orders and of other contracts, and sorting and joining the sections. The reports of 600 drawn offices, 400 of them with contracts, are read back, line by line, against a plain model.
 - Which group gets an order that could join two, which signature is named if there are several, that what's left of a larger approved group isn't flagged, and that a recurring order's signature clears nothing. Flagged and cleared groups are compared with the model, and known splits are looked for among 135,000 orders.
 - That a tie between partners goes to the first by date and id, and that a leftover group is listed when it exceeds only another approver's limit, or only with several of its orders. Leftover groups are compared with the model too.
-- That regular orders are recognized, that a pattern's pace is its median, that it begins and ends on time, that two patterns for one thing keep apart, and that both sides of a change of pace are set aside. These are tried on drawn orders, some with a split planted among them. NOTES.md says where a pattern can still take part of a split, and REVIEWS.md where regular orders are still flagged.
+- That regular orders are recognized, that a pattern's pace is its median, that it begins and ends on time, that two patterns for one thing keep apart, and that both sides of a change of pace are set aside. These are tried on drawn orders, some with a split planted among them. NOTES.md says where a pattern can still take part of a split.
 - That orders which aren't covered are flagged, cleared and set aside just as if the covered ones weren't there. Drawn offices are audited both ways.
 - That a table in which every contract has a ceiling and an end gives the same report as before either could be blank. The tests of those reports are unchanged.
 - Reading the files and the options, including which cells are blank, finding the contract that an id names, handing them to the audit, and refusing each kind of bad row.
