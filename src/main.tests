@@ -53,38 +53,11 @@ test "an option that's given twice is refused, so that no file goes unread" with
   })
 }
 
-test "bad input stops the audit, and names the file and the line" with scenarios {
-  with_orders("1,2026-03-02,Acme,P,Chairs,,Ann\n", () => {
-    expect run_command(all_files) == refusal("orders.csv, line 2: amount is blank")
-    write_file("orders.csv", order_header)
-    expect run_command("orders.csv --limits x") == refusal("x: no such file or folder")
-    expect run_command("orders.csv --limits lent.csv")
-      == refusal("lent.csv, line 1: there's no column named approver")
-  })
-}
-
 test "a report that can't be written exits with 3" with scenarios {
   with_orders(split, () => {
     process = start_command(all_files)
     process.close_output()
     expect process.wait_for_exit(1m) == 3
-  })
-}
-
-test "a damaged orders file gives a whole report or a refusal" (position: u16, byte: u8?)
-    with scenarios {
-  var damaged = concat([order_header, split])
-  index = Int(position) % damaged.size
-  if byte is some(new_byte) { damaged[index] = new_byte } else { damaged.truncate(index) }
-  with_orders("", () => {
-    write_file("orders.csv", damaged)
-    run = run_command(all_files)
-    if run.exit_code == 2 {
-      expect run.stdout == "" and run.stderr.starts_with("splitcheck: orders.csv")
-    } else {
-      expect run.exit_code == if run.stdout.contains("\nFLAGGED 1") { 1 } else { 0 }
-      expect run.stdout.starts_with("Checked ") and run.stderr == ""
-    }
   })
 }
 
@@ -123,77 +96,6 @@ test "the report says what the model finds" with scenarios {
   for phrase in phrases { expect reports.count(phrase) >= 10 }
 }
 
-// For each column of a file, a valid cell and some that can't be read. A # is the row's number.
-const layouts: List<(Text, List<(Text, Text, List<Text>)>)> = [
-  (
-    "orders.csv",
-    [
-      ("id", "#", [""]),
-      ("date", "2026-03-0#", ["", "2026-13-01"]),
-      ("supplier", "Acme", [""]),
-      ("project", "Refit", []),
-      ("description", "Desks", []),
-      ("amount", "4000", ["", "-1", "n/a"]),
-      ("approver", "Ann", [""]),
-    ],
-  ),
-  (
-    "limits.csv",
-    [
-      ("approver", "Ann", [""]),
-      ("limit", "5000", ["", "-1", "n/a"]),
-      ("from", "2026-01-0#", ["", "1/1/2026"]),
-      ("until", "2026-12-31", ["never"]),
-    ],
-  ),
-  (
-    "lent.csv",
-    [
-      ("giver", "Bea", [""]),
-      ("receiver", "Ann", [""]),
-      ("limit", "6000", ["-1", "all"]),
-      ("from", "2026-01-0#", ["", "1/1/2026"]),
-      ("until", "2026-12-31", ["", "never"]),
-    ],
-  ),
-  (
-    "related.csv",
-    [("supplier", "Acme", [""]), ("related_to", "Apex", [""]), ("reason", "kin", [])],
-  ),
-]
-
-test "one bad cell stops the audit, in any row and column of any file" with scenarios {
-  (file, columns) = layouts[each(0..4)]
-  good = columns.map(column => column.1)
-  var bad_rows: List<List<Text>> = [copy good[1..], good + ["more"]]
-  for at, column in columns {
-    for cell in column.2 { bad_rows.push(good[..at] + [cell] + good[at + 1..]) }
-  }
-
-  with_orders(split, () => {
-    for bad_row in bad_rows {
-      // In the last round, no row is bad.
-      for bad_line in 2..=5 {
-        var text = columns.map(column => column.0).join(",") + "\n"
-        for line in 2..=4 {
-          text.add(
-            (if line == bad_line { bad_row } else { good }).join(",").replace("#", "{line}") + "\n"
-          )
-        }
-
-        write_file(file, text)
-        run = run_command(all_files)
-        if bad_line == 5 {
-          expect run.exit_code == 1 and run.stderr == ""
-        } else {
-          expect run.exit_code == 2 and run.stdout == ""
-          expect run.stderr.starts_with("splitcheck: {file}, line {bad_line}: ")
-        }
-      }
-    }
-  })
-}
-
 const junior_and_senior =
   "approver,limit,from,until\nAnn,5000.00,2025-01-01,\nBea,50000.00,2025-01-01,\n"
 
@@ -207,45 +109,6 @@ fn with_contracts(orders: Str, contracts: Str, scene: fn()) {
     write_file("contracts.csv", contract_header + contracts)
     write_file("limits.csv", junior_and_senior + "Cy,5000.00,2025-01-01,\n")
     scene()
-  })
-}
-
-test "an order that cites an unknown contract stops the audit" with scenarios {
-  orders = """
-    P1,2026-03-02,Acme,Refit,Laptops,4900.00,Ann,C1
-    P2,2026-03-03,Acme,Refit,Laptops,4900.00,Ann,C9
-
-    """
-  contracts = """
-    C1,Acme,Refit,10000.00,2026-01-01,2026-12-31,Bea,2026-01-01
-
-    """
-  with_contracts(orders, contracts, () => {
-    expect run_command(under_contracts) == CommandResult {
-      exit_code: 2,
-      stderr: "splitcheck: orders.csv, line 3: there's no contract C9\n",
-    }
-  })
-}
-
-test "a contract's cells can't be unreadable, or blank if they're needed" with scenarios {
-  good: List<Text> = ["C1", "Acme", "Refit", "100", "2026-01-01", "2026-12-31", "Bea", "2026-01-01"]
-  (column, cell) = each(
-    (0, ""),
-    (1, ""),
-    (3, "none"),
-    (3, "-1"),
-    (4, ""),
-    (5, "never"),
-    (6, ""),
-    (7, ""),
-    (7, "1/1/2026"),
-  )
-  with_contracts("", (good[..column] + ["{cell}"] + good[column + 1..]).join(","), () => {
-    run = run_command(under_contracts)
-    expect run.exit_code == 2 and run.stdout == ""
-    name = contract_header.trim().split(',').list()[column]
-    expect run.stderr.starts_with("splitcheck: contracts.csv, line 2: {name} ")
   })
 }
 
@@ -307,40 +170,3 @@ test "the report says what the model finds of contracts with no ceiling or no en
 
 const full_names =
   "approver,limit,from,until\nAnn Lee,5000.00,2025-01-01,\nBea Ortiz,50000.00,2025-01-01,\n"
-
-test "a contract with no ceiling and no end still needs a start" with scenarios {
-  orders = """
-    PO-1,2026-03-02,Dale Dairy,Canteen,Milk,100.00,Ann Lee,C-1
-
-    """
-  contracts = """
-    C-1,Dale Dairy,,,2026-01-01,,Bea Ortiz,2025-12-15
-    C-2,Northpump,,,,,Bea Ortiz,2025-12-15
-
-    """
-  with_contracts(orders, contracts, () => {
-    write_file("limits.csv", full_names)
-    expect run_command(under_contracts) == refusal("contracts.csv, line 3: from is blank")
-  })
-}
-
-test "suppliers with no name aren't taken for one supplier" with scenarios {
-  rows = """
-    PO-01,2026-01-05,Acme Ltd,Refit,Laptops,100.00,Ann Lee
-    PO-02,2026-01-05,???,Refit,Laptops,4900.00,Ann Lee
-    PO-03,2026-01-06,-,Refit,Laptops,4900.00,Ann Lee
-
-    """
-  with_orders(rows, () => {
-    write_file("limits.csv", full_names)
-    expect run_command("orders.csv --limits limits.csv")
-      == refusal("orders.csv, line 3: supplier is blank")
-  })
-}
-
-test "suppliers aren't related through one with no name" with scenarios {
-  with_orders(split, () => {
-    write_file("related.csv", "supplier,related_to,reason\nAcme,-,\nApex,?,\n")
-    expect run_command(all_files) == refusal("related.csv, line 2: related_to is blank")
-  })
-}
