@@ -1,7 +1,7 @@
 // Writes an office as the auditor's files, and reads the printed report back against the model. It
 // formats numbers itself, and uses nothing of report.stet.
-import ./model { Leftover, Loan, Office, Person, Use }
-import ./samples
+import ../model { Leftover, Loan, Office, Person, Use }
+import ../samples
 
 fn date(day: Int) -> Text { "{samples.day(day)}" }
 fn money(cents: Int) -> Text { "{(cents / 100).with_commas()}.{(cents % 100).zero_pad(2)}" }
@@ -46,7 +46,12 @@ pub fn files(office: Office) -> List<(Text, Text)> {
     deals.add("{until},{deal.approver.name},{date(deal.signed)}\n")
   }
 
-  [("orders.csv", orders), ("limits.csv", limits), ("lent.csv", lent), ("contracts.csv", deals)]
+  [
+    ("orders.csv", orders),
+    ("limits.csv", limits),
+    ("delegations.csv", lent),
+    ("contracts.csv", deals),
+  ]
 }
 
 // A section's lines, without their indents, and with two spaces between a table's cells.
