@@ -1,6 +1,6 @@
 // Flagged and cleared groups, as the command reports them.
 import server/scenarios { CommandResult }
-import ./tables { Tables, audit, split }
+import ./tables { Tables, audit, split, usual_limits }
 
 test "a flagged group shows its orders, the authority held and the reasons" with scenarios {
   expected = """
@@ -34,6 +34,142 @@ test "a group that a delegation clears is listed, and isn't a finding" with scen
   expect run.stdout.contains(
     "CLEARED 1: 2 orders totaling 8,000.00\n  Cy Dunn approved 1 on 2026-03-02 with authority for 8,000.00.\n"
   )
+}
+
+test "authority that's delegated again shrinks when the first delegation ends" with scenarios {
+  orders = """
+    PO-01,2026-03-02,Acme Ltd,Refit,Laptops,6000.00,Cy Dunn
+    PO-02,2026-03-03,Acme Ltd,Refit,Laptops,6000.00,Cy Dunn
+    PO-03,2026-03-30,Acme Ltd,Refit,Desks,6000.00,Cy Dunn
+    PO-04,2026-03-31,Acme Ltd,Refit,Desks,6000.01,Cy Dunn
+    PO-05,2026-04-01,Acme Ltd,Refit,Pumps,3000.00,Cy Dunn
+    PO-06,2026-04-02,Acme Ltd,Refit,Pumps,3000.00,Cy Dunn
+
+    """
+  delegations = """
+    Ann Lee,Cy Dunn,,2026-03-01,2026-04-30
+    Bea Ortiz,Ann Lee,12000.00,2026-03-01,2026-03-31
+
+    """
+  expected = """
+    Checked 6 orders.
+    Groups flagged: 2
+    Groups cleared by a delegation or a senior signature: 1
+    Recurring patterns set aside: 0
+
+    FLAGGED 1: 2 orders totaling 12,000.01
+      That is 0.01 more than any of its approvers could approve.
+        Order  Date          Amount  Approver  Authority  Supplier  Description
+        PO-03  2026-03-30  6,000.00  Cy Dunn   12,000.00  Acme Ltd  Desks
+        PO-04  2026-03-31  6,000.01  Cy Dunn   12,000.00  Acme Ltd  Desks
+      Authority held that day:
+        PO-03, PO-04: Bea Ortiz's own limit of 50,000.00 (from 2025-01-01), delegated to Ann Lee up to 12,000.00 (2026-03-01 to 2026-03-31), delegated to Cy Dunn in full (2026-03-01 to 2026-04-30)
+      Grouped because:
+        Time: 1 day from first to last (the window is 14 days)
+        Project: Refit, for every order
+        Description: each is at least 100% like that of PO-03 (50% is needed)
+        Supplier: Acme Ltd, for every order
+
+    FLAGGED 2: 2 orders totaling 6,000.00
+      That is 1,000.00 more than any of its approvers could approve.
+        Order  Date          Amount  Approver  Authority  Supplier  Description
+        PO-05  2026-04-01  3,000.00  Cy Dunn    5,000.00  Acme Ltd  Pumps
+        PO-06  2026-04-02  3,000.00  Cy Dunn    5,000.00  Acme Ltd  Pumps
+      Authority held that day:
+        PO-05, PO-06: Ann Lee's own limit of 5,000.00 (from 2025-01-01), delegated to Cy Dunn in full (2026-03-01 to 2026-04-30)
+      Grouped because:
+        Time: 1 day from first to last (the window is 14 days)
+        Project: Refit, for every order
+        Description: each is at least 100% like that of PO-05 (50% is needed)
+        Supplier: Acme Ltd, for every order
+
+    CLEARED 1: 2 orders totaling 12,000.00
+      Cy Dunn approved PO-01 on 2026-03-02 with authority for 12,000.00.
+        Order  Date          Amount  Approver  Authority  Supplier  Description
+        PO-01  2026-03-02  6,000.00  Cy Dunn   12,000.00  Acme Ltd  Laptops
+        PO-02  2026-03-03  6,000.00  Cy Dunn   12,000.00  Acme Ltd  Laptops
+      Authority held that day:
+        PO-01, PO-02: Bea Ortiz's own limit of 50,000.00 (from 2025-01-01), delegated to Ann Lee up to 12,000.00 (2026-03-01 to 2026-03-31), delegated to Cy Dunn in full (2026-03-01 to 2026-04-30)
+      Grouped because:
+        Time: 1 day from first to last (the window is 14 days)
+        Project: Refit, for every order
+        Description: each is at least 100% like that of PO-01 (50% is needed)
+        Supplier: Acme Ltd, for every order
+
+    """
+  expect audit(Tables { orders, delegations }) == CommandResult { exit_code: 1, stdout: expected }
+}
+
+test "a short, lower limit applies while it lasts, and then the older one again" with scenarios {
+  orders = """
+    PO-01,2026-01-12,Acme Ltd,Refit,Laptops,900.00,Ann Lee
+    PO-02,2026-01-13,Acme Ltd,Refit,Laptops,900.00,Ann Lee
+    PO-03,2026-02-27,Acme Ltd,Refit,Laptops,900.00,Ann Lee
+    PO-04,2026-02-28,Acme Ltd,Refit,Laptops,900.00,Ann Lee
+    PO-05,2026-03-01,Acme Ltd,Refit,Desks,900.00,Ann Lee
+    PO-06,2026-03-02,Acme Ltd,Refit,Desks,900.00,Ann Lee
+
+    """
+  limits = usual_limits + "Ann Lee,1000.00,2026-02-01,2026-02-28\n"
+  expected = """
+    Checked 6 orders.
+    Groups flagged: 1
+    Groups cleared by a delegation or a senior signature: 0
+    Recurring patterns set aside: 0
+
+    FLAGGED 1: 2 orders totaling 1,800.00
+      That is 800.00 more than any of its approvers could approve.
+        Order  Date        Amount  Approver  Authority  Supplier  Description
+        PO-03  2026-02-27  900.00  Ann Lee    1,000.00  Acme Ltd  Laptops
+        PO-04  2026-02-28  900.00  Ann Lee    1,000.00  Acme Ltd  Laptops
+      Authority held that day:
+        PO-03, PO-04: Ann Lee's own limit of 1,000.00 (from 2026-02-01)
+      Grouped because:
+        Time: 1 day from first to last (the window is 14 days)
+        Project: Refit, for every order
+        Description: each is at least 100% like that of PO-03 (50% is needed)
+        Supplier: Acme Ltd, for every order
+
+    """
+  expect audit(Tables { orders, limits }) == CommandResult { exit_code: 1, stdout: expected }
+}
+
+test "a group may have no project, unlike words, and suppliers that are related through another"
+    with scenarios {
+  orders = """
+    PO-01,2026-03-02,Acme Ltd,,Servers,4900.00,Ann Lee
+    PO-02,2026-03-16,Corr & Sons,-,Installation,4800.00,Ann Lee
+    PO-03,2026-03-03,Acme Ltd,Refit,Servers,4700.00,Ann Lee
+    PO-04,2026-03-04,Dale Dairy,,Servers,4600.00,Ann Lee
+
+    """
+  related = """
+    Acme Ltd,Bolt Supply,same owner
+    Corr & Sons,Bolt Supply,same owner
+
+    """
+  expected = """
+    Checked 4 orders.
+    Groups flagged: 1
+    Groups cleared by a delegation or a senior signature: 0
+    Recurring patterns set aside: 0
+
+    FLAGGED 1: 2 orders totaling 9,700.00
+      That is 4,700.00 more than any of its approvers could approve.
+        Order  Date          Amount  Approver  Authority  Supplier     Description
+        PO-01  2026-03-02  4,900.00  Ann Lee    5,000.00  Acme Ltd     Servers
+        PO-02  2026-03-16  4,800.00  Ann Lee    5,000.00  Corr & Sons  Installation
+      Authority held that day:
+        PO-01, PO-02: Ann Lee's own limit of 5,000.00 (from 2025-01-01)
+      Grouped because:
+        Time: 14 days from first to last (the window is 14 days)
+        Project: none given, for every order
+        Description: each is at least 0% like that of PO-01 (0% is needed)
+        Supplier: Acme Ltd is related to Bolt Supply (same owner); Corr & Sons is related to Bolt Supply (same owner)
+
+    """
+  expect audit(Tables { orders, related }, "--similarity 0")
+    == CommandResult { exit_code: 1, stdout: expected }
 }
 
 test "blanks and unknown approvers are explained, and no cell can forge a line" with scenarios {

@@ -362,6 +362,101 @@ test "of equal partners, the nearest is taken, and then the earliest" with scena
   expect audit(Tables { orders }) == CommandResult { exit_code: 1, stdout: expected }
 }
 
+test "a partner's section is named by its number in the report" with scenarios {
+  orders = """
+    PO-01,2026-01-05,Acme Ltd,Refit,Desks,4900.00,Ann Lee,
+    PO-02,2026-01-06,Acme Ltd,Refit,Desks,4900.00,Ann Lee,
+    PO-03,2026-03-02,Acme Ltd,Refit,Laptops,200.00,Ann Lee,
+    PO-04,2026-03-16,Acme Ltd,Refit,Laptops,4900.00,Ann Lee,
+    PO-05,2026-03-17,Acme Ltd,Refit,Laptops,4900.00,Ann Lee,
+    PO-06,2026-05-04,Dale Dairy,Canteen,Milk,4000.00,Ann Lee,C-1
+    PO-07,2026-05-05,Dale Dairy,Canteen,Milk,2000.00,Ann Lee,
+
+    """
+  contracts = """
+    C-1,Dale Dairy,-,,2026-01-01,,Bea Ortiz,2025-12-15
+    C-2,Bolt Supply,Plant,5000.01,2026-01-01,2026-12-31,Ann Lee,2025-12-15
+
+    """
+  expected = """
+    Checked 7 orders.
+    Groups flagged: 2
+    Groups cleared by a delegation or a senior signature: 0
+    Recurring patterns set aside: 0
+    Leftover groups: 2 (2 needed higher approval)
+    Contracts: 2 (1 not honored, 0 orders not covered)
+
+    FLAGGED 1: 2 orders totaling 9,800.00
+      That is 4,800.00 more than any of its approvers could approve.
+        Order  Date          Amount  Approver  Authority  Supplier  Description
+        PO-01  2026-01-05  4,900.00  Ann Lee    5,000.00  Acme Ltd  Desks
+        PO-02  2026-01-06  4,900.00  Ann Lee    5,000.00  Acme Ltd  Desks
+      Authority held that day:
+        PO-01, PO-02: Ann Lee's own limit of 5,000.00 (from 2025-01-01)
+      Grouped because:
+        Time: 1 day from first to last (the window is 14 days)
+        Project: Refit, for every order
+        Description: each is at least 100% like that of PO-01 (50% is needed)
+        Supplier: Acme Ltd, for every order
+
+    FLAGGED 2: 2 orders totaling 5,100.00
+      That is 100.00 more than any of its approvers could approve.
+        Order  Date          Amount  Approver  Authority  Supplier  Description
+        PO-03  2026-03-02    200.00  Ann Lee    5,000.00  Acme Ltd  Laptops
+        PO-04  2026-03-16  4,900.00  Ann Lee    5,000.00  Acme Ltd  Laptops
+      Authority held that day:
+        PO-03, PO-04: Ann Lee's own limit of 5,000.00 (from 2025-01-01)
+      Grouped because:
+        Time: 14 days from first to last (the window is 14 days)
+        Project: Refit, for every order
+        Description: each is at least 100% like that of PO-03 (50% is needed)
+        Supplier: Acme Ltd, for every order
+
+    LEFTOVER 1: 1 order totaling 4,900.00
+      Beside PO-04 of FLAGGED 2: 4,900.00 on 2026-03-16, approved by Ann Lee with authority for 5,000.00.
+      Together they total 9,800.00, which is 4,800.00 more than any of their approvers could approve.
+        Order  Date          Amount  Approver  Authority  Supplier  Description
+        PO-05  2026-03-17  4,900.00  Ann Lee    5,000.00  Acme Ltd  Laptops
+      Authority held that day:
+        PO-05: Ann Lee's own limit of 5,000.00 (from 2025-01-01)
+      Grouped because:
+        Time: at most 1 day from PO-04 (the window is 14 days)
+        Project: Refit, for every order
+        Description: each is at least 100% like that of PO-04 (50% is needed)
+        Supplier: Acme Ltd, for every order
+
+    LEFTOVER 2: 1 order totaling 2,000.00
+      Beside PO-06 of CONTRACT 2: 4,000.00 on 2026-05-04, approved by Ann Lee with authority for 5,000.00.
+      Together they total 6,000.00, which is 1,000.00 more than any of their approvers could approve.
+        Order  Date          Amount  Approver  Authority  Supplier    Description
+        PO-07  2026-05-05  2,000.00  Ann Lee    5,000.00  Dale Dairy  Milk
+      Authority held that day:
+        PO-07: Ann Lee's own limit of 5,000.00 (from 2025-01-01)
+      Grouped because:
+        Time: at most 1 day from PO-06 (the window is 14 days)
+        Project: Canteen, for every order
+        Description: each is at least 100% like that of PO-06 (50% is needed)
+        Supplier: Dale Dairy, for every order
+
+    CONTRACT 1: 0 orders totaling 0.00
+      C-2 with Bolt Supply, up to 5,000.01 (2026-01-01 to 2026-12-31)
+      Project: Plant
+      Ann Lee signed it on 2025-12-15 with authority for 5,000.00.
+      Authority held that day: Ann Lee's own limit of 5,000.00 (from 2025-01-01)
+      Not honored.
+
+    CONTRACT 2: 1 order totaling 4,000.00
+      C-1 with Dale Dairy, no ceiling (from 2026-01-01)
+      Project: any
+      Bea Ortiz signed it on 2025-12-15 with authority for 50,000.00.
+      Authority held that day: Bea Ortiz's own limit of 50,000.00 (from 2025-01-01)
+      Honored.
+      Orders: PO-06
+
+    """
+  expect audit(Tables { orders, contracts }) == CommandResult { exit_code: 1, stdout: expected }
+}
+
 test "the similarity that's asked for decides what's like a partner" with scenarios {
   orders = """
     1,2026-03-01,Acme,P,,200,Ann Lee

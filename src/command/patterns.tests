@@ -163,3 +163,62 @@ test "a short standing order is set aside, whatever pattern follows it" with sce
     """
   expect audit(Tables { orders }) == CommandResult { stdout: expected }
 }
+
+test "a standing order that changes its pace twice is three patterns" with scenarios {
+  orders = """
+    PO-01,2026-01-05,Acme Ltd,Site,Cleaning,3000.00,Ann Lee
+    PO-02,2026-01-19,Acme Ltd,Site,Cleaning,3000.00,Ann Lee
+    PO-03,2026-02-02,Acme Ltd,Site,Cleaning,3000.00,Ann Lee
+    PO-04,2026-02-16,Acme Ltd,Site,Cleaning,3000.00,Ann Lee
+    PO-05,2026-03-02,Acme Ltd,Site,Cleaning,3000.00,Ann Lee
+    PO-06,2026-04-02,Acme Ltd,Site,Cleaning,2000.00,Ann Lee
+    PO-07,2026-05-02,Acme Ltd,Site,Cleaning,2000.00,Ann Lee
+    PO-08,2026-06-02,Acme Ltd,Site,Cleaning,2000.00,Ann Lee
+    PO-09,2026-07-02,Acme Ltd,Site,Cleaning,2000.00,Ann Lee
+    PO-10,2026-08-02,Acme Ltd,Site,Cleaning,2000.00,Ann Lee
+    PO-11,2026-09-02,Acme Ltd,Site,Cleaning,2000.00,Ann Lee
+    PO-12,2026-10-02,Acme Ltd,Site,Cleaning,2000.00,Ann Lee
+    PO-13,2026-11-02,Acme Ltd,Site,Cleaning,2000.00,Ann Lee
+    PO-14,2026-12-02,Acme Ltd,Site,Cleaning,2000.00,Ann Lee
+    PO-15,2027-01-02,Acme Ltd,Site,Cleaning,2000.00,Ann Lee
+    PO-16,2027-02-02,Acme Ltd,Site,Cleaning,2000.00,Ann Lee
+    PO-17,2027-03-02,Acme Ltd,Site,Cleaning,2000.00,Ann Lee
+    PO-18,2027-03-15,Acme Ltd,Site,Cleaning,4000.00,Ann Lee
+    PO-19,2027-03-22,Acme Ltd,Site,Cleaning,4000.00,Ann Lee
+    PO-20,2027-03-29,Acme Ltd,Site,Cleaning,4000.00,Ann Lee
+    PO-21,2027-04-05,Acme Ltd,Site,Cleaning,4000.00,Ann Lee
+    PO-22,2027-04-12,Acme Ltd,Site,Cleaning,4000.00,Ann Lee
+    PO-23,2027-04-19,Acme Ltd,Site,Cleaning,4000.00,Ann Lee
+    PO-24,2027-04-26,Acme Ltd,Site,Cleaning,4000.00,Ann Lee
+    PO-25,2027-05-03,Acme Ltd,Site,Cleaning,4000.00,Ann Lee
+    PO-26,2027-05-10,Acme Ltd,Site,Cleaning,4000.00,Ann Lee
+    PO-27,2027-05-17,Acme Ltd,Site,Cleaning,4000.00,Ann Lee
+
+    """
+  expected = """
+    Checked 27 orders.
+    Groups flagged: 0
+    Groups cleared by a delegation or a senior signature: 0
+    Recurring patterns set aside: 3
+
+    RECURRING 1: 10 orders totaling 40,000.00
+      About every 7 days from 2027-03-15 to 2027-05-17
+      Like PO-18: Cleaning, from Acme Ltd, for 4,000.00
+      Project: Site
+      Orders: PO-18, PO-19, PO-20, PO-21, PO-22, PO-23, PO-24, PO-25, PO-26, PO-27
+
+    RECURRING 2: 12 orders totaling 24,000.00
+      About every 31 days from 2026-04-02 to 2027-03-02
+      Like PO-06: Cleaning, from Acme Ltd, for 2,000.00
+      Project: Site
+      Orders: PO-06, PO-07, PO-08, PO-09, PO-10, PO-11, PO-12, PO-13, PO-14, PO-15, PO-16, PO-17
+
+    RECURRING 3: 5 orders totaling 15,000.00
+      About every 14 days from 2026-01-05 to 2026-03-02
+      Like PO-01: Cleaning, from Acme Ltd, for 3,000.00
+      Project: Site
+      Orders: PO-01, PO-02, PO-03, PO-04, PO-05
+
+    """
+  expect audit(Tables { orders }) == CommandResult { stdout: expected }
+}

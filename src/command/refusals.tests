@@ -1,6 +1,6 @@
 // Input that stops the audit.
 import server/scenarios { run_command, write_file }
-import ./tables { Tables, audit, refusal, split, with_tables }
+import ./tables { Tables, audit, refusal, split, usual_limits, with_tables }
 
 test "bad input stops the audit, and names the file and the line" with scenarios {
   expect audit(Tables { orders: "1,2026-03-02,Acme,P,Chairs,,Ann Lee\n" })
@@ -25,6 +25,32 @@ test "suppliers with no name aren't taken for one supplier" with scenarios {
 test "suppliers aren't related through one with no name" with scenarios {
   expect audit(Tables { ..split, related: "Acme,-,\nApex,?,\n" })
     == refusal("related.csv, line 2: related_to is blank")
+}
+
+test "two spellings of one person can't have limits that start on one day" with scenarios {
+  orders = """
+    PO-01,2026-03-02,Acme Ltd,Refit,Laptops,4900.00,Ann Lee
+    PO-02,2026-03-03,Acme Ltd,Refit,Laptops,4900.00,Ann Lee
+
+    """
+  limits = usual_limits + "Pat O'Neil,5000.00,2025-01-01,\nPAT O’NEIL,9000.00,2025-01-01,\n"
+  expect audit(Tables { orders, limits })
+    == refusal("limits.csv, line 5: PAT O’NEIL has two limits that start on 2025-01-01")
+}
+
+test "a delegation may last one day, but can't end before it starts" with scenarios {
+  orders = """
+    PO-01,2026-03-02,Acme Ltd,Refit,Laptops,4900.00,Ann Lee
+    PO-02,2026-03-03,Acme Ltd,Refit,Laptops,4900.00,Ann Lee
+
+    """
+  delegations = """
+    Bea Ortiz,Ann Lee,,2026-03-02,2026-03-02
+    Bea Ortiz,Ann Lee,,2026-03-04,2026-03-03
+
+    """
+  expect audit(Tables { orders, delegations })
+    == refusal("delegations.csv, line 3: until is before from")
 }
 
 test "an order that cites an unknown contract stops the audit" with scenarios {

@@ -95,6 +95,54 @@ test "a number in words or Roman numerals doesn't hide a split" with scenarios {
   expect audit(Tables { orders }) == CommandResult { exit_code: 1, stdout: expected }
 }
 
+test "only a few plurals of numbers are ignored, and XL is a word" with scenarios {
+  orders = """
+    PO-01,2026-01-05,Acme Ltd,Refit,Seconds,4900.00,Ann Lee
+    PO-02,2026-01-06,Acme Ltd,Refit,Thirds,4900.00,Ann Lee
+    PO-03,2026-02-04,Acme Ltd,Refit,Tens,4800.00,Ann Lee
+    PO-04,2026-02-05,Acme Ltd,Refit,Hundreds,4800.00,Ann Lee
+    PO-05,2026-03-06,Acme Ltd,Refit,Phase XXXIX,4700.00,Ann Lee
+    PO-06,2026-03-07,Acme Ltd,Refit,Phase XL,4700.00,Ann Lee
+    PO-07,2026-04-05,Acme Ltd,Refit,Shelves for March,4600.00,Ann Lee
+    PO-08,2026-04-06,Acme Ltd,Refit,Oak shelf Q2,4600.00,Ann Lee
+
+    """
+  expected = """
+    Checked 8 orders.
+    Groups flagged: 2
+    Groups cleared by a delegation or a senior signature: 0
+    Recurring patterns set aside: 0
+
+    FLAGGED 1: 2 orders totaling 9,800.00
+      That is 4,800.00 more than any of its approvers could approve.
+        Order  Date          Amount  Approver  Authority  Supplier  Description
+        PO-01  2026-01-05  4,900.00  Ann Lee    5,000.00  Acme Ltd  Seconds
+        PO-02  2026-01-06  4,900.00  Ann Lee    5,000.00  Acme Ltd  Thirds
+      Authority held that day:
+        PO-01, PO-02: Ann Lee's own limit of 5,000.00 (from 2025-01-01)
+      Grouped because:
+        Time: 1 day from first to last (the window is 14 days)
+        Project: Refit, for every order
+        Description: none says what was bought
+        Supplier: Acme Ltd, for every order
+
+    FLAGGED 2: 2 orders totaling 9,200.00
+      That is 4,200.00 more than any of its approvers could approve.
+        Order  Date          Amount  Approver  Authority  Supplier  Description
+        PO-07  2026-04-05  4,600.00  Ann Lee    5,000.00  Acme Ltd  Shelves for March
+        PO-08  2026-04-06  4,600.00  Ann Lee    5,000.00  Acme Ltd  Oak shelf Q2
+      Authority held that day:
+        PO-07, PO-08: Ann Lee's own limit of 5,000.00 (from 2025-01-01)
+      Grouped because:
+        Time: 1 day from first to last (the window is 14 days)
+        Project: Refit, for every order
+        Description: each is at least 66% like that of PO-07 (50% is needed)
+        Supplier: Acme Ltd, for every order
+
+    """
+  expect audit(Tables { orders }) == CommandResult { exit_code: 1, stdout: expected }
+}
+
 test "weeks that are numbered in words are one pattern" with scenarios {
   orders = """
     PO-01,2026-01-05,Acme Ltd,Site,"Cleaning, week one",3000.00,Ann Lee
