@@ -1,14 +1,5 @@
-// Compares the audit with a slow, plain reading of README.md, in small, crowded offices. It takes
-// the recurring patterns as the audit found them, since drawn_patterns.tests judges those.
-import random { Rng }
-import ./audit
-import ./authority { Powers }
-import ./entries { Closeness }
-import ./findings { Findings }
-import ./limits { Limits }
-import ./records { Money, Order }
-import ./samples
-import ./suppliers { Suppliers }
+// A slow, plain reading of README.md, which uses none of the program's code. It's told which orders
+// are recurring, since drawn_patterns.tests judges those.
 
 pub type Person = ann | bea | cy | di
 pub type Vendor = acme | apex | bolt  // Only the first two are related.
@@ -258,299 +249,8 @@ fn partner_of(purchase: Purchase, partners: [Int], office: Office) -> Int? {
     .first()
 }
 
-fn Cents.money(self) -> Money { Money.units(@value) }
-
 // The program refuses two limits for one person that start on the same day.
 pub fn Office.drop_rival_grades(edit self) {
   @grades.sort_by(grade => (Int(grade.holder), grade.from))
   @grades.dedup_by(grade => (Int(grade.holder), grade.from))
-}
-
-// The ids in each group that isn't a leftover.
-fn main_groups(findings: Findings) -> List<List<Text>> {
-  findings.groups
-    .filter(group => group.verdict is not :leftover(_, _))
-    .map(group => group.members.map(at => findings.entries[at].order.id))
-}
-
-// Returns how many recurring patterns the office has.
-fn check(take office: Office) -> Int {
-  office.drop_rival_grades()
-  orders = List.filled_by(office.purchases.size, index => {
-    p = office.purchases[index]
-    project = if p.is_refit { "Refit" } else { "Zoo" }
-    samples.order(
-      index.zero_pad(6),
-      p.day,
-      p.cents.money(),
-      p.approver.name,
-      p.goods.text,
-      p.vendor.name,
-      project,
-      office.cited(index).map(at => Size(at)),
-    )
-  })
-
-  contracts = office.deals.map(deal => {
-    project = deal.is_refit.map(is_refit => if is_refit { "Refit" } else { "Zoo" }) else ""
-    samples.contract(
-      "c",
-      deal.signed,
-      deal.ceiling.map(ceiling => ceiling.money()),
-      deal.approver.name,
-      deal.vendor.name,
-      project,
-      deal.from,
-      deal.days.map(days => deal.from + days),
-    )
-  })
-
-  powers = Powers {
-    limits: Limits(office.grades.map(grade => {
-      samples.limit(
-        grade.holder.name,
-        grade.cents.money(),
-        grade.from,
-        grade.days.map(days => grade.from + days),
-      )
-    })),
-    delegations: office.loans.map(loan => {
-      samples.delegation(
-        loan.giver.name,
-        loan.receiver.name,
-        loan.cap.map(cap => cap.money()),
-        loan.from,
-        loan.from + loan.days,
-      )
-    }),
-  }
-
-  related = Suppliers([samples.relation("acme", "apex")])
-  closeness = Closeness { window_days: office.window, min_similarity: 50 }
-  findings = audit.run(orders, contracts, powers, related, closeness)
-
-  positions = findings.entries.map(entry => entry.order.id.to_int() else panic("ids are numbers"))
-  for at, entry in findings.entries {
-    expect entry.authority.amount.units == office.authority(positions[at])
-  }
-
-  for at, standing in findings.contracts { expect standing.is_honored() == office.is_honored(at) }
-
-  // Those with a ceiling are honored just as if there were no others.
-  alone =
-    audit.run([], contracts.filter(each => each.ceiling is not none), powers, related, closeness)
-  expect alone.contracts.map(standing => standing.is_honored())
-    == findings.contracts
-      .filter(standing => standing.contract.ceiling is not none)
-      .map(standing => standing.is_honored())
-
-  uses = office.uses()
-  covered = uses.flat_map(use => use.covered)
-  refused = Map.of_pairs(uses.flat_map(use => use.refused))
-  for at, entry in findings.entries {
-    expect entry.is_covered() == covered.has(positions[at])
-    expect refused.get(positions[at])
-      == if entry.cover is :not_covered(reason) { reason.text } else { none }
-  }
-
-  // The other orders are flagged, cleared and recurring just as if there were nothing else.
-  if not contracts.is_empty() {
-    others = findings.entries
-      .filter(entry => not entry.is_covered())
-      .map(entry => Order { ..entry.order, contract: none })
-    expect main_groups(findings) == main_groups(audit.run(others, [], powers, related, closeness))
-  }
-
-  patterns = findings.groups.filter(group => group.verdict is :recurring(_))
-  set_aside = covered + patterns.flat_map(group => group.members.map(at => positions[at]))
-  groups = findings.groups
-    .filter(group => group.verdict is :flagged | :cleared(_))
-    .map(group => Cluster {
-      members: group.members.map(at => positions[at]),
-      total: group.total.units,
-      signer: if group.verdict is :cleared(signer) { positions[signer] } else { none },
-    })
-
-  expect groups.sorted_by(group => group.members[0])
-    == expected_groups(office, set_aside).sorted_by(group => group.members[0])
-
-  leftovers = findings.groups.filter_map(group => {
-    :leftover(partner, needed_higher_approval) = group.verdict else return none
-    members = group.members.map(at => positions[at])
-    Leftover { members, partner: positions[partner], needed_higher_approval }
-  })
-
-  expect leftovers.sorted_by(group => group.partner)
-    == expected_leftovers(office, set_aside).sorted_by(group => group.partner)
-  for group in findings.groups {
-    if group.verdict is :cleared(signer) {
-      expect findings.entries[signer].authority.amount >= group.total
-    }
-  }
-
-  reported = findings.groups.flat_map(group => group.members)
-  expect Set.of(reported).size == reported.size
-  patterns.size
-}
-
-// The same office, with everything in ten days.
-fn crowded(take office: Office) -> Office {
-  for edit purchase in office.purchases { purchase.day %= 10 }
-  for edit grade in office.grades {
-    grade = Grade { ..grade, from: grade.from % 10, days: grade.days.map(days => days % 10) }
-  }
-
-  for edit loan in office.loans {
-    loan = Loan { ..loan, from: loan.from % 10, days: loan.days % 10 }
-  }
-
-  for edit deal in office.deals {
-    deal = Deal {
-      ..deal,
-      from: deal.from % 10,
-      days: deal.days.map(days => days % 10),
-      signed: deal.signed % 10,
-    }
-  }
-
-  office.window %= 10
-  office
-}
-
-test "the audit agrees with the model" (office: Office) {
-  for each_office in [Office { ..office, deals: [] }, office] {
-    _ = check(each_office)
-    _ = check(crowded(each_office))
-  }
-}
-
-fn draw_purchase(edit rng: Rng, day: Day) -> Purchase {
-  Purchase {
-    day,
-    cents: Cents.all[rng.below(5)],
-    approver: Person.all[rng.below(4)],
-    goods: Goods.all[rng.below(3)],
-    vendor: Vendor.all[rng.below(3)],
-    is_refit: rng.below(4) > 0,
-  }
-}
-
-// Generated lists are mostly short, so these offices are drawn to be busy for all of `span` days.
-pub fn draw_busy(edit rng: Rng, span: Int = 10) -> Office {
-  purchases = List.filled_by(25, _ => {
-    day = rng.below(span)
-    draw_purchase(edit rng, day)
-  })
-
-  grades = List.filled_by(8, _ => Grade {
-    holder: Person.all[rng.below(4)],
-    cents: Cents.all[rng.below(5)],
-    from: rng.below(span / 2),
-    days: if rng.below(2) == 0 { rng.below(span) } else { none },
-  })
-
-  loans = List.filled_by(6, _ => Loan {
-    giver: Person.all[rng.below(4)],
-    receiver: Person.all[rng.below(4)],
-    cap: Cents.all.get(rng.below(8)),
-    from: rng.below(span),
-    days: rng.below(span),
-  })
-
-  Office { purchases, grades, loans, window: rng.below(min(span, 20)) }
-}
-
-// Four months, with repeat orders among the others. Anyone may approve each repeat.
-pub fn draw_long(edit rng: Rng) -> Office {
-  var office = draw_busy(edit rng, span: 120)
-  for _ in 0..1 + rng.below(3) {
-    standing = draw_purchase(edit rng, 0)
-    pace = 5 + rng.below(25)
-    var day = rng.below(30)
-    while day < 120 {
-      office.purchases.push(Purchase { ..standing, day, approver: Person.all[rng.below(4)] })
-      day += pace + rng.below(3)
-    }
-  }
-
-  rng.shuffle(edit office.purchases)
-  office
-}
-
-test "the audit agrees with the model in busy offices" {
-  var rng = random.new(2027)
-  for _ in 0..1000 { _ = check(draw_busy(edit rng)) }
-}
-
-test "the audit agrees with the model around recurring patterns" {
-  var rng = random.new(2027), patterns = 0
-  for _ in 0..400 { patterns += check(draw_long(edit rng)) }
-  expect patterns >= 400
-}
-
-// Adds a few deals, which Bea often has authority for. Most purchases cite one, and usually one
-// with their own vendor.
-fn draw_deals(edit rng: Rng, edit office: Office, span: Int) {
-  office.grades.retain(grade => grade.holder != :bea)
-  office.grades.push(Grade { holder: :bea, cents: :huge, from: 0, days: none })
-  office.deals = List.filled_by(1 + rng.below(4), _ => Deal {
-    vendor: Vendor.all[rng.below(3)],
-    is_refit: if rng.below(2) == 0 { rng.below(4) > 0 } else { none },
-    ceiling: Cents.all[1 + rng.below(4)],
-    from: rng.below(span / 3),
-    days: span / 2 + rng.below(span / 2),
-    approver: if rng.below(4) > 0 { :bea } else { Person.all[rng.below(4)] },
-    signed: rng.below(span / 3),
-  })
-
-  for edit purchase in office.purchases {
-    if rng.below(3) == 0 { continue }
-    at = office.deals.find_where(deal => deal.vendor == purchase.vendor and rng.below(4) > 0)
-    purchase.cites = u8(at else rng.below(office.deals.size))
-  }
-}
-
-// A busy office or a long one, with deals.
-pub fn draw_with_deals(edit rng: Rng) -> Office {
-  is_long = rng.below(2) == 0
-  var office = if is_long { draw_long(edit rng) } else { draw_busy(edit rng) }
-  draw_deals(edit rng, edit office, span: if is_long { 120 } else { 10 })
-  office
-}
-
-test "the audit agrees with the model around contracts" {
-  var rng = random.new(2027), patterns = 0, covered = 0
-  for _ in 0..500 {
-    var office = draw_with_deals(edit rng)
-    office.drop_rival_grades()
-    patterns += check(office)
-    covered += office.uses().sum(use => use.covered.size)
-  }
-
-  expect patterns >= 200 and covered >= 1000
-}
-
-// The same, where about half of the deals have no ceiling, and half have no end.
-pub fn draw_with_blanks(edit rng: Rng) -> Office {
-  var office = draw_with_deals(edit rng)
-  for edit deal in office.deals {
-    if rng.below(2) == 0 { deal.ceiling = none }
-    if rng.below(2) == 0 { deal.days = none }
-  }
-
-  office
-}
-
-test "the audit agrees with the model around contracts with no ceiling or no end" {
-  var rng = random.new(2027), covered = 0
-  for _ in 0..500 {
-    var office = draw_with_blanks(edit rng)
-    office.drop_rival_grades()
-    _ = check(office)
-    for at, use in office.uses() {
-      if office.deals[at].ceiling is none { covered += use.covered.size }
-    }
-  }
-
-  expect covered >= 500
 }

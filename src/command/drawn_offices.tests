@@ -1,6 +1,7 @@
 // Reads the command's reports of drawn offices back against the model.
 import random { Rng }
 import server/scenarios { run_command, write_file }
+import /src/draws
 import /src/model { Office }
 import ./read_back
 import ./tables { Tables, with_tables }
@@ -40,7 +41,7 @@ test "the report says what the model finds" with scenarios {
     "more than any of their",
   ]
   check_reports(phrases, (edit rng, round) => {
-    if round % 2 == 0 { model.draw_busy(edit rng) } else { model.draw_long(edit rng) }
+    if round % 2 == 0 { draws.draw_busy(edit rng) } else { draws.draw_long(edit rng) }
   })
 }
 
@@ -57,7 +58,7 @@ test "the report says what the model finds of contracts" with scenarios {
     "before it was signed",
     "over the ceiling",
   ]
-  check_reports(phrases, (edit rng, _) => model.draw_with_deals(edit rng))
+  check_reports(phrases, (edit rng, _) => draws.draw_with_deals(edit rng))
 }
 
 test "the report says what the model finds of contracts with no ceiling or no end" with scenarios {
@@ -71,5 +72,5 @@ test "the report says what the model finds of contracts with no ceiling or no en
     "over the ceiling",
     "over the signer's authority",
   ]
-  check_reports(phrases, (edit rng, _) => model.draw_with_blanks(edit rng))
+  check_reports(phrases, (edit rng, _) => draws.draw_with_blanks(edit rng))
 }
