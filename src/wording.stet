@@ -5,32 +5,33 @@ import ./spelling
 pub type Percent = Int where 0 <= it <= 100
 
 // Words that say which piece or which period an order is for, and not what was bought.
-const filler: Set<Text> = Set.of(
+const filler: Str = """
+  an and at by for from in no of on or the to with
+  additional balance batch batches final installment instalment lot order part phase remainder stage
+  ref week month q1 q2 q3 q4
+  january february march april may june july august september october november december
+  jan feb mar apr jun jul aug sep sept oct nov dec
   """
-    an and at by for from in no of on or the to with
-    additional balance batch batches final first installment instalment lot order part phase remainder
-    second stage third one two three ref week month q1 q2 q3 q4 1st 2nd 3rd 4th
-    january february march april may june july august september october november december
-    jan feb mar apr jun jul aug sep sept oct nov dec
-    """.words()
-    .list()
-    .flat_map(word => ["{word}", "{word}s"])
-)
 
-// Their plurals aren't numbers, so only those of the few that are also filler are ignored.
-const number_words: Set<Text> = Set.of(
+// Roman numerals stop short of XL, which is a size.
+const number_words: Str = """
+  zero one two three four five six seven eight nine ten eleven twelve thirteen fourteen fifteen
+  sixteen seventeen eighteen nineteen twenty thirty forty fifty sixty seventy eighty ninety
+  hundred thousand million
+  zeroth first second third fourth fifth sixth seventh eighth ninth tenth eleventh twelfth
+  thirteenth fourteenth fifteenth sixteenth seventeenth eighteenth nineteenth twentieth thirtieth
+  fortieth fiftieth sixtieth seventieth eightieth ninetieth hundredth thousandth millionth
+  i ii iii iv v vi vii viii ix x xi xii xiii xiv xv xvi xvii xviii xix
+  xx xxi xxii xxiii xxiv xxv xxvi xxvii xxviii xxix
+  xxx xxxi xxxii xxxiii xxxiv xxxv xxxvi xxxvii xxxviii xxxix
   """
-    zero one two three four five six seven eight nine ten eleven twelve thirteen fourteen fifteen
-    sixteen seventeen eighteen nineteen twenty thirty forty fifty sixty seventy eighty ninety
-    hundred thousand million
-    zeroth first second third fourth fifth sixth seventh eighth ninth tenth eleventh twelfth
-    thirteenth fourteenth fifteenth sixteenth seventeenth eighteenth nineteenth twentieth thirtieth
-    fortieth fiftieth sixtieth seventieth eightieth ninetieth hundredth thousandth millionth
-    i ii iii iv v vi vii viii ix x xi xii xiii xiv xv xvi xvii xviii xix
-    xx xxi xxii xxiii xxiv xxv xxvi xxvii xxviii xxix
-    xxx xxxi xxxii xxxiii xxxiv xxxv xxxvi xxxvii xxxviii xxxix
-    """.words()
-    .map(word => Text(word))
+
+// Any other plural of a number, such as "tens", is a word.
+const number_plurals: Str = "ones twos threes firsts seconds thirds 1sts 2nds 3rds 4ths"
+
+const ignored_words: Set<Text> = Set.of(
+  filler.words().list().flat_map(word => ["{word}", "{word}s"])
+    + "{number_words} {number_plurals}".words().map(word => Text(word))
 )
 
 const irregular_plurals: Map<Text, Text> = Map.of_pairs([
@@ -59,14 +60,13 @@ pub fn Wording.new(description: Str) -> Wording {
 // A Chinese or Japanese character, which is two columns wide, is often a whole word.
 fn is_telling(word: Str) -> Bool {
   (word.char_count() > 1 or unicode.display_width(word) > 1)
-    and not is_number(word)
-    and not filler.has(word)
+    and not is_number_in_digits(word)
+    and not ignored_words.has(word)
 }
 
-// Roman numerals stop short of XL, which is a size.
-fn is_number(word: Str) -> Bool {
+fn is_number_in_digits(word: Str) -> Bool {
   (digits, rest) = unicode.split_prefix_where(word, c => unicode.is_digit(c))
-  if digits.is_empty() { number_words.has(word) } else { rest is "" | "st" | "nd" | "rd" | "th" }
+  not digits.is_empty() and rest is "" | "st" | "nd" | "rd" | "th"
 }
 
 // Gives a singular and its plural the same ending, as in batteri for battery and batteries. The s

@@ -137,3 +137,8 @@ test "a word that's only like a number still counts" {
     each("XL", "XXL", "XXXX", "IIII", "CD", "Mix", "Vis", "Tent", "Tennis", "th", "5kg", "A4th")
   expect Wording(word).stems.size == 1
 }
+
+test "a number's plural is a word, apart from the first few" {
+  expect Wording("ones twos threes firsts seconds thirds 1sts 2nds 3rds 4ths").stems == []
+  expect Wording(each("zeros", "fours", "tens", "fourths", "5ths", "12s")).stems.size == 1
+}
