@@ -5,7 +5,8 @@ import ./coverage { Cover, Reason }
 import ./entries { Entry }
 import ./findings { is_selection }
 import ./records { Contract, Order }
-import ./suppliers { Suppliers, key }
+import ./spelling { supplier_key }
+import ./suppliers { Suppliers }
 
 // For contracts with the same or a related supplier, whether each is close to the other.
 pub spec fn is_close(one: Contract, other: Contract, window_days: Int) -> Bool {
@@ -59,7 +60,7 @@ pub spec fn mismatch(order: Order, standing: Standing) -> Reason? {
   terms = standing.contract
   if not standing.is_honored() {
     :not_honored
-  } else if key(terms.supplier) != key(order.supplier) {
+  } else if supplier_key(terms.supplier) != supplier_key(order.supplier) {
     :another_supplier
   } else if not (terms.project.key == "" or terms.project.key == order.project.key) {
     :another_project

@@ -2,7 +2,7 @@
 import ./contract_rules { allows, is_right }
 import ./contracts { Standing }
 import ./records { Money, Order }
-import ./suppliers
+import ./spelling
 
 pub table Reason   | text: Str {
   not_honored      | "contract not honored"
@@ -24,7 +24,7 @@ pub type Ledger {
 }
   claim @spent.size == @standings.size, @supplier_keys.size == @standings.size
   claim every at, standing in @standings {
-    @supplier_keys[at] == suppliers.key(standing.contract.supplier)
+    @supplier_keys[at] == spelling.supplier_key(standing.contract.supplier)
       and allows(standing, @spent[at].units)
   }
 
@@ -33,7 +33,7 @@ pub fn Ledger.new(standings: [Standing]) -> Ledger {
 
   Ledger {
     standings,
-    supplier_keys: standings.map(standing => suppliers.key(standing.contract.supplier)),
+    supplier_keys: standings.map(standing => spelling.supplier_key(standing.contract.supplier)),
     spent: List.filled(standings.size, 0),
   }
 }
@@ -68,7 +68,7 @@ pub fn Ledger.enter(edit self, order: Order) -> Cover {
 fn objection(order: Order, standing: Standing, supplier_key: Str, spent: Money) -> Reason? {
   contract = standing.contract
   if not standing.is_honored() { return :not_honored }
-  if suppliers.key(order.supplier) != supplier_key { return :another_supplier }
+  if spelling.supplier_key(order.supplier) != supplier_key { return :another_supplier }
   if not contract.is_for_any_project() and order.project.key != contract.project.key {
     return :another_project
   }

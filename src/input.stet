@@ -1,11 +1,8 @@
 // Turns the auditor's CSV files into records. Any row that can't be read fails the whole file.
 import time { Date }
-import unicode
 import ./records { Contract, Delegation, Limit, Money, Name, Order, Relation }
 import ./sheet { Row }
-import ./spelling
-
-fn id_key(id: Str) -> Text { unicode.name_key(spelling.visible(id)) }
+import ./spelling { id_key }
 
 // If there's no table of contracts, then a `contract` column is ignored like any other.
 pub fn read_orders(text: Str, contracts: [Contract]? = none) -> List<Order> {

@@ -1,6 +1,5 @@
 import unicode
 import ./sheet { BadRow }
-import ./suppliers
 
 const order_header = "id,date,supplier,project,description,amount,approver\n"
 
@@ -198,15 +197,15 @@ fn key_as_read(place: NameColumn, name: Str) -> Text {
 
   text = "{header}\n{row.join(",")}\n"
   match place {
-    :order_supplier => suppliers.key(read_orders(text)[0].supplier)
+    :order_supplier => spelling.supplier_key(read_orders(text)[0].supplier)
     :order_approver => read_orders(text)[0].approver.key
-    :contract_supplier => suppliers.key(read_contracts(text)[0].supplier)
+    :contract_supplier => spelling.supplier_key(read_contracts(text)[0].supplier)
     :contract_approver => read_contracts(text)[0].approver.key
     :limit_holder => read_limits(text)[0].holder.key
     :giver => read_delegations(text)[0].giver.key
     :receiver => read_delegations(text)[0].receiver.key
-    :relation_supplier => suppliers.key(read_relations(text)[0].supplier)
-    :related_to => suppliers.key(read_relations(text)[0].related_to)
+    :relation_supplier => spelling.supplier_key(read_relations(text)[0].supplier)
+    :related_to => spelling.supplier_key(read_relations(text)[0].related_to)
   }
 }
 
@@ -237,7 +236,7 @@ test "no character is accepted as a name unless it's a letter or a digit that gi
   for code in 0..0x1_0000 {
     c = Char.of(u32(code)) else continue
     key = key_as_read(place, "{c}") catch _ {
-      expect (c, unicode.is_letter(c) or unicode.is_digit(c), suppliers.key("{c}") != "")
+      expect (c, unicode.is_letter(c) or unicode.is_digit(c), spelling.supplier_key("{c}") != "")
         != (c, true, true)
       continue
     }

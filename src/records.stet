@@ -7,7 +7,9 @@ pub type Money = Decimal(2)
 // The name of a person or a project. Names are compared by `key`, and shown as `written`.
 pub type Name { pub readonly written: Text, pub readonly key: Text }
 
-pub fn Name.new(written: Str) -> Name { Name { written, key: spelling.name_key(written) } }
+pub fn Name.new(written: Str) -> Name {
+  Name { written, key: spelling.person_or_project_key(written) }
+}
 
 pub data Order {
   id: Text,

@@ -2,8 +2,26 @@
 import text_search
 import unicode
 
+// Two ids, names or suppliers are the same if their keys are. An id's key keeps the most, since
+// "PO-1" and "PO 1" may be two orders.
+pub fn id_key(id: Str) -> Text { unicode.name_key(visible(id)) }
+
+// The name's words, in lower case and with their accents. So "P-100" is "p 100", and not "P100".
+pub fn person_or_project_key(name: Str) -> Text {
+  // Symbols go first, since NFC would turn a few of them into another symbol and an accent.
+  key = unicode.name_key(split_words(visible(name)).join(" "))
+  if key.is_ascii() { return key }
+
+  // Turkish pairs I with ı, and İ with i. The key has İ as an i with a second dot.
+  plain = unicode.nfc(key.replace("ı", "i").replace("i\u{307}", "i"))
+  split_words(plain).join(" ")  // The key has ŉ as an apostrophe and an n.
+}
+
+// A supplier's key keeps the least. It's the same for "Acme, Inc." and "ACME Inc".
+pub fn supplier_key(supplier: Str) -> Text { words(supplier).join("") }
+
 // Pasted text often brings characters that can't be seen, and anyone could add one on purpose.
-pub fn visible(text: Str) -> Text {
+fn visible(text: Str) -> Text {
   if text.bytes.all(byte => byte is ' '..='~') { return text }
   unicode.split_where(text, c => is_unseen(c)).join("")
 }
@@ -18,17 +36,6 @@ pub fn words(text: Str) -> List<Text> {
   unmarked = visible(text).replace("™", " ").replace("℠", " ")
   folded = text_search.fold(unicode.nfkc(unmarked))
   split_words(folded).map(word => Text(word))
-}
-
-// The words of a person's or a project's name, in lower case and with their accents.
-pub fn name_key(name: Str) -> Text {
-  // Symbols go first, since NFC would turn a few of them into another symbol and an accent.
-  key = unicode.name_key(split_words(visible(name)).join(" "))
-  if key.is_ascii() { return key }
-
-  // Turkish pairs I with ı, and İ with i. The key has İ as an i with a second dot.
-  plain = unicode.nfc(key.replace("ı", "i").replace("i\u{307}", "i"))
-  split_words(plain).join(" ")  // The key has ŉ as an apostrophe and an n.
 }
 
 // A few of Unicode's letters don't count, since they can't be seen or are only marks.

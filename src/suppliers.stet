@@ -1,10 +1,7 @@
 // Sorts suppliers into families: those that are related, directly or through others.
 import graph { Graph }
 import ./records { Relation }
-import ./spelling
-
-// The same for "Acme, Inc." and "ACME Inc".
-pub fn key(supplier: Str) -> Text { spelling.words(supplier).join("") }
+import ./spelling { supplier_key }
 
 pub type Suppliers {
   nodes: Map<Text, Int>,
@@ -32,20 +29,20 @@ pub fn Suppliers.new(rows: [Relation]) -> Suppliers {
 
 fn node_for(edit nodes: Map<Text, Int>, supplier: Str) -> Int {
   next = nodes.size
-  nodes.get_or_insert(key(supplier), next)
+  nodes.get_or_insert(supplier_key(supplier), next)
 }
 
 // Two suppliers have the same family exactly if they're the same or related.
 pub fn Suppliers.family(self, supplier: Str) -> Text {
-  own = key(supplier)
+  own = supplier_key(supplier)
   if @nodes.get(own) is some(node) { @families[node] } else { own }
 }
 
 // The fewest relations that lead from one supplier to another of its family.
 pub fn Suppliers.path(self, from: Str, to: Str) -> List<Relation> {
-  if key(from) == key(to) { return [] }
-  goal = @nodes[key(to)]
-  steps = @ties.shortest_path(@nodes[key(from)], node => node == goal)
+  if supplier_key(from) == supplier_key(to) { return [] }
+  goal = @nodes[supplier_key(to)]
+  steps = @ties.shortest_path(@nodes[supplier_key(from)], node => node == goal)
     else panic("the suppliers are of one family")
   List.filled_by(steps.size - 1, at => @relations[(steps[at], steps[at + 1])])
 }

@@ -38,13 +38,15 @@ test "suppliers are of one family just if relations lead from one to the other" 
     for firm in Firm.all {
       expect (suppliers.family(start.name) == suppliers.family(firm.name)) == reached.has(firm)
       if not reached.has(firm) { continue }
-      var at = key(start.name)
+      var at = supplier_key(start.name)
       for tie in suppliers.path(start.name, firm.name) {
-        expect at == key(tie.supplier) or at == key(tie.related_to)
-        at = key(if at == key(tie.supplier) { tie.related_to } else { tie.supplier })
+        expect at == supplier_key(tie.supplier) or at == supplier_key(tie.related_to)
+        at = supplier_key(
+          if at == supplier_key(tie.supplier) { tie.related_to } else { tie.supplier }
+        )
       }
 
-      expect at == key(firm.name)
+      expect at == supplier_key(firm.name)
     }
   }
 }
