@@ -20,11 +20,11 @@ pub fn read_orders(text: Str, contracts: [Contract]? = none) -> List<Order> {
     order = Order {
       id: row.text("id"),
       date: row.date("date"),
-      supplier: row.name("supplier"),
+      supplier: row.supplier("supplier"),
       project: Name(row.text_or_blank("project")),
       description: row.text_or_blank("description"),
       amount: row.money("amount"),
-      approver: Name(row.name("approver")),
+      approver: row.name("approver"),
       contract: if contracts is none { none } else { cited_contract(row, positions) },
     }
 
@@ -54,21 +54,19 @@ pub fn read_contracts(text: Str) -> List<Contract> {
   sheet.each_row(text, columns, row => {
     contract = Contract {
       id: row.text("id"),
-      supplier: row.name("supplier"),
+      supplier: row.supplier("supplier"),
       project: Name(row.text_or_blank("project")),
-      ceiling: if row.is_blank("ceiling") { none } else { row.money("ceiling") },
+      ceiling: row.optional_money("ceiling"),
       from: row.date("from"),
-      until: if row.is_blank("until") { none } else { row.date("until") },
-      approver: Name(row.name("approver")),
+      until: row.optional_date("until"),
+      approver: row.name("approver"),
       signed: row.date("signed"),
     }
 
     key = id_key(contract.id)
     if key.is_empty() { fail row.refusal("id is blank") }
     if not ids.add(key) { fail row.refusal("contract {contract.id} is listed twice") }
-    if contract.until is some(until) and until < contract.from {
-      fail row.refusal("until is before from")
-    }
+    check_period(row, contract.from, contract.until)
 
     if contract.ceiling is some(ceiling) {
       grand_total = grand_total.checked_add(ceiling)
@@ -86,16 +84,13 @@ pub fn read_limits(text: Str) -> List<Limit> {
   var limits = List<Limit>(), starts = Set<(Text, Date)>()
   sheet.each_row(text, ["approver", "limit", "from", "until"], row => {
     limit = Limit {
-      holder: Name(row.name("approver")),
+      holder: row.name("approver"),
       amount: row.money("limit"),
       from: row.date("from"),
-      until: if row.is_blank("until") { none } else { row.date("until") },
+      until: row.optional_date("until"),
     }
 
-    if limit.until is some(until) and until < limit.from {
-      fail row.refusal("until is before from")
-    }
-
+    check_period(row, limit.from, limit.until)
     if not starts.add((limit.holder.key, limit.from)) {
       fail row.refusal("{limit.holder.written} has two limits that start on {limit.from}")
     }
@@ -110,14 +105,14 @@ pub fn read_delegations(text: Str) -> List<Delegation> {
   var delegations = List<Delegation>()
   sheet.each_row(text, ["giver", "receiver", "limit", "from", "until"], row => {
     delegation = Delegation {
-      giver: Name(row.name("giver")),
-      receiver: Name(row.name("receiver")),
-      cap: if row.is_blank("limit") { none } else { row.money("limit") },
+      giver: row.name("giver"),
+      receiver: row.name("receiver"),
+      cap: row.optional_money("limit"),
       from: row.date("from"),
       until: row.date("until"),
     }
 
-    if delegation.until < delegation.from { fail row.refusal("until is before from") }
+    check_period(row, delegation.from, delegation.until)
     delegations.push(delegation)
   })
 
@@ -128,11 +123,15 @@ pub fn read_relations(text: Str) -> List<Relation> {
   var relations = List<Relation>()
   sheet.each_row(text, ["supplier", "related_to", "reason"], row => {
     relations.push(Relation {
-      supplier: row.name("supplier"),
-      related_to: row.name("related_to"),
+      supplier: row.supplier("supplier"),
+      related_to: row.supplier("related_to"),
       reason: row.text_or_blank("reason"),
     })
   })
 
   relations
+}
+
+fn check_period(row: Row, from: Date, until: Date?) {
+  if until is some(last_day) and last_day < from { fail row.refusal("until is before from") }
 }

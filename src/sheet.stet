@@ -2,7 +2,7 @@
 import csv
 import time { Date }
 import unicode
-import ./records { Money }
+import ./records { Money, Name }
 import ./spelling
 
 pub data BadRow { line: Int, problem: Text }
@@ -55,7 +55,7 @@ pub fn Row.text_or_blank(self, column: Str) -> Text {
   unicode.trim(@cells[at])
 }
 
-pub fn Row.is_blank(self, column: Str) -> Bool { @text_or_blank(column).is_empty() }
+fn Row.is_blank(self, column: Str) -> Bool { @text_or_blank(column).is_empty() }
 
 pub fn Row.text(self, column: Str) -> Text {
   cell = @text_or_blank(column)
@@ -63,8 +63,13 @@ pub fn Row.text(self, column: Str) -> Text {
   cell
 }
 
-// A supplier or a person. Otherwise all placeholders, such as "-" and "???", would be one of them.
-pub fn Row.name(self, column: Str) -> Text {
+// A person's name.
+pub fn Row.name(self, column: Str) -> Name { Name(@text_with_letter_or_digit(column)) }
+
+pub fn Row.supplier(self, column: Str) -> Text { @text_with_letter_or_digit(column) }
+
+// Otherwise all placeholders, such as "-" and "???", would be one supplier or one person.
+fn Row.text_with_letter_or_digit(self, column: Str) -> Text {
   cell = @text_or_blank(column)
   if not spelling.has_letter_or_digit(cell) { fail @refusal("{column} is blank") }
   cell
@@ -75,9 +80,17 @@ pub fn Row.date(self, column: Str) -> Date {
   Date.parse(cell) else fail @refusal("{column} should be a date like 2026-03-31, not \"{cell}\"")
 }
 
+pub fn Row.optional_date(self, column: Str) -> Date? {
+  if @is_blank(column) { none } else { @date(column) }
+}
+
 pub fn Row.money(self, column: Str) -> Money {
   cell = @text(column)
   parse_money(cell) else fail @refusal("{column} should be an amount like 1234.50, not \"{cell}\"")
+}
+
+pub fn Row.optional_money(self, column: Str) -> Money? {
+  if @is_blank(column) { none } else { @money(column) }
 }
 
 // Money.read alone would take a sign, an exponent such as 1.2E+07, which a spreadsheet has already
