@@ -97,7 +97,7 @@ pub fn run(
     invariant only_patterns_are_set_aside(findings)
 
     // allow(slow-guard): the check reads each pattern's orders just once.
-    findings.set_aside(pattern.members, pattern.gap_days)
+    findings.set_aside(pattern.members, pattern.pace)
   }
 
   clearances = flag_splits(edit findings, closeness)

@@ -22,7 +22,7 @@ fn found(
     verdict = match group.verdict {
       :flagged => "flagged"
       :cleared(signer) => "cleared by {findings.entries[signer].order.id}:"
-      :recurring(gap_days) => "every {gap_days} days"
+      :recurring(pace) => "every {pace.days} days"
       :leftover(partner, true) => "over, beside {findings.entries[partner].order.id}:"
       :leftover(partner, false) => "approved, beside {findings.entries[partner].order.id}:"
     }

@@ -6,7 +6,7 @@ part of recurring
 // `series` is all the orders for one thing that no contract covers.
 fn patterns_in(all: [Entry], series: [Size]) -> List<Pattern> {
   proved require is_series(series, all)
-  claim every pattern in result { is_pattern(pattern.members, pattern.gap_days, all) }
+  claim every pattern in result { is_pattern(pattern.members, pattern.pace.days, all) }
 
   var cuts = List<Size>(), found = patterns_between(all, series, [])
   while best_cut(all, series, cuts, found) is some(cut) {
@@ -52,7 +52,7 @@ fn likely_changes(all: [Entry], series: [Size], found: [Pattern]) -> List<Change
   taken = found.flat_map(pattern => pattern.members)
 
   // The last run that was followed at each pace. From any of its orders, it would go the same way.
-  var runs = Map<Int, Pattern>(), changes = List<Change>()
+  var runs = Map<Pace, Pattern>(), changes = List<Change>()
   for cut in min_orders..series.size {
     last = series[cut - 1]
     next = series[cut]
@@ -60,14 +60,11 @@ fn likely_changes(all: [Entry], series: [Size], found: [Pattern]) -> List<Change
     if wait == 0 { continue }
 
     guess = pace_of(all, series[cut..]) else continue
-    is_followed = runs.get(guess.days) is some(run)
-      and run.pace() == guess
-      and count_in(run.members, next, next) == 1
-    if not is_followed {
-      runs[guess.days] = pattern_from(all, series[cut..]) else continue
-    }
+    is_followed =
+      runs.get(guess) is some(run) and run.pace == guess and count_in(run.members, next, next) == 1
+    if not is_followed { runs[guess] = pattern_from(all, series[cut..]) else continue }
 
-    after = runs[guess.days]
+    after = runs[guess]
 
     short_run = short_run_at_end(all, series[..cut], found)
     before = short_run else last_begun(found, next) else continue
@@ -78,7 +75,7 @@ fn likely_changes(all: [Entry], series: [Size], found: [Pattern]) -> List<Change
     could_gain = short_run is not none
       or before.members[0] == last
       or (count_in(taken, last, last) == 0
-        and next_beat(all, series[cut - 2..cut], before.pace()) is not none)
+        and next_beat(all, series[cut - 2..cut], before.pace) is not none)
     var gain = surplus(after.members, next, taken)
     if could_gain {
       gain += surplus(series[..cut], series[max(0, cut - pace_sample)], taken)

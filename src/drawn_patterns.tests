@@ -91,7 +91,9 @@ fn check_patterns(purchases: [Purchase]) -> Int {
   findings = audited(purchases)
   var found = List<(List<Int>, Int)>()
   for group in findings.groups {
-    if group.verdict is :recurring(pace) { found.push((indexes(group.members, findings), pace)) }
+    if group.verdict is :recurring(pace) {
+      found.push((indexes(group.members, findings), pace.days))
+    }
   }
 
   for at, (members, pace) in found {
@@ -199,7 +201,7 @@ test "a split that's hidden among steady orders is still flagged" (seed: Int) {
   findings = audited(purchases)
 
   // At a pace of six days, eight make two intervals that are on time, so one part may fit between.
-  has_room = findings.groups.any(group => group.verdict == :recurring(6))
+  has_room = findings.groups.any(group => group.verdict is :recurring(pace) and pace.days == 6)
   left = if has_room { parts - 1 } else { parts }
   expect left < 2 or flagged(findings).sum(group => group.members.size) >= left
 }
@@ -248,8 +250,8 @@ fn pace_alone(run: [Purchase]) -> Int? {
   [group] = audited(run).groups else return none
   :recurring(pace) = group.verdict else return none
   gaps = List.filled_by(run.size - 1, at => run[at + 1].day - run[at].day)
-  is_even = gaps.all(gap => gap <= pace + max(2, pace / 5))
-  if group.members.size == run.size and is_even { pace } else { none }
+  is_even = gaps.all(gap => gap <= pace.days + max(2, pace.days / 5))
+  if group.members.size == run.size and is_even { pace.days } else { none }
 }
 
 // Two runs that are each a pattern alone. The second starts as soon as it may, or on or near a beat

@@ -1,12 +1,13 @@
 // The groups that will be reported. Every group is added here, so the rules about them are too.
 import ./contracts { Standing }
 import ./entries { Entry }
+import ./pace { Pace }
 import ./records { Money }
 
 pub type Verdict =
   | flagged
   | cleared(signer: Size)  // The approver of the entry at `signer` had authority for the total.
-  | recurring(gap_days: Int)
+  | recurring(Pace)
   // The orders are beside the flagged, recurring or covered one at `partner`, which stays where it
   // is.
   | leftover(partner: Size, needed_higher_approval: Bool)
@@ -150,12 +151,12 @@ pub fn Findings.needs_attention(self) -> Bool {
 }
 
 // It isn't proved that two patterns never share an order, so that's checked here.
-pub fn Findings.set_aside(edit self, take members: List<Size>, gap_days: Int) {
+pub fn Findings.set_aside(edit self, take members: List<Size>, pace: Pace) {
   require every member in members { member < @is_grouped.size and not @is_grouped[member] }
   require every i in 1..members.size { members[i - 1] < members[i] }
   claim @entries == old @entries
 
-  @add(members, :recurring(gap_days))
+  @add(members, :recurring(pace))
 }
 
 pub fn Findings.add(edit self, take members: List<Size>, verdict: Verdict) {

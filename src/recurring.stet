@@ -2,6 +2,7 @@
 // pace.
 import ./entries { Entry }
 import ./findings { is_selection }
+import ./pace { Pace }
 import ./regularity {
   irregularities_in, is_pattern, is_same_thing, is_steady, may_follow, plain_words, repeats,
   stretches,
@@ -30,14 +31,13 @@ const pace_sample = 10
 const max_passes = 3
 
 // `members` are positions in the entries, in rising order.
-pub data Pattern { members: List<Size>, gap_days: Int }
+pub data Pattern { members: List<Size>, pace: Pace }
 
 fn Pattern.last(self) -> Size { @members[@members.size - 1] }
-fn Pattern.pace(self) -> Pace { Pace { days: @gap_days } }
 
 // `all` has to be in the order that `entries.prepare` gives.
 pub fn patterns(all: [Entry]) -> List<Pattern> {
-  claim every pattern in result { is_pattern(pattern.members, pattern.gap_days, all) }
+  claim every pattern in result { is_pattern(pattern.members, pattern.pace.days, all) }
 
   var found = List<Pattern>()
   for thing, series in series_by_thing(all) {
@@ -75,7 +75,7 @@ fn series_by_thing(all: [Entry]) -> Map<Thing, List<Size>> {
 // `cuts` are indexes in the series, in rising order. A run that begins before one ends before it.
 fn patterns_between(all: [Entry], series: [Size], cuts: [Size]) -> List<Pattern> {
   proved require is_series(series, all)
-  claim every pattern in result { is_pattern(pattern.members, pattern.gap_days, all) }
+  claim every pattern in result { is_pattern(pattern.members, pattern.pace.days, all) }
 
   var found = List<Pattern>(), start = 0
   while start < series.size {
@@ -99,20 +99,20 @@ fn is_too_soon(all: [Entry], previous: Pattern, next: Pattern) -> Bool {
 }
 
 fn shortest_wait(previous: Pattern, next: Pattern) -> Int {
-  Pace { days: min(previous.gap_days, next.gap_days) }.shortest_gap()
+  Pace { days: min(previous.pace.days, next.pace.days) }.shortest_gap()
 }
 
 // The pattern that begins with the first order of `series`. The first guess at its pace counts
 // extra orders too, so the run is followed again if its own orders have another pace.
 fn pattern_from(all: [Entry], series: [Size]) -> Pattern? {
   proved require is_series(series, all)
-  claim if result is some(pattern) { is_pattern(pattern.members, pattern.gap_days, all) }
+  claim if result is some(pattern) { is_pattern(pattern.members, pattern.pace.days, all) }
 
   var pace = try pace_of(all, series)
   for _ in 0..max_passes {
     members = try follow(all, series, pace)
     own_pace = try pace_of(all, members)
-    if own_pace == pace { return Pattern { members, gap_days: pace.days } }
+    if own_pace == pace { return Pattern { members, pace } }
     pace = own_pace
   }
 
@@ -141,7 +141,7 @@ fn follow(all: [Entry], series: [Size], pace: Pace) -> List<Size>? {
     proof repeats_are_steps(series, at, series[at], all)
     proof repeats_are_steps(series, at + step, series[at + step], all)
     gap = all[series[at]].days_until(all[series[at + step]])
-    is_on_time = gap <= pace.days + pace.slack()
+    is_on_time = not pace.is_late(gap)
     if at == 0 and not is_on_time { return none }
     irregularities += step - 1 + if is_on_time { 0 } else { 1 }
     if not is_on_time and pace.misses_an_order(gap) { stretch_count += 1 }
@@ -159,14 +159,6 @@ fn follow(all: [Entry], series: [Size], pace: Pace) -> List<Size>? {
   if sound_size < min_orders or span < min_span_days { return none }
   members
 }
-
-type Pace { days: Int }
-
-fn Pace.slack(self) -> Int { max(2, @days / 5) }
-fn Pace.shortest_gap(self) -> Int { max(1, @days - @slack()) }
-
-// Whether a pause is nearer to two beats than to one. From the 15th to the 1st is only late.
-fn Pace.misses_an_order(self, gap: Int) -> Bool { 2 * gap >= 3 * @days }
 
 // The median of the first few intervals, unless most of those orders share a day.
 fn pace_of(all: [Entry], series: [Size]) -> Pace? {
@@ -191,7 +183,7 @@ fn next_beat(all: [Entry], series: [Size], pace: Pace) -> Size? {
   for index in 1..series.size {
     entry = all[series[index]]
     gap = previous.days_until(entry)
-    if gap > 3 * pace.days + pace.slack() { break }
+    if gap > pace.longest_gap() { break }
     change = (entry.order.amount - previous.order.amount).abs().units
     if gap < pace.shortest_gap() or change > previous.order.amount.units / 5 { continue }
 

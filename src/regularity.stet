@@ -74,6 +74,6 @@ pub spec fn is_pattern(members: [Size], pace: Int, all: [Entry]) -> Bool {
 
 pub spec fn only_patterns_are_set_aside(findings: Findings) -> Bool {
   every group in findings.groups {
-    if group.verdict is :recurring(pace) { is_pattern(group.members, pace, findings.entries) }
+    if group.verdict is :recurring(pace) { is_pattern(group.members, pace.days, findings.entries) }
   }
 }

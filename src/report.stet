@@ -7,6 +7,7 @@ import ./contracts { Standing }
 import ./entries { Closeness, Entry }
 import ./findings { Findings, Group }
 import ./limits { Limits }
+import ./pace { Pace }
 import ./records { Delegation, Money, Name, Order, Relation }
 import ./splits { clearances_are_true }
 import ./suppliers { Suppliers }
@@ -89,9 +90,9 @@ fn sections(findings: Findings, context: Context) -> Sections {
         title = "CLEARED {cleared.size + 1}"
         cleared.push(cleared_section(title, group, members, findings.entries[signer], context))
       }
-      :recurring(gap_days) => {
+      :recurring(pace) => {
         title = "RECURRING {recurring.size + 1}"
-        recurring.push(recurring_section(title, group, members, gap_days))
+        recurring.push(recurring_section(title, group, members, pace))
         for member in group.members { homes[member] = title }
       }
       :leftover(_, _) => {}  // These name other sections, so they wait until all have numbers.
@@ -241,14 +242,14 @@ fn cleared_section(
   )
 }
 
-fn recurring_section(title: Str, group: Group, members: [Entry], gap_days: Int) -> Text {
+fn recurring_section(title: Str, group: Group, members: [Entry], pace: Pace) -> Text {
   proved require adds_up(group, members)
 
   first = members[0].order
   last = members[members.size - 1].order
   section([
     "{title}: {size_and_total(group)}",
-    "  About every {gap_days.with_noun("day", "days")} from {first.date} to {last.date}",
+    "  About every {pace.days.with_noun("day", "days")} from {first.date} to {last.date}",
     "  Like {first.id}: {first.description}, from {first.supplier}, for {money(first.amount)}",
     "  Project: {project_name(first)}",
     "  Orders: {ids(members)}",
