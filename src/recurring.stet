@@ -1,5 +1,8 @@
 // Recognizes established repeat orders: the same thing, for about the same amount, at a steady
 // pace.
+//
+// A series is all the orders for one thing that no contract covers, or a slice of those. Orders are
+// known by their positions in the entries, and an index is only ever a place in a series.
 import ./entries { Entry }
 import ./findings { is_selection }
 import ./pace { Pace }
@@ -33,7 +36,8 @@ const max_passes = 3
 // `members` are positions in the entries, in rising order.
 pub data Pattern { members: List<Size>, pace: Pace }
 
-fn Pattern.last(self) -> Size { @members[@members.size - 1] }
+fn Pattern.first_position(self) -> Size { @members[0] }
+fn Pattern.last_position(self) -> Size { @members[@members.size - 1] }
 
 // `all` has to be in the order that `entries.prepare` gives.
 pub fn patterns(all: [Entry]) -> List<Pattern> {
@@ -72,35 +76,44 @@ fn series_by_thing(all: [Entry]) -> Map<Thing, List<Size>> {
   found
 }
 
-// `cuts` are indexes in the series, in rising order. A run that begins before one ends before it.
-fn patterns_between(all: [Entry], series: [Size], cuts: [Size]) -> List<Pattern> {
+// A run that begins before one of the changes ends before it.
+fn patterns_between(all: [Entry], series: [Size], changes: [Change]) -> List<Pattern> {
   proved require is_series(series, all)
   claim every pattern in result { is_pattern(pattern.members, pattern.pace.days, all) }
 
-  var found = List<Pattern>(), start = 0
-  while start < series.size {
-    end = cuts.get(cuts.partition_point(cut => cut <= start)) else series.size
-    if pattern_from(all, series[start..end]) is some(pattern)
-        and not (found.last() is some(previous) and is_too_soon(all, previous, pattern)) {
-      start = series.partition_point(position => position <= pattern.last())
-      found.push(pattern)
-    } else {
-      start += 1
+  var found = List<Pattern>(), index = 0
+  for end_index in end_indexes(series, changes) {
+    while index < end_index {
+      if pattern_from(all, series[index..end_index]) is some(pattern)
+          and not (found.last() is some(previous) and is_too_soon(all, previous, pattern)) {
+        index = index_after(series, pattern.last_position())
+        found.push(pattern)
+      } else {
+        index += 1
+      }
     }
   }
 
   found
 }
 
+// Where each piece ends, once the series is cut at the changes.
+fn end_indexes(series: [Size], changes: [Change]) -> List<Int> {
+  changes.map(change => index_after(series, change.last_before)).sorted() + [series.size]
+}
+
+fn index_after(series: [Size], position: Size) -> Int {
+  series.partition_point(each => each <= position)
+}
+
 // Whether `next` starts too early for either pace. If that were allowed, one order of a split could
 // end a pattern and another begin the next.
 fn is_too_soon(all: [Entry], previous: Pattern, next: Pattern) -> Bool {
-  all[previous.last()].days_until(all[next.members[0]]) < shortest_wait(previous, next)
+  wait = all[previous.last_position()].days_until(all[next.first_position()])
+  wait < shortest_wait(previous.pace, next.pace)
 }
 
-fn shortest_wait(previous: Pattern, next: Pattern) -> Int {
-  Pace { days: min(previous.pace.days, next.pace.days) }.shortest_gap()
-}
+fn shortest_wait(one: Pace, other: Pace) -> Int { min(one.shortest_gap(), other.shortest_gap()) }
 
 // The pattern that begins with the first order of `series`. The first guess at its pace counts
 // extra orders too, so the run is followed again if its own orders have another pace.
@@ -126,10 +139,10 @@ fn follow(all: [Entry], series: [Size], pace: Pace) -> List<Size>? {
   claim if result is some(found) { is_pattern(found, pace.days, all) }
 
   var members: List<Size> = [series[0]]
-  var at = 0, irregularities = 0, stretch_count = 1, sound_size = 1
+  var index = 0, irregularities = 0, stretch_count = 1, sound_size = 1
   while irregularities <= members.size / orders_per_irregularity + hopeless_irregularities {
-    invariant 0 <= at < series.size and 1 <= sound_size <= members.size
-    invariant members[0] == series[0] and members[members.size - 1] == series[at]
+    invariant 0 <= index < series.size and 1 <= sound_size <= members.size
+    invariant members[0] == series[0] and members[members.size - 1] == series[index]
     invariant is_steady(members, pace.days, all)
     invariant every member in members { is_same_thing(all[series[0]], all[member]) }
     invariant irregularities == irregularities_in(members, pace.days, all)
@@ -137,16 +150,16 @@ fn follow(all: [Entry], series: [Size], pace: Pace) -> List<Size>? {
     invariant stretch_count == stretches(members, pace.days, all)
     invariant sound_size == 1 or 3 * stretches(members[..sound_size], pace.days, all) <= sound_size
 
-    step = next_beat(all, series[at..], pace) else break
-    proof repeats_are_steps(series, at, series[at], all)
-    proof repeats_are_steps(series, at + step, series[at + step], all)
-    gap = all[series[at]].days_until(all[series[at + step]])
+    step = next_beat(all, series[index..], pace) else break
+    proof repeats_are_steps(series, index, series[index], all)
+    proof repeats_are_steps(series, index + step, series[index + step], all)
+    gap = all[series[index]].days_until(all[series[index + step]])
     is_on_time = not pace.is_late(gap)
-    if at == 0 and not is_on_time { return none }
+    if index == 0 and not is_on_time { return none }
     irregularities += step - 1 + if is_on_time { 0 } else { 1 }
     if not is_on_time and pace.misses_an_order(gap) { stretch_count += 1 }
-    at += step
-    members.push(series[at])
+    index += step
+    members.push(series[index])
     if is_on_time
         and irregularities <= members.size / orders_per_irregularity
         and stretch_count <= members.size / orders_per_stretch {
