@@ -11,9 +11,9 @@ pub data Powers { limits: Limits, delegations: List<Delegation> }
 pub data Authority { amount: Money, chain: List<Delegation> }
 
 // The people whom a delegation raised above their own limit on one day, by the keys of their names.
-pub type Raised = Map<Text, Authority>
+type Raised = Map<Text, Authority>
 
-pub fn Powers.held(self, raised: Raised, person: Str, day: Date) -> Authority {
+fn Powers.held(self, raised: Raised, person: Str, day: Date) -> Authority {
   raised.get(person) else Authority { amount: @limits.amount(person, day), chain: [] }
 }
 
@@ -61,7 +61,7 @@ spec fn Powers.is_sound(self, raised: Raised, day: Date) -> Bool {
 
 // Passes authority along the day's delegations until nobody gains any more. Everyone starts from
 // their own limit, so a circle of delegations can't make authority out of nothing.
-pub fn Powers.raised_on(self, day: Date) -> Raised {
+fn Powers.raised_on(self, day: Date) -> Raised {
   claim @is_sound(result, day)
   claim every delegation in @delegations {
     if is_active(delegation, day) { @honors(result, delegation, day) }
@@ -95,12 +95,34 @@ fn passed_on(giver: Authority, delegation: Delegation) -> Authority {
   }
 }
 
-// `person` is the key of a name. To ask about many people on one day, keep `raised_on`'s result.
+// `person` is the key of a name. To ask about many people, use a `DayCache`.
 pub fn Powers.authority(self, person: Str, day: Date) -> Authority {
   claim @backs(result, person, day)
   claim result.amount >= @limits.amount(person, day)
 
   @held(@raised_on(day), person, day)
+}
+
+// Works out a day's delegations just once, as long as it's asked in order of date.
+pub type DayCache { pub readonly powers: read Powers, day: Date?, raised: Raised }
+  claim if @day is some(known) { identical(@raised, @powers.raised_on(known)) }
+
+pub fn DayCache.new(powers: Powers) -> DayCache {
+  claim identical(result.powers, powers)
+
+  DayCache { powers, day: none, raised: Raised() }
+}
+
+pub fn DayCache.authority(edit self, person: Str, day: Date) -> Authority {
+  claim identical(@powers, old @powers)
+  claim result == @powers.authority(person, day)
+
+  if @day != day {
+    @raised = @powers.raised_on(day)
+    @day = day
+  }
+
+  @powers.held(@raised, person, day)
 }
 
 pub proof fn nobody_gets_more_than_the_giver_had(powers: Powers, person: Str, day: Date) {

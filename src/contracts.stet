@@ -1,7 +1,7 @@
 // Decides which contracts are honored: those that were signed with enough authority, and that
 // aren't themselves parts of a split.
 import time
-import ./authority { Authority, Powers, Raised }
+import ./authority { Authority, DayCache, Powers }
 import ./contract_rules { are_added_to, ceiling_cents, ceilings, counts_against, deserves_honor }
 import ./entries { Days }
 import ./findings { is_selection }
@@ -179,7 +179,7 @@ fn positions_of(contracts: [Contract]) -> List<Size> {
   List.filled_by(contracts.size, at => at)
 }
 
-// Each day's delegations are worked out once, however many contracts were signed on it.
+// What each contract's approver held on the day they signed.
 fn authorities_of(contracts: [Contract], powers: Powers) -> List<Authority> {
   claim result.size == contracts.size
   claim every at, contract in contracts {
@@ -187,21 +187,16 @@ fn authorities_of(contracts: [Contract], powers: Powers) -> List<Authority> {
   }
 
   var authorities = List.filled(contracts.size, Authority { amount: 0, chain: [] })
-  var day: time.Date? = none, raised = Raised()
+  var cache = DayCache(powers)
   by_day = positions_of(contracts).sorted_by(at => contracts[at].signed)
   for count, at in by_day {
-    invariant if day is some(known) { identical(raised, powers.raised_on(known)) }
+    invariant identical(cache.powers, powers)
     invariant every done in by_day[..count] {
       authorities[done] == powers.authority(contracts[done].approver.key, contracts[done].signed)
     }
 
     contract = contracts[at]
-    if day != contract.signed {
-      day = contract.signed
-      raised = powers.raised_on(contract.signed)
-    }
-
-    authorities[at] = powers.held(raised, contract.approver.key, contract.signed)
+    authorities[at] = cache.authority(contract.approver.key, contract.signed)
   }
 
   prove every at in 0..contracts.size { by_day.has(at) }

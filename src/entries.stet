@@ -1,6 +1,6 @@
 // Puts beside each order the facts that the audit compares, and says which orders belong together.
 import time
-import ./authority { Authority, Powers, Raised }
+import ./authority { Authority, DayCache, Powers }
 import ./contract_rules {
   allows, charge, covered_cents, covered_cents_so_far, has_right_cover, is_no_later,
 }
@@ -87,12 +87,11 @@ pub fn prepare(
   claim every entry in result { has_right_cover(entry, result, standings) }
   claim every at, standing in standings { allows(standing, covered_cents(at, result)) }
 
-  var entries = List<Entry>(), ledger = Ledger(standings)
-  var day: time.Date? = none, raised = Raised()
+  var entries = List<Entry>(), ledger = Ledger(standings), cache = DayCache(powers)
   by_date = orders.sorted_by(order => (order.date, order.id[..]))
   for at, order in by_date {
     invariant entries.map(entry => entry.order) == by_date[..at]
-    invariant if day is some(known) { identical(raised, powers.raised_on(known)) }
+    invariant identical(cache.powers, powers)
     invariant every entry in entries {
       entry.authority == powers.authority(entry.order.approver.key, entry.order.date)
     }
@@ -102,18 +101,13 @@ pub fn prepare(
     invariant every cited, total in ledger.spent { total.units == covered_cents(cited, entries) }
     invariant every entry in entries { has_right_cover(entry, entries, standings) }
 
-    if day != order.date {
-      day = order.date
-      raised = powers.raised_on(order.date)
-    }
-
     spec before = entries
     entries.push(Entry {
       order,
       family: suppliers.family(order.supplier),
       wording: Wording(order.description),
       own_limit: powers.limits.amount(order.approver.key, order.date),
-      authority: powers.held(raised, order.approver.key, order.date),
+      authority: cache.authority(order.approver.key, order.date),
       cover: ledger.enter(order),
     })
 
