@@ -1,6 +1,6 @@
 // The terms in which the claims say which contracts are honored, and which orders are covered.
 import time
-import ./contracts { Standing }
+import ./contracts { Neighbors, Standing }
 import ./coverage { Cover, Reason }
 import ./entries { Entry }
 import ./findings { is_selection }
@@ -8,18 +8,48 @@ import ./records { Contract, Order }
 import ./spelling { supplier_key }
 import ./suppliers { Suppliers }
 
-// For contracts with the same or a related supplier, whether each is close to the other.
-pub spec fn is_close(one: Contract, other: Contract, window_days: Int) -> Bool {
+pub spec fn is_close_in_time_and_project(one: Contract, other: Contract, window_days: Int) -> Bool {
   -window_days <= time.epoch_day(one.signed) - time.epoch_day(other.signed) <= window_days
     and (one.project.key == "" or other.project.key == "" or one.project.key == other.project.key)
 }
 
-// A contract that has a ceiling is judged as if those with none weren't there.
-pub spec fn counts_against(judged: Contract, other: Contract, window_days: Int) -> Bool {
-  is_close(judged, other, window_days) and (judged.ceiling is none or other.ceiling is not none)
+pub spec fn is_close(
+  one: Contract,
+  other: Contract,
+  suppliers: Suppliers,
+  window_days: Int,
+) -> Bool {
+  suppliers.family(other.supplier) == suppliers.family(one.supplier)
+    and is_close_in_time_and_project(one, other, window_days)
 }
 
-// `others` has each contract that counts against the one at `at`, just once, and no more.
+// A contract that has a ceiling is judged as if those with none weren't there.
+pub spec fn is_added(
+  judged: Contract,
+  other: Contract,
+  suppliers: Suppliers,
+  window_days: Int,
+) -> Bool {
+  other.ceiling is not none and is_close(judged, other, suppliers, window_days)
+}
+
+// `others` has each other contract that's close to the one at `at`, just once, and no more.
+pub spec fn are_close_to(
+  others: [Size],
+  at: Int,
+  contracts: [Contract],
+  suppliers: Suppliers,
+  window_days: Int,
+) -> Bool {
+  0 <= at < contracts.size
+    and is_selection(others, contracts.size)
+    and every position, other in contracts {
+      others.has(position)
+        == (position != at and is_close(contracts[at], other, suppliers, window_days))
+    }
+}
+
+// The same, of those that are added to it.
 pub spec fn are_added_to(
   others: [Size],
   at: Int,
@@ -31,10 +61,24 @@ pub spec fn are_added_to(
     and is_selection(others, contracts.size)
     and every position, other in contracts {
       others.has(position)
-        == (position != at
-          and suppliers.family(other.supplier) == suppliers.family(contracts[at].supplier)
-          and counts_against(contracts[at], other, window_days))
+        == (position != at and is_added(contracts[at], other, suppliers, window_days))
     }
+}
+
+pub spec fn has_right_neighbors(
+  neighbors: Neighbors,
+  at: Int,
+  contracts: [Contract],
+  suppliers: Suppliers,
+  window_days: Int,
+) -> Bool {
+  match neighbors {
+    :added(sum) => are_added_to(sum.others, at, contracts, suppliers, window_days)
+      and contracts[at].ceiling is some(ceiling)
+      and sum.total.units == ceiling.units + ceilings(sum.others, contracts)
+    :close(others) =>
+      are_close_to(others, at, contracts, suppliers, window_days) and contracts[at].ceiling is none
+  }
 }
 
 pub spec fn ceiling_cents(contract: Contract) -> Int { contract.ceiling?.units else 0 }
@@ -43,16 +87,18 @@ pub spec fn ceilings(positions: [Size], contracts: [Contract]) -> Int {
   positions.sum(position => contracts.get(position)?.ceiling?.units else 0)
 }
 
-// The contract's approver had authority for its ceiling, and they or the approver of one of the
-// others had authority for the combined ceiling. With no ceiling, its approver had some authority,
-// and there are no others.
+// The contract's approver had authority for its ceiling, and they or the approver of one that's
+// added to it had authority for the sum. With no ceiling, its approver had some authority, and no
+// other is close.
 pub spec fn deserves_honor(standing: Standing, all: [Standing]) -> Bool {
-  ceiling = standing.contract.ceiling
-    else return standing.authority.amount.units >= 1 and standing.others.size == 0
-  ceiling <= standing.authority.amount
-    and (standing.combined_ceiling <= standing.authority.amount or any other in standing.others {
-      other < all.size and standing.combined_ceiling <= all[other].authority.amount
-    })
+  held = standing.authority.amount
+  match standing.neighbors {
+    :added(sum) => ceiling_cents(standing.contract) <= held.units
+      and (sum.total <= held or any other in sum.others {
+        other < all.size and sum.total <= all[other].authority.amount
+      })
+    :close(others) => held.units >= 1 and others.size == 0
+  }
 }
 
 // The first reason why the contract doesn't cover the order, leaving its amount aside.

@@ -2,7 +2,10 @@
 // aren't themselves parts of a split.
 import time
 import ./authority { Authority, DayCache, Powers }
-import ./contract_rules { are_added_to, ceiling_cents, ceilings, counts_against, deserves_honor }
+import ./contract_rules {
+  are_added_to, ceiling_cents, ceilings, deserves_honor, has_right_neighbors, is_added,
+  is_close_in_time_and_project,
+}
 import ./entries { Days }
 import ./findings { is_selection }
 import ./records { Contract, Money }
@@ -10,24 +13,27 @@ import ./suppliers { Suppliers }
 
 part proofs/contracts
 
-// `authority` is what the contract's approver held on the day they signed. `others` are the
-// positions of the contracts that count against it: those that were added to it, or if it has no
-// ceiling, all that are close. The last two fields are for it and them together, and only matter
-// if it has a ceiling.
-pub data Standing {
-  contract: Contract,
-  authority: Authority,
-  others: List<Size>,
-  combined_ceiling: Money,
-  highest_authority: Money,
-}
+// `authority` is what the contract's approver held on the day they signed.
+pub data Standing { contract: Contract, authority: Authority, neighbors: Neighbors }
+  where (contract.ceiling is none) == (neighbors is :close(_))
+
+// The other contracts that the verdict depends on, by their positions.
+pub type Neighbors =
+  | added(Sum)         // A ceiling is added to those of the close contracts that have one.
+  | close(List<Size>)  // With no ceiling there's no sum, so any close contract counts against it.
+
+// `total` and `highest_authority` are for a contract and the `others` together.
+pub data Sum { others: List<Size>, total: Money, highest_authority: Money }
 
 pub fn Standing.is_honored(self) -> Bool {
-  ceiling = @contract.ceiling else return @authority.amount > 0 and @others.is_empty()
-  ceiling <= @authority.amount and @combined_ceiling <= @highest_authority
+  match @neighbors {
+    :added(sum) => @contract.ceiling is some(ceiling)
+      and ceiling <= @authority.amount
+      and sum.total <= sum.highest_authority
+    :close(others) => @authority.amount > 0 and others.is_empty()
+  }
 }
 
-// No sum can overflow, since the input is refused unless the total of all ceilings fits.
 pub fn review(
   contracts: [Contract],
   powers: Powers,
@@ -40,20 +46,38 @@ pub fn review(
     result[at].authority == powers.authority(contract.approver.key, contract.signed)
   }
 
-  // Just the right contracts count against each, and the verdict follows from everyone's authority.
+  // Each has just the right neighbors, and the verdict follows from everyone's authority.
   claim every at, standing in result {
-    are_added_to(standing.others, at, contracts, suppliers, window_days)
+    has_right_neighbors(standing.neighbors, at, contracts, suppliers, window_days)
   }
 
-  claim every standing in result {
-    standing.combined_ceiling.units
-        == ceiling_cents(standing.contract) + ceilings(standing.others, contracts)
-      and standing.is_honored() == deserves_honor(standing, result)
-  }
+  claim every standing in result { standing.is_honored() == deserves_honor(standing, result) }
 
   authorities = authorities_of(contracts, powers)
-  added = added_to_each(contracts, suppliers, window_days)
-  List.filled_by(contracts.size, at => standing_of(at, added[at], contracts, authorities))
+  families = contracts.map(contract => suppliers.family(contract.supplier))
+  by_family = positions_of(contracts).group_by(at => families[at])
+  var standings = List<Standing>()
+  for at, contract in contracts {
+    invariant standings.size == at
+    invariant every done, standing in standings {
+      standing.contract == contracts[done]
+        and standing.authority == authorities[done]
+        and has_right_neighbors(standing.neighbors, done, contracts, suppliers, window_days)
+        and (if standing.neighbors is :added(sum) { has_highest(sum, done, authorities) })
+    }
+
+    family = by_family[families[at]]
+    prove every position, other in contracts {
+      family.has(position)
+        == (suppliers.family(other.supplier) == suppliers.family(contract.supplier))
+    }
+
+    neighbors = neighbors_of(at, family, contracts, authorities, window_days)
+    prove has_right_neighbors(neighbors, at, contracts, suppliers, window_days)
+    standings.push(Standing { contract, authority: authorities[at], neighbors })
+  }
+
+  standings
 }
 
 // A contract with no ceiling never changes whether one with a ceiling is honored. The two tables
@@ -88,22 +112,73 @@ spec fn with_ceilings(all: [Contract]) -> [Contract] {
   all.filter(each => each.ceiling is not none)
 }
 
-fn standing_of(
+// `family` has the contracts with the same or a related supplier.
+fn neighbors_of(
   at: Size,
-  others: [Size],
+  family: [Size],
   contracts: [Contract],
   authorities: [Authority],
-) -> Standing {
-  claim result.contract == contracts[at],
-    result.authority == authorities[at],
-    result.others == others
-  claim result.combined_ceiling.units == ceiling_cents(contracts[at]) + ceilings(others, contracts)
-  claim (result.combined_ceiling <= result.highest_authority)
-    == (result.combined_ceiling <= authorities[at].amount or any other in others {
-      other < authorities.size and result.combined_ceiling <= authorities[other].amount
-    })
+  window_days: Int,
+) -> Neighbors {
+  proved require at < contracts.size, is_selection(family, contracts.size)
 
-  var combined_ceiling: Money = contracts[at].ceiling else 0
+  if contracts[at].ceiling is none { return :close(close_to(at, family, contracts, window_days)) }
+  :added(add_up(at, added_to(at, family, contracts, window_days), contracts, authorities))
+}
+
+// The other contracts that are close to the one at `at`.
+fn close_to(at: Size, family: [Size], contracts: [Contract], window_days: Int) -> List<Size> {
+  proved require at < contracts.size, is_selection(family, contracts.size)
+  claim is_selection(result, contracts.size)
+  claim every position, other in contracts {
+    result.has(position)
+      == (family.has(position)
+        and position != at
+        and is_close_in_time_and_project(contracts[at], other, window_days))
+  }
+
+  family.filter(other => other != at and are_close(contracts[at], contracts[other], window_days))
+}
+
+// Of those, the ones that have a ceiling.
+fn added_to(at: Size, family: [Size], contracts: [Contract], window_days: Int) -> List<Size> {
+  proved require at < contracts.size, is_selection(family, contracts.size)
+  claim is_selection(result, contracts.size)
+  claim every position, other in contracts {
+    result.has(position)
+      == (family.has(position)
+        and position != at
+        and other.ceiling is not none
+        and is_close_in_time_and_project(contracts[at], other, window_days))
+  }
+
+  family.filter(other => {
+    other != at
+      and contracts[other].ceiling is not none
+      and are_close(contracts[at], contracts[other], window_days)
+  })
+}
+
+// Whether two contracts of one family could be for the same project, and were signed within the
+// window.
+fn are_close(one: Contract, other: Contract, window_days: Int) -> Bool {
+  claim result == is_close_in_time_and_project(one, other, window_days)
+
+  (one.project.key == other.project.key or one.is_for_any_project() or other.is_for_any_project())
+    and time.days_between(one.signed, other.signed).abs() <= window_days
+}
+
+// No sum can overflow, since the input is refused unless the total of all ceilings fits.
+fn add_up(
+  at: Size,
+  take others: List<Size>,
+  contracts: [Contract],
+  authorities: [Authority],
+) -> Sum {
+  claim result.others == old others, has_highest(result, at, authorities)
+  claim result.total.units == ceiling_cents(contracts[at]) + ceilings(result.others, contracts)
+
+  var total: Money = contracts[at].ceiling else 0
   var highest_authority = authorities[at].amount
   for count, other in others {
     invariant authorities[at].amount <= highest_authority
@@ -115,62 +190,11 @@ fn standing_of(
       done < authorities.size and authorities[done].amount == highest_authority
     }
 
-    if contracts[other].ceiling is some(ceiling) { combined_ceiling += ceiling }
+    if contracts[other].ceiling is some(ceiling) { total += ceiling }
     highest_authority = max(highest_authority, authorities[other].amount)
   }
 
-  Standing {
-    contract: contracts[at],
-    authority: authorities[at],
-    others,
-    combined_ceiling,
-    highest_authority,
-  }
-}
-
-// For each contract, the positions of the others that count against it.
-fn added_to_each(
-  contracts: [Contract],
-  suppliers: Suppliers,
-  window_days: Int,
-) -> List<List<Size>> {
-  claim result.size == contracts.size
-  claim every at, others in result { are_added_to(others, at, contracts, suppliers, window_days) }
-
-  families = contracts.map(contract => suppliers.family(contract.supplier))
-  by_family = positions_of(contracts).group_by(at => families[at])
-  var added = List<List<Size>>()
-  for at in 0..contracts.size {
-    invariant added.size == at
-    invariant every done, others in added {
-      are_added_to(others, done, contracts, suppliers, window_days)
-    }
-
-    family = by_family[families[at]]
-    prove every position, other in contracts {
-      family.has(position)
-        == (suppliers.family(other.supplier) == suppliers.family(contracts[at].supplier))
-    }
-
-    close = close_to(at, family, contracts, window_days)
-    prove are_added_to(close, at, contracts, suppliers, window_days)
-    added.push(close)
-  }
-
-  added
-}
-
-fn close_to(at: Size, family: [Size], contracts: [Contract], window_days: Int) -> List<Size> {
-  proved require at < contracts.size, is_selection(family, contracts.size)
-  claim is_selection(result, contracts.size)
-  claim every position, other in contracts {
-    result.has(position)
-      == (family.has(position)
-        and position != at
-        and counts_against(contracts[at], other, window_days))
-  }
-
-  family.filter(other => other != at and overlaps(contracts[at], contracts[other], window_days))
+  Sum { others, total, highest_authority }
 }
 
 fn positions_of(contracts: [Contract]) -> List<Size> {
@@ -201,14 +225,4 @@ fn authorities_of(contracts: [Contract], powers: Powers) -> List<Authority> {
 
   prove every at in 0..contracts.size { by_day.has(at) }
   authorities
-}
-
-// Whether the two were signed within the window, and could be for the same project. To one that
-// has a ceiling, those with none aren't there.
-fn overlaps(one: Contract, other: Contract, window_days: Int) -> Bool {
-  claim result == counts_against(one, other, window_days)
-
-  if one.ceiling is not none and other.ceiling is none { return false }
-  (one.project.key == other.project.key or one.is_for_any_project() or other.is_for_any_project())
-    and time.days_between(one.signed, other.signed).abs() <= window_days
 }

@@ -291,7 +291,7 @@ fn contract_section(
 }
 
 fn contract_terms(standing: Standing, all: [Standing], limits: Limits) -> List<Text> {
-  Standing { contract, authority, others, combined_ceiling, .. } = standing
+  Standing { contract, authority, neighbors } = standing
   extent = if contract.ceiling is some(ceiling) { "up to {money(ceiling)}" } else { "no ceiling" }
   period = if contract.until is some(until) {
     "{contract.from} to {until}"
@@ -305,18 +305,22 @@ fn contract_terms(standing: Standing, all: [Standing], limits: Limits) -> List<T
     "  {contract.approver.written} signed it on {contract.signed} with authority for {money(authority.amount)}.",
     "  Authority held that day: {authority_source(authority, contract.approver, contract.signed, limits)}",
   ]
-  if not others.is_empty() {
-    names = others.map(other => all[other].contract.id[..]).join(", ")
-    if contract.ceiling is none {
-      lines.push("  Signed close to {names}.")
-    } else {
+  match neighbors {
+    :added(sum) => if not sum.others.is_empty() {
       lines.push(
-        "  With {names} it totals {money(combined_ceiling)}, which {outcome(combined_ceiling, standing.highest_authority)}."
+        "  With {contract_ids(sum.others, all)} it totals {money(sum.total)}, which {outcome(sum.total, sum.highest_authority)}."
       )
+    }
+    :close(others) => if not others.is_empty() {
+      lines.push("  Signed close to {contract_ids(others, all)}.")
     }
   }
 
   lines
+}
+
+fn contract_ids(positions: [Size], all: [Standing]) -> Text {
+  positions.map(at => all[at].contract.id[..]).join(", ")
 }
 
 fn outcome(total: Money, highest: Money) -> Text {

@@ -1,14 +1,13 @@
 // Why the verdict on a contract that has a ceiling depends only on the contracts that have one.
 part of contracts
 
-spec fn is_added(
-  judged: Contract,
-  other: Contract,
-  suppliers: Suppliers,
-  window_days: Int,
-) -> Bool {
-  suppliers.family(other.supplier) == suppliers.family(judged.supplier)
-    and counts_against(judged, other, window_days)
+// The sum is within its highest authority just if one of its approvers had authority for it.
+spec fn has_highest(sum: Sum, at: Size, authorities: [Authority]) -> Bool {
+  at < authorities.size
+    and (sum.total <= sum.highest_authority)
+      == (sum.total <= authorities[at].amount or any other in sum.others {
+        other < authorities.size and sum.total <= authorities[other].amount
+      })
 }
 
 spec fn added_cents(
@@ -33,8 +32,7 @@ spec fn is_review(
 ) -> Bool {
   standings.size == all.size and every at, standing in standings {
     standing.contract == all[at]
-      and are_added_to(standing.others, at, all, suppliers, window_days)
-      and standing.combined_ceiling.units == ceiling_cents(all[at]) + ceilings(standing.others, all)
+      and has_right_neighbors(standing.neighbors, at, all, suppliers, window_days)
       and standing.is_honored() == deserves_honor(standing, standings)
   }
 }
@@ -89,15 +87,17 @@ proof fn verdict_needs_no_positions(
 
   spec judged = all[at]
   spec standing = standings[at]
-  claim standing.combined_ceiling.units
-    == added_cents(judged, with_ceilings(all), suppliers, window_days)
+  spec total = added_cents(judged, with_ceilings(all), suppliers, window_days)
   claim standing.is_honored()
     == (ceiling_cents(judged) <= standing.authority.amount.units and any other in standings {
       is_added(judged, other.contract, suppliers, window_days)
-        and standing.combined_ceiling <= other.authority.amount
+        and total <= other.authority.amount.units
     })
 
-  sum_needs_no_positions(all, at, standing.others, all.size, suppliers, window_days)
+  if standing.neighbors is :added(sum) {
+    sum_needs_no_positions(all, at, sum.others, all.size, suppliers, window_days)
+    prove sum.total.units == total
+  }
 }
 
 // The sum over the positions of those that are added is a sum over the first `count` contracts.
