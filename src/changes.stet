@@ -92,7 +92,7 @@ fn FollowedRuns.side_after(edit self, all: [Entry], later: [Size], set_aside: [S
 // The run that would end with the last order of `earlier`. It can only gain among its last few
 // orders, and only if the search missed the run for being short, or cost it that last order.
 fn side_before(all: [Entry], earlier: [Size], found: [Pattern], set_aside: [Size]) -> Side? {
-  proved require is_series(earlier, all)
+  proved require is_series(earlier, all), earlier.size >= min_orders
 
   last_few = earlier.last_items(pace_sample)
   if short_run_at_end(all, last_few, found) is some(run) {
