@@ -5,7 +5,7 @@ import unicode
 import ./authority { Authority }
 import ./contracts { Standing }
 import ./entries { Closeness, Entry }
-import ./findings { Findings, Group }
+import ./findings { Findings, Group, Verdict, cents }
 import ./limits { Limits }
 import ./pace { Pace }
 import ./records { Delegation, Money, Name, Order, Relation }
@@ -67,67 +67,100 @@ fn sections(findings: Findings, context: Context) -> Sections {
   claim result.recurring.size == findings.groups.count(group => group.verdict is :recurring(_))
   claim result.contracts.size == findings.contracts.size
 
-  var flagged = List<Text>(), cleared = List<Text>(), recurring = List<Text>()
+  all = findings.entries
+  groups = in_report_order(findings)
+  titles = group_titles(groups)
+  listings = contract_listings(findings)
+  homes = home_titles(all, groups, titles, listings)
 
-  // For each order that's flagged, recurring or covered, the title of its section.
-  var homes: List<Text> = List.filled(findings.entries.size, "")
+  var flagged = List<Text>(), leftover = List<Text>(), cleared = List<Text>()
+  var recurring = List<Text>()
+  for at, group in groups {
+    invariant flagged.size == groups[..at].count(each => each.verdict is :flagged)
+    invariant leftover.size == groups[..at].count(each => each.verdict is :leftover(_, _))
+    invariant cleared.size == groups[..at].count(each => each.verdict is :cleared(_))
+    invariant recurring.size == groups[..at].count(each => each.verdict is :recurring(_))
 
-  // The largest sums come first.
-  by_total = findings.groups.sorted_by(group => -group.total)
-  for at, group in by_total {
-    invariant flagged.size == by_total[..at].count(each => each.verdict is :flagged)
-    invariant cleared.size == by_total[..at].count(each => each.verdict is :cleared(_))
-    invariant recurring.size == by_total[..at].count(each => each.verdict is :recurring(_))
-
-    members = group.members.map(member => findings.entries[member])
+    title = titles[at]
+    members = group.members.map(member => all[member])
     match group.verdict {
-      :flagged => {
-        title = "FLAGGED {flagged.size + 1}"
-        flagged.push(flagged_section(title, group, members, context))
-        for member in group.members { homes[member] = title }
+      :flagged => flagged.push(flagged_section(title, group, members, context))
+      :leftover(partner, _) => {
+        prove cents([partner] + group.members, all)
+          == all[partner].order.amount.units + group.total.units
+        leftover.push(
+          leftover_section(title, group, members, all[partner], homes[partner], context)
+        )
       }
-      :cleared(signer) => {
-        title = "CLEARED {cleared.size + 1}"
-        cleared.push(cleared_section(title, group, members, findings.entries[signer], context))
-      }
-      :recurring(pace) => {
-        title = "RECURRING {recurring.size + 1}"
-        recurring.push(recurring_section(title, group, members, pace))
-        for member in group.members { homes[member] = title }
-      }
-      :leftover(_, _) => {}  // These name other sections, so they wait until all have numbers.
+      :cleared(signer) => cleared.push(cleared_section(title, group, members, all[signer], context))
+      :recurring(pace) => recurring.push(recurring_section(title, group, members, pace))
     }
   }
 
-  contracts = contract_sections(findings, edit homes, context)
-  leftover = leftover_sections(findings, homes, context)
+  contracts = listings.map(listing => {
+    standing = findings.contracts[listing.contract]
+    citing = listing.citing.map(position => all[position])
+    contract_section(listing.title, standing, citing, findings.contracts, context.limits)
+  })
+
   Sections { flagged, leftover, cleared, recurring, contracts }
 }
 
-fn contract_sections(findings: Findings, edit homes: [Text], context: Context) -> List<Text> {
+// Of each kind, the largest totals come first. Leftover groups with equal totals go by their first
+// order, and the others stay as they were found.
+fn in_report_order(findings: Findings) -> List<Group> {
+  claim is_permutation(result, findings.groups)
+
+  var groups = findings.groups.filter(group => group.verdict is not :leftover(_, _))
+  var leftovers = findings.groups.filter(group => group.verdict is :leftover(_, _))
+  groups.sort_by(group => -group.total)
+  leftovers.sort_by(group => {
+    first = findings.entries[group.members[0]].order
+    (-group.total, first.date, first.id[..])
+  })
+
+  groups.append(leftovers)
+  groups
+}
+
+// Each kind is numbered from 1.
+fn group_titles(groups: [Group]) -> List<Text> {
+  var counts = Map<Text, Int>()
+  groups.map(group => {
+    kind = kind_name(group.verdict)
+    counts.increment(kind)
+    "{kind} {counts[kind]}"
+  })
+}
+
+fn kind_name(verdict: Verdict) -> Str {
+  match verdict {
+    :flagged => "FLAGGED"
+    :leftover(_, _) => "LEFTOVER"
+    :cleared(_) => "CLEARED"
+    :recurring(_) => "RECURRING"
+  }
+}
+
+// The section of the contract at the position `contract`. `citing` are the positions of the orders
+// that cite it, whether or not it covers them.
+type Listing { title: Text, contract: Size, citing: List<Size> }
+
+// Those with something wrong come first. They're by id already, and the sort is stable.
+fn contract_listings(findings: Findings) -> List<Listing> {
   claim result.size == findings.contracts.size
 
   all = findings.contracts
   citing = citing_orders(findings)
-
-  // Those with something wrong come first. They're by id already, and the sort is stable.
   is_clean = List.filled_by(all.size, at => {
     all[at].is_honored() and citing[at].all(position => findings.entries[position].is_covered())
   })
 
   in_order = List.filled_by(all.size, at => at).sorted_by(at => is_clean[at])
-
-  var written = List<Text>()
-  for number, at in in_order {
-    title = "CONTRACT {number + 1}"
-    orders = citing[at].map(position => findings.entries[position])
-    written.push(contract_section(title, all[at], orders, all, context.limits))
-    for position in citing[at] {
-      if findings.entries[position].is_covered() { homes[position] = title }
-    }
-  }
-
-  written
+  List.filled_by(all.size, number => {
+    contract = in_order[number]
+    Listing { title: "CONTRACT {number + 1}", contract, citing: citing[contract] }
+  })
 }
 
 // For each contract, the positions of the orders that cite it, by date and then by id.
@@ -156,27 +189,20 @@ fn citing_orders(findings: Findings) -> List<List<Size>> {
   })
 }
 
-fn leftover_sections(findings: Findings, homes: [Text], context: Context) -> List<Text> {
-  claim result.size == findings.groups.count(group => group.verdict is :leftover(_, _))
-
-  all = findings.entries
-  by_total = findings.groups.filter(group => group.verdict is :leftover(_, _)).sorted_by(group => {
-    first = all[group.members[0]].order
-    (-group.total, first.date, first.id[..])
-  })
-
-  var written = List<Text>()
-  for at, group in by_total {
-    invariant written.size == at
-
-    :leftover(partner, _) = group.verdict else panic("only leftover groups were kept")
-    members = group.members.map(member => all[member])
-    written.push(
-      leftover_section("LEFTOVER {at + 1}", group, members, all[partner], homes[partner], context)
-    )
+// For each order that's in a group or covered, the title of its section.
+fn home_titles(all: [Entry], groups: [Group], titles: [Text], listings: [Listing]) -> List<Str> {
+  var homes: List<Str> = List.filled(all.size, "")
+  for at, group in groups {
+    for member in group.members { homes[member] = titles[at] }
   }
 
-  written
+  for listing in listings {
+    for position in listing.citing {
+      if all[position].is_covered() { homes[position] = listing.title }
+    }
+  }
+
+  homes
 }
 
 // The count and the total in a section's heading are those of the orders that it lists.
