@@ -57,6 +57,7 @@ pub fn review(
   families = contracts.map(contract => suppliers.family(contract.supplier))
   by_family = positions_of(contracts).group_by(at => families[at])
   var standings = List<Standing>()
+  standings.reserve(contracts.size)
   for at, contract in contracts {
     invariant standings.size == at
     invariant every done, standing in standings {
