@@ -54,7 +54,7 @@ The owner has settled those marked *(settled)*.
 - A pattern's pace is the median of its first nine intervals, or the longer of the middle two. An order is on time within two days or a fifth of that pace, whichever is more. A pattern begins and ends with an interval that's on time.
 - A pattern may have one pause or extra order for every three of its own. A pause may miss up to two orders. An extra order is one for the same thing, between the pattern's first and last, that no contract covers.
 - A pause of one and a half paces or more starts a new stretch, and a pattern needs three orders for each stretch. So two regular orders for the same thing are grouped unless they're about evenly spaced, as on the 1st and the 13th or 15th. That goes for deliveries every Tuesday and Thursday, and for monthly rents of "Unit 1" and "Unit 2". *(settled)*
-- The search starts from the pace of the next ten orders for the same thing. So extra orders early on, or irregular ones at any time after a run of fewer than ten, can make a pattern start later or go unrecognized.
+- The search starts from the pace of the next ten orders for the same thing, however much later they come. So extra orders early on can make a pattern start later, or go unrecognized.
 - **A pattern may take any order that has its words and about its amount, and is on time,** even part of a split. That can happen before its first order, after its last, in a pause, in place of one that's further from the beat, or between two orders at a pace under a week. So steady installments are a pattern however near the limit each is, such as 4,900 a day for eight weeks, or on the 1st, 8th and 15th of every month. *(settled)*
 - Of two orders that are on time for one beat, the pattern takes the one nearer the pace, and then the one nearer in amount. So at a pace under six days, uneven repeat orders can leave extra ones.
 - Orders for one thing are divided where one pattern can end and the very next order begin another, even at the same pace, if that sets more of them aside. Otherwise a pattern runs on as far as it can. The next can't start sooner than an order would be on time at the faster of the two paces, and an order that fits both may go to either.
