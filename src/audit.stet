@@ -161,7 +161,6 @@ fn list_cleared(edit findings: Findings, clearances: [Clearance], closeness: Clo
   pool = findings.ungrouped()
   for at, clearance in clearances {
     invariant is_in_good_order(findings, closeness), clearances_are_true(findings, closeness)
-    invariant every each in clearances { each.holds(findings, closeness) }
     invariant every done in clearances[..at] { is_listed(done.first, findings, closeness) }
 
     members = gather(findings, pool, clearance.first, closeness)

@@ -182,7 +182,6 @@ fn add_up(
   var total: Money = contracts[at].ceiling else 0
   var highest_authority = authorities[at].amount
   for count, other in others {
-    invariant authorities[at].amount <= highest_authority
     invariant every done in others[..count] {
       done < authorities.size and authorities[done].amount <= highest_authority
     }
@@ -215,7 +214,6 @@ fn authorities_of(contracts: [Contract], powers: Powers) -> List<Authority> {
   var cache = DayCache(powers)
   by_day = positions_of(contracts).sorted_by(at => contracts[at].signed)
   for count, at in by_day {
-    invariant identical(cache.powers, powers)
     invariant every done in by_day[..count] {
       authorities[done] == powers.authority(contracts[done].approver.key, contracts[done].signed)
     }
@@ -224,6 +222,5 @@ fn authorities_of(contracts: [Contract], powers: Powers) -> List<Authority> {
     authorities[at] = cache.authority(contract.approver.key, contract.signed)
   }
 
-  prove every at in 0..contracts.size { by_day.has(at) }
   authorities
 }

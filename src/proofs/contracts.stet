@@ -60,8 +60,10 @@ proof fn honor_carries_over(
 
   claim if first[at].is_honored() { second[other_at].is_honored() }
 
+  // In both tables, the verdict depends only on the contracts that have a ceiling.
   verdict_needs_no_positions(one, at, first, suppliers, window_days)
   verdict_needs_no_positions(other, other_at, second, suppliers, window_days)
+
   prove every contract in one {
     if contract.ceiling is not none { with_ceilings(one).has(contract) and other.has(contract) }
   }

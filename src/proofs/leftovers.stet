@@ -65,12 +65,6 @@ proof fn listing_is_right(
 
   spec all = before.entries
   main_groups_stay(before, after)
-  prove every position in 0..all.size {
-    every other in 0..all.size {
-      could_partner(other, position, after, closeness)
-        == could_partner(other, position, before, closeness)
-    }
-  }
 
   prove every position in 0..all.size {
     every other in 0..all.size {
@@ -100,17 +94,9 @@ proof fn listing_is_right(
         if members.has(position) {
           entry.order.amount.units + other.order.amount.units <= cents([partner] + members, all)
         }
-      } by {
-        if members.has(position) { pair_is_no_more(partner, position, members, all) }
       }
     }
   }
-}
-
-proof fn pair_is_no_more(partner: Size, member: Size, members: [Size], all: [Entry]) {
-  require partner < all.size, member < all.size, members.has(member)
-  claim all[partner].order.amount.units + all[member].order.amount.units
-    <= cents([partner] + members, all)
 }
 
 // The order at `other` comes before `position`, and is out of the window from there on.
